@@ -2,3 +2,9 @@
 // of routes with no cause in common.
 
 pub module
+
+import ./networks
+
+pub type Network = networks.Network
+pub type Edge = networks.Edge
+pub type Problem = networks.Problem

@@ -1,0 +1,92 @@
+// The nodes, edges and risk groups that the user describes.
+
+// A link between two nodes. It fails when any of its groups does, and it can also fail by itself.
+pub data Edge { from: Text, to: Text, groups: List<Text>, is_one_way: Bool }
+
+// Edges are numbered from 0 in the order that they were added. Nothing is ever removed, so a
+// number stays valid.
+pub type Network {
+  pub readonly nodes: Set<Text>,
+  pub readonly edges: List<Edge>,
+  pub readonly weights: Map<Text, Int>,
+  // This is kept so that a weight can be refused before any sum of weights could overflow.
+  total_weight: Int,
+}
+  claim every _, weight in @weights { weight >= 0 }
+  claim @total_weight == @weights.values().sum()
+
+pub type Problem =
+  | unknown_node(Text)
+  | unknown_edge(Int)
+  | unknown_group(Text)
+  | duplicate_group(Text)
+  | negative_weight(Text)
+  | total_weight_overflows(Text)
+
+Problem is Shown {
+  fn text(self) -> Text {
+    match self {
+      :unknown_node(name) => "there's no node called \"{name}\""
+      :unknown_edge(number) => "there's no edge number {number}"
+      :unknown_group(name) => "there's no risk group called \"{name}\""
+      :duplicate_group(name) => "there's already a risk group called \"{name}\""
+      :negative_weight(name) => "the risk group \"{name}\" has a negative weight"
+      :total_weight_overflows(name) => "with \"{name}\", the weights add up to more than 2^63 - 1"
+    }
+  }
+}
+
+pub fn Network.new() -> Network {
+  Network { nodes: Set(), edges: [], weights: Map(), total_weight: 0 }
+}
+
+// Declares a risk group. A route that touches it pays its weight once.
+pub fn Network.add_group(edit self, name: Str, weight: Int) fails Problem {
+  claim fails == (old @weights.has(name) or weight < 0 or old @total_weight + weight >= 1 << 63)
+  claim if succeeds { @weights.get(name) == weight } else { identical(self, old self) }
+  claim every other: Text {
+    other == name or @weights.get(other) == (old @weights).get(other)
+  }
+
+  if @weights.has(name) { fail :duplicate_group(name) }
+  if weight < 0 { fail :negative_weight(name) }
+  @total_weight = @total_weight.checked_add(weight) else fail :total_weight_overflows(name)
+  @weights[name] = weight
+}
+
+// Adds a node if it's new. Only a node that has no edges needs this.
+pub fn Network.add_node(edit self, name: Str) { @nodes.add(name) }
+
+// Adds an edge, and its nodes if they're new, and returns the edge's number. The groups have to be
+// declared first, so that a misspelled one can't make two edges look independent.
+pub fn Network.add_edge(
+  edit self,
+  from: Str,
+  to: Str,
+  groups: [Str] = [],
+  is_one_way: Bool = false,
+) -> ignorable Size fails Problem {
+  claim fails == groups.any(group => not (old @weights).has(group))
+  claim if fails { identical(self, old self) }
+
+  var tags = List<Text>()
+  for group in groups {
+    if not @weights.has(group) { fail :unknown_group(group) }
+    tags.push(group)
+  }
+
+  @nodes.add(from)
+  @nodes.add(to)
+  @edges.push(Edge { from, to, groups: tags, is_one_way })
+  @edges.size - 1
+}
+
+// Puts an existing edge in one more group.
+pub fn Network.tag_edge(edit self, edge: Int, group: Str) fails Problem {
+  claim succeeds == (0 <= edge < old @edges.size and (old @weights).has(group))
+  claim if succeeds { @edges[edge].groups.has(group) } else { identical(self, old self) }
+
+  if not 0 <= edge < @edges.size { fail :unknown_edge(edge) }
+  if not @weights.has(group) { fail :unknown_group(group) }
+  @edges[edge].groups.push(group)
+}
