@@ -4,7 +4,9 @@
 pub module
 
 import ./networks
+import ./routes
 
 pub type Network = networks.Network
 pub type Edge = networks.Edge
 pub type Problem = networks.Problem
+pub type Route = routes.Route

@@ -1,0 +1,98 @@
+// Turns the edges that a search proposes into the route that the user sees. Everything here is
+// worked out from the user's own network, so a slip in a search can't misstate a route's risks.
+
+import ./networks { Edge, Network }
+
+pub data Route {
+  // From the start to the destination. Edge i joins node i to node i + 1.
+  nodes: List<Text>,
+  edges: List<Size>,
+  // Each group that the route touches, once, in the order that the groups were declared.
+  groups: List<Text>,
+  // The total weight of those groups.
+  exposure: Int,
+}
+
+// Returns none unless the edges lead from one node to the other without coming back to a node.
+pub fn measure_route(network: Network, from: Str, to: Str, edges: [Size]) -> Route? {
+  claim if result is some(route) { route.edges == edges and is_real(network, route, from, to) }
+  claim if result is some(route) { has_true_exposure(network, route) }
+
+  nodes = try nodes_along(network, from, edges)
+  if nodes[edges.size] != to { return none }
+  (groups, exposure) = weigh(network, groups_touched(network, edges))
+  Route { nodes, edges: copy edges, groups, exposure }
+}
+
+fn nodes_along(network: Network, from: Str, edges: [Size]) -> List<Text>? {
+  claim if result is some(nodes) { is_path(network, nodes, edges) and nodes[0] == from }
+
+  var nodes: List<Text> = [from], seen = Set<Text>()
+  seen.add(from)
+  for at, number in edges {
+    invariant is_path(network, nodes, edges[..at]) and nodes[0] == from
+    invariant every node in nodes { seen.has(node) }
+
+    next: Text = try far_end(try network.edges.get(number), nodes[at])
+    if not seen.add(next) { return none }
+    nodes.push(next)
+  }
+
+  nodes
+}
+
+fn far_end(edge: Edge, from: Str) -> Text? {
+  if edge.from == from { return edge.to }
+  if edge.to == from and not edge.is_one_way { edge.from } else { none }
+}
+
+fn groups_touched(network: Network, edges: [Size]) -> Set<Text> {
+  require every number in edges { number < network.edges.size }
+  claim every group: Text { result.has(group) == touches(network, edges, group) }
+
+  var touched = Set<Text>()
+  for number in edges { touched.extend(network.edges[number].groups) }
+  touched
+}
+
+// Returns the chosen groups in the order that they were declared, and their total weight.
+fn weigh(network: Network, chosen: Set<Text>) -> (List<Text>, Int) {
+  groups = network.weights.entry_list().filter(group => chosen.has(group.key))
+  (groups.map(group => group.key), groups.sum(group => group.value))
+}
+
+// The claims are written in terms of these definitions.
+
+pub spec fn is_real(network: Network, route: Route, from: Str, to: Str) -> Bool {
+  is_path(network, route.nodes, route.edges)
+    and route.nodes[0] == from
+    and route.nodes[route.edges.size] == to
+}
+
+spec fn is_path(network: Network, nodes: [Text], edges: [Size]) -> Bool {
+  nodes.size == edges.size + 1
+    and (every i, number in edges {
+      number < network.edges.size and leads(network.edges[number], nodes[i], nodes[i + 1])
+    })
+    and every i in 0..nodes.size {
+      every j in 0..i { nodes[i] != nodes[j] }
+    }
+}
+
+spec fn leads(edge: Edge, from: Text, to: Text) -> Bool {
+  (edge.from == from and edge.to == to)
+    or (not edge.is_one_way and edge.from == to and edge.to == from)
+}
+
+spec fn touches(network: Network, edges: [Size], group: Text) -> Bool {
+  any number in edges {
+    number < network.edges.size and network.edges[number].groups.has(group)
+  }
+}
+
+// This goes through the network's groups and not the route's edges, so none can count twice.
+pub spec fn has_true_exposure(network: Network, route: Route) -> Bool {
+  touched = network.weights.entry_list().filter(group => touches(network, route.edges, group.key))
+  route.groups == touched.map(group => group.key)
+    and route.exposure == touched.sum(group => group.value)
+}

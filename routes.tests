@@ -1,0 +1,35 @@
+// Edges 0 to 2 make a triangle, and edge 3 leads out of it one way.
+fn triangle() -> Network {
+  var network = Network()
+  network.add_group("trench", 5)
+  network.add_group("bridge", 3)
+  network.add_group("rumor", 0)
+  network.add_edge("a", "b", ["bridge", "trench", "trench"])
+  network.add_edge("c", "b", ["trench"])
+  network.add_edge("c", "a")
+  network.add_edge("c", "d", ["rumor", "bridge"], is_one_way: true)
+  network
+}
+
+test "a group counts once, however often a route touches it" {
+  expect measure_route(triangle(), "a", "d", [0, 1, 3]) == Route {
+    nodes: ["a", "b", "c", "d"],
+    edges: [0, 1, 3],
+    groups: ["trench", "bridge", "rumor"],
+    exposure: 8,
+  }
+}
+
+test "a route that touches no group has no exposure" {
+  expect measure_route(triangle(), "a", "c", [2])?.exposure == 0
+  expect measure_route(triangle(), "a", "a", [])?.exposure == 0
+}
+
+test "edges that aren't a route are refused" {
+  network = triangle()
+  expect measure_route(network, "a", "d", [0, 3]) is none        // There's a gap.
+  expect measure_route(network, "a", "d", [0, 1]) is none        // It stops short.
+  expect measure_route(network, "d", "c", [3]) is none           // It goes the wrong way.
+  expect measure_route(network, "a", "b", [0, 1, 2, 0]) is none  // It goes in a circle.
+  expect measure_route(network, "a", "b", [4]) is none
+}
