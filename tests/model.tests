@@ -1,0 +1,65 @@
+// A slow, plain reading of the spec, and small networks to compare it with the package on. It tries
+// every route, and shares no code with the searches.
+
+import random
+import riskpaths { Cause, Network }
+
+// Returns the edges of every route that doesn't come back to a node.
+pub fn all_routes(network: Network, from: Str, to: Str) -> List<List<Size>> {
+  routes_avoiding(network, from, to, [from])
+}
+
+fn routes_avoiding(network: Network, from: Str, to: Str, visited: List<Text>) -> List<List<Size>> {
+  if from == to { return [[]] }
+  var found = List<List<Size>>()
+  for number, edge in network.edges {
+    can_go_back = edge.to == from and not edge.is_one_way
+    next = if edge.from == from { edge.to } else if can_go_back { edge.from } else { continue }
+    if visited.has(next) { continue }
+    for rest in routes_avoiding(network, next, to, visited + [next]) { found.push([number] + rest) }
+  }
+
+  found
+}
+
+pub fn touches(network: Network, route: [Size], group: Str) -> Bool {
+  route.any(edge => network.edges[edge].groups.has(group))
+}
+
+pub fn single_causes(network: Network, from: Str, to: Str) -> List<Cause>? {
+  routes = all_routes(network, from, to)
+  if routes.is_empty() { return none }
+  var causes = List<Cause>()
+  for group, _ in network.weights {
+    if routes.all(route => touches(network, route, group)) { causes.push(:group(group)) }
+  }
+
+  for edge in 0..network.edges.size {
+    if routes.all(route => route.has(edge)) { causes.push(:edge(edge)) }
+  }
+
+  causes
+}
+
+// A network with the nodes "0" and "end". It may have loops, parallel edges, one-way edges,
+// repeated tags, ties and weights of 0. Edges mostly join near neighbors, so that routes have some
+// length.
+pub fn small_network(seed: Int) -> Network {
+  var rng = random.new(seed), network = Network()
+  node_count = 2 + rng.below(7)
+  names = List.filled_by(node_count, i => if i == node_count - 1 { "end" } else { "{i}" })
+  for name in names { network.add_node(name) }
+  groups = List.filled_by(1 + rng.below(10), i => "g{i}")
+  weight_limit = [2, 4, 30, Int.max_value() / groups.size][rng.below(4)]
+  for group in groups { network.add_group(group, rng.below(weight_limit)) }
+  (tag_limit, span) = (1 + rng.below(5), 1 + rng.below(3))
+  for i in 0..node_count + rng.below(node_count + 4) {
+    near = i % node_count
+    far = min(near + 1 + rng.below(span), node_count - 1)
+    (from, to) = if rng.chance(0.3) { (far, near) } else { (near, far) }
+    edge = network.add_edge(names[from], names[to], is_one_way: rng.chance(0.2))
+    for _ in 0..rng.below(tag_limit) { network.tag_edge(edge, groups[rng.below(groups.size)]) }
+  }
+
+  network
+}

@@ -1,0 +1,42 @@
+import riskpaths { Network, single_causes }
+import ./model
+
+test "two cables in one trench have a single cause, and so does a lone cable" {
+  var network = Network()
+  network.add_group("flood", 9)
+  network.add_group("trench", 0)
+  network.add_edge("a", "b", ["trench", "flood"])
+  network.add_edge("a", "b", ["trench"])
+  lone = network.add_edge("b", "c")
+  expect single_causes(network, "a", "c") == [:group("trench"), :edge(lone)]
+}
+
+test "a group can cut each route in a different place" {
+  var network = Network()
+  network.add_group("storm", 1)
+  network.add_edge("a", "north", ["storm"])
+  network.add_edge("north", "b")
+  network.add_edge("a", "south")
+  network.add_edge("south", "b", ["storm"])
+  expect single_causes(network, "a", "b") == [:group("storm")]
+
+  network.add_edge("north", "south")
+  expect single_causes(network, "a", "b") == []
+}
+
+test "endpoints that are already apart aren't reported as safe" {
+  var network = Network()
+  network.add_edge("a", "b", is_one_way: true)
+  expect single_causes(network, "b", "a") is none
+  expect single_causes(network, "a", "a") == []
+  expect single_causes(network, "a", "x") fails :unknown_node("x")
+  expect single_causes(network, "x", "a") fails :unknown_node("x")
+}
+
+test "the single causes are those that every route touches" {
+  for seed in 0..2000 {
+    network = model.small_network(seed)
+    expect (seed, single_causes(network, "0", "end"))
+      == (seed, model.single_causes(network, "0", "end"))
+  }
+}
