@@ -13,10 +13,13 @@ pub data Layout {
   node_count: Size,
   edge_count: Size,
   group_count: Size,
+  // For each cause. An edge weighs nothing.
+  weights: List<Int>,
   // The node that each arc leads to.
   heads: List<Size>,
   // For each node. The back arc of a one-way edge is in no row.
   arcs_from: Rows,
+  arcs_into: Rows,
   // For each edge, its groups and then itself. None is listed twice.
   causes_of_edge: Rows,
   // For each cause, the arcs that fail with it.
@@ -57,8 +60,10 @@ pub fn Layout.new(network: Network, from: Str, to: Str) -> Layout fails Problem 
     node_count: network.nodes.size,
     edge_count: network.edges.size,
     group_count,
-    heads,
+    weights: network.weights.values() + List.filled(network.edges.size, 0),
     arcs_from: Rows(network.nodes.size, node_arcs),
+    arcs_into: Rows(network.nodes.size, node_arcs.map(((_, arc)) => (heads[arc], arc))),
+    heads,
     causes_of_edge: Rows(network.edges.size, edge_causes),
     arcs_of_cause: Rows(group_count + network.edges.size, cause_arcs),
   }
@@ -77,6 +82,8 @@ pub fn Layout.causes_on(self, path: [Size]) -> List<Size> {
   for arc in path { causes.extend(@causes_of_arc(arc)) }
   causes.into_list()
 }
+
+pub fn Layout.exposure(self, path: [Size]) -> Int { @causes_on(path).sum(cause => @weights[cause]) }
 
 // Returns the path to the goal, given the arc that each node on it was reached by.
 pub fn Layout.path_by(self, reached_by: [Size]) -> List<Size> {

@@ -26,6 +26,15 @@ pub fn touches(network: Network, route: [Size], group: Str) -> Bool {
   route.any(edge => network.edges[edge].groups.has(group))
 }
 
+pub fn exposure(network: Network, route: [Size]) -> Int {
+  var total = 0
+  for group, weight in network.weights {
+    if touches(network, route, group) { total += weight }
+  }
+
+  total
+}
+
 pub fn single_causes(network: Network, from: Str, to: Str) -> List<Cause>? {
   routes = all_routes(network, from, to)
   if routes.is_empty() { return none }

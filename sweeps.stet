@@ -1,0 +1,135 @@
+// Finds a cheap path, and a cost that no path can go below, when each cause is paid for only once.
+//
+// It's a dual ascent. The reached region grows from the start as time passes. Each arc that leads
+// out of it waits on one of its unpaid causes, and a cause is paid off at a rate of 1 while any arc
+// waits on it. An arc is crossed when all of its causes are paid off. Every path leaves the region
+// somewhere, so at each moment one of its causes is being paid for. No path can therefore cost less
+// than the time that it takes to reach the goal. If no two edges share a cause, this is Dijkstra's
+// algorithm, and the bound is exact.
+
+import ./layouts { Layout }
+
+pub data Estimate {
+  path: List<Size>,
+  bound: Int,
+  // For each cause, what was left to pay. A path costs at least the bound plus this for its causes.
+  unpaid: List<Int>,
+}
+
+// Returns none if no path avoids those causes. There's a cost for each cause, and none is negative.
+pub fn sweep(layout: Layout, take costs: List<Int>, avoided: [Size]) -> Estimate? {
+  var state = Sweep {
+    unpaid: costs,
+    accounts: List.filled(layout.cause_count(), Account {}),
+    arcs: List.filled(layout.heads.size, Wait {}),
+    is_reached: List.filled(layout.node_count, false),
+    reached_by: List<Size>.filled(layout.node_count, 0),
+  }
+
+  for cause in avoided {
+    for arc in layout.arcs_of_cause.row(cause) { state.arcs[arc].is_closed = true }
+  }
+
+  state.reach(layout, layout.start)
+  while not state.is_reached[layout.goal] {
+    if state.ready.pop_front() is some(arc) {
+      state.try_arc(layout, arc)
+    } else {
+      state.pay_off(try state.payoffs.pop(is_sooner))
+    }
+  }
+
+  for payoff in state.payoffs.unordered() {
+    if state.is_current(payoff) { state.unpaid[payoff.cause] = payoff.time - state.now }
+  }
+
+  Estimate { path: layout.path_by(state.reached_by), bound: state.now, unpaid: take state.unpaid }
+}
+
+// While any arc waits on a cause, `due` says when it will be paid off, and its `unpaid` is stale.
+// `last_waiter` begins a linked list of the arcs that have waited on it.
+type Account { waiter_count: Size = 0, due: Int = 0, last_waiter: Size? = none }
+type Wait { cause: Size? = none, earlier_waiter: Size? = none, is_closed: Bool = false }
+type Payoff { time: Int, cause: Size }
+
+fn is_sooner(a: Payoff, b: Payoff) -> Bool { a.time < b.time }
+
+type Sweep {
+  now: Int = 0,
+  unpaid: List<Int>,
+  accounts: List<Account>,
+  arcs: List<Wait>,
+  is_reached: List<Bool>,
+  reached_by: List<Size>,
+  // The arcs that leave a reached node, and aren't waiting.
+  ready: Deque<Size> = Deque(),
+  // An entry is left behind when its cause is paused.
+  payoffs: Heap<Payoff> = Heap(),
+}
+
+fn Sweep.reach(edit self, layout: Layout, node: Size) {
+  @is_reached[node] = true
+  for arc in layout.arcs_into.row(node) {
+    cause = @arcs[arc].cause else continue
+    @arcs[arc].cause = none
+    edit account = @accounts[cause]
+    account.waiter_count -= 1
+    if account.waiter_count == 0 { @unpaid[cause] = account.due - @now }
+  }
+
+  for arc in layout.arcs_from.row(node) {
+    if not @arcs[arc].is_closed and not @is_reached[layout.heads[arc]] { @ready.push_back(arc) }
+  }
+}
+
+fn Sweep.try_arc(edit self, layout: Layout, arc: Size) {
+  node = layout.heads[arc]
+  if @is_reached[node] { return }
+  if @cause_to_wait_on(layout, arc) is some(cause) {
+    @wait(arc, cause)
+  } else {
+    @reached_by[node] = arc
+    @reach(layout, node)
+  }
+}
+
+// Any unpaid cause would do. One that's being paid for already uses up no other cause's cost, which
+// leaves more for the bound.
+fn Sweep.cause_to_wait_on(self, layout: Layout, arc: Size) -> Size? {
+  var dearest: Size? = none, dearest_cost = 0
+  for cause in layout.causes_of_arc(arc) {
+    if @unpaid[cause] == 0 { continue }
+    if @accounts[cause].waiter_count > 0 { return cause }
+    if @unpaid[cause] > dearest_cost { (dearest, dearest_cost) = (cause, @unpaid[cause]) }
+  }
+
+  dearest
+}
+
+fn Sweep.wait(edit self, arc: Size, cause: Size) {
+  edit account = @accounts[cause]
+  if account.waiter_count == 0 {
+    // Some cause has been paid for at every moment, so this is at most the total of the costs.
+    account = Account { due: @now + @unpaid[cause] }
+    @payoffs.push(Payoff { time: account.due, cause }, is_sooner)
+  }
+
+  @arcs[arc] = Wait { cause, earlier_waiter: account.last_waiter }
+  account.waiter_count += 1
+  account.last_waiter = arc
+}
+
+fn Sweep.is_current(self, payoff: Payoff) -> Bool {
+  @accounts[payoff.cause].waiter_count > 0 and @accounts[payoff.cause].due == payoff.time
+}
+
+fn Sweep.pay_off(edit self, payoff: Payoff) {
+  if not @is_current(payoff) { return }
+  @now = payoff.time
+  @unpaid[payoff.cause] = 0
+  var waiter = replace(edit @accounts[payoff.cause], Account {}).last_waiter
+  while waiter is some(arc) {
+    waiter = replace(edit @arcs[arc], Wait {}).earlier_waiter
+    @ready.push_back(arc)
+  }
+}
