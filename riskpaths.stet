@@ -3,9 +3,10 @@
 
 pub module
 
-import ./layouts { Layout }
+import ./layouts { Layout, edge_of }
 import ./networks
 import ./reach
+import ./route_search
 import ./routes
 
 pub type Network = networks.Network
@@ -14,6 +15,31 @@ pub type Problem = networks.Problem
 pub type Route = routes.Route
 
 pub type Cause = group(Text) | edge(Size)
+
+// A search's answer is proven if there's no better one. It's unproven if the budget ended first,
+// and is then the best that was found. `impossible` is certain, whatever the budget.
+pub type Answer<T: Owned> = proven(T) | unproven(T) | impossible
+
+// Finds the route whose groups have the least total weight. After a first answer, the search
+// explores at most `budget` branches, each of which takes about as long as a shortest-path search.
+pub fn least_exposed_route(network: Network, from: Str, to: Str, budget: Size) -> Answer<Route>
+    fails Problem {
+  claim succeeds == (network.nodes.has(from) and network.nodes.has(to))
+  claim if succeeds and result is :proven(route) | :unproven(route) {
+    routes.is_real(network, route, from, to) and routes.has_true_exposure(network, route)
+  }
+
+  var explored = 0
+  found = route_search.search(Layout(network, from, to), () => {
+    explored += 1
+    explored > budget
+  }) else return :impossible
+
+  route = routes.measure_route(network, from, to, found.path.map(edge_of))
+    else panic("the search returns a route")
+
+  if found.is_proven { :proven(route) } else { :unproven(route) }
+}
 
 // Lists each group and each edge whose failure alone would leave no route. The groups come first,
 // and both are in the order that they were added. Returns none if there's no route to begin with.
