@@ -13,6 +13,9 @@ pub type Network {
   total_weight: Int,
 }
   claim every _, weight in @weights { weight >= 0 }
+  claim every edge in @edges {
+    every group in edge.groups { @weights.has(group) }
+  }
   claim @total_weight == @weights.values().sum()
 
 pub type Problem =

@@ -13,6 +13,7 @@ pub type Network = networks.Network
 pub type Edge = networks.Edge
 pub type Problem = networks.Problem
 pub type Route = routes.Route
+pub type Pair = routes.Pair
 
 pub type Cause = group(Text) | edge(Size)
 

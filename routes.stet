@@ -13,6 +13,20 @@ pub data Route {
   exposure: Int,
 }
 
+pub data Pair {
+  // The main route is the less exposed of the two.
+  main: Route,
+  backup: Route,
+  // In the order that the main route takes them.
+  shared_edges: List<Size>,
+  // In the order that they were declared.
+  shared_groups: List<Text>,
+  // The total weight of the shared groups. It can be 0 for a pair that isn't independent.
+  shared_risk: Int,
+}
+
+pub fn Pair.is_independent(self) -> Bool { @shared_edges.is_empty() and @shared_groups.is_empty() }
+
 // Returns none unless the edges lead from one node to the other without coming back to a node.
 pub fn measure_route(network: Network, from: Str, to: Str, edges: [Size]) -> Route? {
   claim if result is some(route) { route.edges == edges and is_real(network, route, from, to) }
@@ -22,6 +36,23 @@ pub fn measure_route(network: Network, from: Str, to: Str, edges: [Size]) -> Rou
   if nodes[edges.size] != to { return none }
   (groups, exposure) = weigh(network, groups_touched(network, edges))
   Route { nodes, edges: copy edges, groups, exposure }
+}
+
+pub fn measure_pair(network: Network, take one: Route, take other: Route) -> Pair {
+  require every number in one.edges { number < network.edges.size }
+  require every number in other.edges { number < network.edges.size }
+  claim (result.main, result.backup) == (old one, old other)
+    or (result.main, result.backup) == (old other, old one)
+  claim result.main.exposure <= result.backup.exposure
+  claim has_true_overlap(network, result)
+  claim result.is_independent() == not can_fail_together(network, result.main, result.backup)
+
+  (main, backup) = if other.exposure < one.exposure { (other, one) } else { (one, other) }
+  backup_edges = Set.of(backup.edges)
+  shared_edges = main.edges.filter(number => backup_edges.has(number))
+  in_both = groups_touched(network, main.edges).intersection(groups_touched(network, backup.edges))
+  (shared_groups, shared_risk) = weigh(network, in_both)
+  Pair { main, backup, shared_edges, shared_groups, shared_risk }
 }
 
 fn nodes_along(network: Network, from: Str, edges: [Size]) -> List<Text>? {
@@ -95,4 +126,24 @@ pub spec fn has_true_exposure(network: Network, route: Route) -> Bool {
   touched = network.weights.entry_list().filter(group => touches(network, route.edges, group.key))
   route.groups == touched.map(group => group.key)
     and route.exposure == touched.sum(group => group.value)
+}
+
+pub spec fn has_true_overlap(network: Network, pair: Pair) -> Bool {
+  shared = network.weights.entry_list().filter(group => {
+    touches(network, pair.main.edges, group.key) and touches(network, pair.backup.edges, group.key)
+  })
+
+  pair.shared_edges == pair.main.edges.filter(number => pair.backup.edges.has(number))
+    and pair.shared_groups == shared.map(group => group.key)
+    and pair.shared_risk == shared.sum(group => group.value)
+}
+
+// The harm that a backup is for: one failure takes down an edge of each route. This looks only at
+// the edges, and not at any weight or at what a Route says about its groups.
+pub spec fn can_fail_together(network: Network, one: Route, other: Route) -> Bool {
+  any number in one.edges {
+    other.edges.has(number)
+      or (number < network.edges.size
+        and any group in network.edges[number].groups { touches(network, other.edges, group) })
+  }
 }

@@ -33,3 +33,32 @@ test "edges that aren't a route are refused" {
   expect measure_route(network, "a", "b", [0, 1, 2, 0]) is none  // It goes in a circle.
   expect measure_route(network, "a", "b", [4]) is none
 }
+
+fn pair_of(network: Network, to: Str, one: [Size], other: [Size]) -> Pair {
+  measure_pair(
+    network,
+    measure_route(network, "a", to, one) else panic("it's a route"),
+    measure_route(network, "a", to, other) else panic("it's a route"),
+  )
+}
+
+test "a pair lists what it shares, and the less exposed route is the main one" {
+  pair = pair_of(triangle(), "d", [0, 1, 3], [2, 3])
+  expect pair.main.edges == [2, 3] and pair.backup.edges == [0, 1, 3]
+  expect pair.shared_edges == [3] and pair.shared_groups == ["bridge", "rumor"]
+  expect pair.shared_risk == 3 and not pair.is_independent()
+}
+
+test "an untagged edge or a weightless group is enough to spoil independence" {
+  var network = triangle()
+  expect pair_of(network, "c", [0, 1], [2]).is_independent()
+
+  spur = network.add_edge("c", "e")
+  by_spur = pair_of(network, "e", [0, 1, spur], [2, spur])
+  expect by_spur.shared_risk == 0 and not by_spur.is_independent()
+
+  network.tag_edge(0, "rumor")
+  network.tag_edge(2, "rumor")
+  by_rumor = pair_of(network, "c", [0, 1], [2])
+  expect by_rumor.shared_risk == 0 and not by_rumor.is_independent()
+}
