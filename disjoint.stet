@@ -1,0 +1,45 @@
+// Two paths that share as few edges as possible, whatever their groups. Choosing one path and then
+// the other can miss them, since the first may cut off every second one.
+
+import graph
+import ./layouts { Layout }
+import ./reach
+
+// Returns none if there are fewer than two different paths.
+pub fn paths(layout: Layout) -> (List<Size>, List<Size>)? {
+  any_path = try reach.shortest_path(layout, [])
+  bridges = reach.unavoidable(layout, [], any_path.map(arc => layout.edge_cause(arc)))
+  if bridges.size == any_path.size { return none }
+
+  // By Menger's theorem, two units can flow if only the bridges carry both.
+  var room = List.filled(layout.heads.size, u32(0))
+  for node in 0..layout.node_count {
+    for arc in layout.arcs_from.row(node) { room[arc] = 1 }
+  }
+
+  for bridge in bridges {
+    for arc in layout.arcs_of_cause.row(bridge) { room[arc] = 2 }
+  }
+
+  // Every arc costs something, so the cheapest flow has no cycle, and never uses an edge both ways.
+  ends = List<(Int, Int)>.filled_by(room.size, arc => (layout.tail(arc), layout.heads[arc]))
+  arcs = graph.Network.from_edges(layout.node_count, ends) else panic("under 2^29 edges")
+  costs = List.filled(room.size, u32(1))
+  var flows = arcs.min_cost_flow(layout.start, layout.goal, room, costs, 2).edge_flows
+  one = take_path(layout, edit flows)
+  (one, take_path(layout, edit flows))
+}
+
+fn take_path(layout: Layout, edit flows: [u32]) -> List<Size> {
+  var path = List<Size>(), node = layout.start
+  while node != layout.goal {
+    arc: Size = layout.arcs_from.row(node).first_where(out => flows[out] > 0)
+      else panic("what flows into a node flows out")
+
+    flows[arc] -= 1
+    path.push(arc)
+    node = layout.heads[arc]
+  }
+
+  path
+}
