@@ -1,12 +1,14 @@
 // The unexplored part of a branch-and-bound search. A branch is a list of decisions about causes.
 
+import ./layouts { Cost }
+
 // Branches share the decisions that they have in common, so each takes constant space.
 pub type Branches<Decision: Plain> { steps: List<Step<Decision>> = [], open: Heap<Branch> = Heap() }
 
 type Step<Decision: Plain> { decision: Decision, previous: Size? }
 
 // No answer in a branch costs less than its bound. The root has no last step.
-pub type Branch { pub bound: i128 = 0, last_step: Size? = none }
+pub type Branch { pub bound: Cost = 0, last_step: Size? = none }
 
 pub fn root() -> Branch { Branch {} }
 
@@ -22,7 +24,7 @@ pub fn Branches.add(edit self, branch: Branch) { @open.push(branch, is_more_prom
 
 // Removes the most promising branch. Returns none if no branch could cost less than the best
 // answer.
-pub fn Branches.next(edit self, best_cost: i128) -> Branch? {
+pub fn Branches.next(edit self, best_cost: Cost) -> Branch? {
   branch = try @open.pop(is_more_promising)
   if branch.bound < best_cost { branch } else { none }
 }

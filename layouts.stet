@@ -7,6 +7,9 @@
 import ./networks { Network, Problem }
 import ./rows { Rows }
 
+// This is wider than a weight, so that a search can put a tie-breaker below one.
+pub type Cost = i128
+
 pub data Layout {
   start: Size,
   goal: Size,
@@ -14,7 +17,7 @@ pub data Layout {
   edge_count: Size,
   group_count: Size,
   // For each cause. An edge weighs nothing.
-  weights: List<Int>,
+  weights: List<Cost>,
   // The node that each arc leads to.
   heads: List<Size>,
   // For each node. The back arc of a one-way edge is in no row.
@@ -60,7 +63,8 @@ pub fn Layout.new(network: Network, from: Str, to: Str) -> Layout fails Problem 
     node_count: network.nodes.size,
     edge_count: network.edges.size,
     group_count,
-    weights: network.weights.values() + List.filled(network.edges.size, 0),
+    weights: network.weights.map((_, weight) => Cost(weight))
+      + List.filled(network.edges.size, Cost(0)),
     arcs_from: Rows(network.nodes.size, node_arcs),
     arcs_into: Rows(network.nodes.size, node_arcs.map(((_, arc)) => (heads[arc], arc))),
     heads,
@@ -84,7 +88,9 @@ pub fn Layout.causes_on(self, path: [Size]) -> List<Size> {
   causes.into_list()
 }
 
-pub fn Layout.exposure(self, path: [Size]) -> Int { @causes_on(path).sum(cause => @weights[cause]) }
+pub fn Layout.exposure(self, path: [Size]) -> Cost {
+  @causes_on(path).sum(cause => @weights[cause])
+}
 
 // Returns the path to the goal, given the arc that each node on it was reached by.
 pub fn Layout.path_by(self, reached_by: [Size]) -> List<Size> {

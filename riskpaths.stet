@@ -5,6 +5,7 @@ pub module
 
 import ./layouts { Layout, edge_of }
 import ./networks
+import ./pair_search
 import ./reach
 import ./route_search
 import ./routes
@@ -36,10 +37,40 @@ pub fn least_exposed_route(network: Network, from: Str, to: Str, budget: Size) -
     explored > budget
   }) else return :impossible
 
-  route = routes.measure_route(network, from, to, found.path.map(edge_of))
-    else panic("the search returns a route")
-
+  route = route_along(network, from, to, found.path)
   if found.is_proven { :proven(route) } else { :unproven(route) }
+}
+
+// Finds two different routes whose shared groups have the least total weight. Among those, it finds
+// the pair that shares the fewest edges and groups, so a proven pair is independent if any pair is.
+// It's impossible if there are fewer than two routes.
+pub fn least_shared_pair(network: Network, from: Str, to: Str, budget: Size) -> Answer<Pair>
+    fails Problem {
+  claim succeeds == (network.nodes.has(from) and network.nodes.has(to))
+  claim if succeeds and result is :proven(pair) | :unproven(pair) {
+    routes.is_real(network, pair.main, from, to)
+      and routes.is_real(network, pair.backup, from, to)
+      and routes.has_true_exposure(network, pair.main)
+      and routes.has_true_exposure(network, pair.backup)
+      and routes.has_true_overlap(network, pair)
+      and pair.main.exposure <= pair.backup.exposure
+      and pair.is_independent() == not routes.can_fail_together(network, pair.main, pair.backup)
+  }
+
+  var explored = 0
+  found = pair_search.search(Layout(network, from, to), () => {
+    explored += 1
+    explored > budget
+  }) else return :impossible
+
+  one = route_along(network, from, to, found.paths[0])
+  other = route_along(network, from, to, found.paths[1])
+  pair = routes.measure_pair(network, one, other)
+  if found.is_proven { :proven(pair) } else { :unproven(pair) }
+}
+
+fn route_along(network: Network, from: Str, to: Str, path: [Size]) -> Route {
+  routes.measure_route(network, from, to, path.map(edge_of)) else panic("a search returns routes")
 }
 
 // Lists each group and each edge whose failure alone would leave no route. The groups come first,

@@ -5,7 +5,7 @@
 // groups.
 
 import ./branches { Branch, Branches }
-import ./layouts { Layout }
+import ./layouts { Cost, Layout }
 import ./reach
 import ./sweeps { Estimate }
 
@@ -25,10 +25,10 @@ pub fn search(layout: Layout, should_stop: fn() -> Bool) -> Found? {
 }
 
 type Decision = pay(Size) | avoid(Size)
-type Search { best: List<Size>, best_cost: Int, branches: Branches<Decision> = Branches() }
+type Search { best: List<Size>, best_cost: Cost, branches: Branches<Decision> = Branches() }
 
 fn Search.explore(edit self, layout: Layout, branch: Branch) {
-  var costs = copy layout.weights, avoided = List<Size>(), paid = 0
+  var costs = copy layout.weights, avoided = List<Size>(), paid: Cost = 0
   for decision in @branches.decisions(branch) {
     match decision {
       :pay(group) => paid += replace(edit costs[group], 0)

@@ -7,17 +7,17 @@
 // than the time that it takes to reach the goal. If no two edges share a cause, this is Dijkstra's
 // algorithm, and the bound is exact.
 
-import ./layouts { Layout }
+import ./layouts { Cost, Layout }
 
 pub data Estimate {
   path: List<Size>,
-  bound: Int,
+  bound: Cost,
   // For each cause, what was left to pay. A path costs at least the bound plus this for its causes.
-  unpaid: List<Int>,
+  unpaid: List<Cost>,
 }
 
 // Returns none if no path avoids those causes. There's a cost for each cause, and none is negative.
-pub fn sweep(layout: Layout, take costs: List<Int>, avoided: [Size]) -> Estimate? {
+pub fn sweep(layout: Layout, take costs: List<Cost>, avoided: [Size]) -> Estimate? {
   var state = Sweep {
     unpaid: costs,
     accounts: List.filled(layout.cause_count(), Account {}),
@@ -48,15 +48,15 @@ pub fn sweep(layout: Layout, take costs: List<Int>, avoided: [Size]) -> Estimate
 
 // While any arc waits on a cause, `due` says when it will be paid off, and its `unpaid` is stale.
 // `last_waiter` begins a linked list of the arcs that have waited on it.
-type Account { waiter_count: Size = 0, due: Int = 0, last_waiter: Size? = none }
+type Account { waiter_count: Size = 0, due: Cost = 0, last_waiter: Size? = none }
 type Wait { cause: Size? = none, earlier_waiter: Size? = none, is_closed: Bool = false }
-type Payoff { time: Int, cause: Size }
+type Payoff { time: Cost, cause: Size }
 
 fn is_sooner(a: Payoff, b: Payoff) -> Bool { a.time < b.time }
 
 type Sweep {
-  now: Int = 0,
-  unpaid: List<Int>,
+  now: Cost = 0,
+  unpaid: List<Cost>,
   accounts: List<Account>,
   arcs: List<Wait>,
   is_reached: List<Bool>,
@@ -96,7 +96,7 @@ fn Sweep.try_arc(edit self, layout: Layout, arc: Size) {
 // Any unpaid cause would do. One that's being paid for already uses up no other cause's cost, which
 // leaves more for the bound.
 fn Sweep.cause_to_wait_on(self, layout: Layout, arc: Size) -> Size? {
-  var dearest: Size? = none, dearest_cost = 0
+  var dearest: Size? = none, dearest_cost: Cost = 0
   for cause in layout.causes_of_arc(arc) {
     if @unpaid[cause] == 0 { continue }
     if @accounts[cause].waiter_count > 0 { return cause }

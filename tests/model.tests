@@ -35,6 +35,28 @@ pub fn exposure(network: Network, route: [Size]) -> Int {
   total
 }
 
+// The weight of the groups that both routes touch, and how many groups and edges they share.
+pub fn overlap(network: Network, one: [Size], other: [Size]) -> (Int, Int) {
+  var risk = 0, count = one.count(edge => other.has(edge))
+  for group, weight in network.weights {
+    if touches(network, one, group) and touches(network, other, group) {
+      risk += weight
+      count += 1
+    }
+  }
+
+  (risk, count)
+}
+
+pub fn least_overlap(network: Network, routes: [List<Size>]) -> (Int, Int)? {
+  var overlaps = List<(Int, Int)>()
+  for i, one in routes {
+    for other in routes[..i] { overlaps.push(overlap(network, one, other)) }
+  }
+
+  overlaps.min()
+}
+
 pub fn single_causes(network: Network, from: Str, to: Str) -> List<Cause>? {
   routes = all_routes(network, from, to)
   if routes.is_empty() { return none }

@@ -1,0 +1,115 @@
+// Branch and bound for the two paths that share the least.
+//
+// The two paths are sides 0 and 1. A branch has paid for some causes, which both sides may use, and
+// has barred each side from some others. It proposes a pair. If they share a cause that isn't paid
+// for, then in any pair one side avoids it, or the other does, or it's paid for. Those are the
+// three new branches.
+
+import bitset { BitSet }
+import ./branches { Branch, Branches }
+import ./disjoint
+import ./layouts { Cost, Layout }
+import ./reach
+import ./sweeps
+
+pub type Paths = [List<Size>; 2]
+pub data Found { paths: Paths, is_proven: Bool }
+
+// Returns none if there are fewer than two different paths. should_stop is asked before each branch
+// after the root.
+pub fn search(layout: Layout, should_stop: fn() -> Bool) -> Found? {
+  (one, other) = try disjoint.paths(layout)
+  first: Paths = [one, other]
+  var state = Search { best_cost: shared_cost(layout, first), best: first }
+  state.explore(layout, branches.root())
+  while state.branches.next(state.best_cost) is some(branch) {
+    if should_stop() { return Found { paths: take state.best, is_proven: false } }
+    state.explore(layout, branch)
+  }
+
+  Found { paths: take state.best, is_proven: true }
+}
+
+// What it costs to share a cause. Weight comes first, and the number of causes breaks a tie. So
+// only an independent pair costs nothing, and a path paired with itself is never the best.
+fn price(layout: Layout, cause: Size) -> Cost {
+  layout.weights[cause] * (layout.cause_count() + 1) + 1
+}
+
+fn shared_causes(layout: Layout, paths: Paths) -> List<Size> {
+  on_other = BitSet.of(layout.causes_on(paths[1]))
+  layout.causes_on(paths[0]).filter(cause => on_other.has(cause))
+}
+
+fn shared_cost(layout: Layout, paths: Paths) -> Cost {
+  shared_causes(layout, paths).sum(cause => price(layout, cause))
+}
+
+type Side = Int where 0 <= it <= 1
+type Decision = pay(Size) | avoid(Side, Size)
+
+// What a branch's decisions add up to.
+type Terms { paid: BitSet = BitSet(), cost: Cost = 0, avoided: [List<Size>; 2] = [[], []] }
+
+fn Terms.apply(edit self, layout: Layout, decision: Decision) {
+  match decision {
+    :pay(cause) => if @paid.add(cause) { @cost += price(layout, cause) }
+    :avoid(side, cause) => @avoided[side].push(cause)
+  }
+}
+
+// Returns a path for one side that shares little with the other side's path.
+fn Terms.path_beside(self, layout: Layout, side: Side, other: [Size]) -> List<Size>? {
+  var costs = List.filled(layout.cause_count(), Cost(0))
+  for cause in layout.causes_on(other) {
+    if not @paid.has(cause) { costs[cause] = price(layout, cause) }
+  }
+
+  estimate = try sweeps.sweep(layout, costs, @avoided[side])
+  estimate.path
+}
+
+type Search { best: Paths, best_cost: Cost, branches: Branches<Decision> = Branches() }
+
+fn Search.explore(edit self, layout: Layout, take branch: Branch) {
+  var terms = Terms {}
+  for decision in @branches.decisions(branch) { terms.apply(layout, decision) }
+  draft = reach.shortest_path(layout, terms.avoided[0]) else return
+  other = terms.path_beside(layout, 1, draft) else return
+  one = terms.path_beside(layout, 0, other) else panic("the draft is such a path")
+  paths: Paths = [one, other]
+  @offer(layout, paths)
+
+  // A cause that neither side can avoid has to be paid for.
+  conflicts = shared_causes(layout, paths).filter(cause => not terms.paid.has(cause))
+  needed = reach.unavoidable(layout, terms.avoided[0], conflicts)
+  for cause in reach.unavoidable(layout, terms.avoided[1], needed) {
+    terms.apply(layout, :pay(cause))
+    branch = @branches.narrow(branch, :pay(cause))
+  }
+
+  branch.bound = terms.cost
+  if branch.bound >= @best_cost { return }
+  cause = conflicts.filter(each => not terms.paid.has(each)).max_by(each => price(layout, each))
+    else panic("a pair that costs more than what's paid has a conflict")
+
+  @branches.add(@branches.narrow(branch, :avoid(0, cause)))
+
+  // While the sides are alike, the other side's branch would be a mirror image.
+  if terms.avoided[0] != terms.avoided[1] {
+    @branches.add(@branches.narrow(branch, :avoid(1, cause)))
+  }
+
+  branch.bound += price(layout, cause)
+  @branches.add(@branches.narrow(branch, :pay(cause)))
+}
+
+fn Search.offer(edit self, layout: Layout, take paths: Paths) {
+  // A path isn't its own backup, and it shares less with any other path than with itself.
+  if paths[0] == paths[1] {
+    paths[1] = if @best[0] == paths[0] { @best[1] } else { @best[0] }
+  }
+
+  cost = shared_cost(layout, paths)
+  if cost < @best_cost { (@best, @best_cost) = (paths, cost) }
+}

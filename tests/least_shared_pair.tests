@@ -1,0 +1,91 @@
+import riskpaths { Network, Pair, least_shared_pair }
+import ./model
+
+fn proven_pair(network: Network, from: Str, to: Str) -> Pair {
+  :proven(pair) = least_shared_pair(network, from, to, 100) else panic("it's a small network")
+  pair
+}
+
+test "the least exposed route is passed over if it has no independent backup" {
+  var network = Network()
+  for (group, weight) in [("east", 1), ("west", 1), ("hill", 7), ("sea", 9)] {
+    network.add_group(group, weight)
+  }
+
+  network.add_edge("a", "b", ["east", "west"])
+  network.add_edge("a", "b", ["sea", "west"])
+  network.add_edge("a", "b", ["hill", "east"])
+  pair = proven_pair(network, "a", "b")
+  expect pair.main.edges == [2] and pair.backup.edges == [1] and pair.is_independent()
+}
+
+test "where every pair shares something, it's the lightest thing" {
+  var network = Network()
+  for (group, weight) in [("p", 5), ("q", 2), ("r", 3)] { network.add_group(group, weight) }
+  for groups in [["p", "q"], ["q", "r"], ["r", "p"]] { network.add_edge("a", "b", groups) }
+  pair = proven_pair(network, "a", "b")
+  expect pair.shared_groups == ["q"] and pair.shared_risk == 2 and not pair.is_independent()
+}
+
+test "a weightless group isn't shared if it needn't be" {
+  var network = Network()
+  network.add_group("rumor", 0)
+  network.add_group("sea", 100)
+  for group in ["rumor", "rumor", "sea"] { network.add_edge("a", "b", [group]) }
+  expect proven_pair(network, "a", "b").is_independent()
+}
+
+test "an untagged edge is shared before a group that has weight" {
+  var network = Network()
+  network.add_group("trench", 1)
+  for link in ["sa", "ab", "bt"] { network.add_edge(link[..1], link[1..]) }
+  for link in ["sb", "at"] { network.add_edge(link[..1], link[1..], ["trench"]) }
+
+  // The only routes with no edge in common are s-a-t and s-b-t, and both use the trench.
+  pair = proven_pair(network, "s", "t")
+  expect pair.shared_risk == 0 and pair.shared_edges.size == 1 and not pair.is_independent()
+}
+
+test "a route isn't its own backup" {
+  var network = Network()
+  network.add_edge("a", "b")
+  network.add_edge("b", "b")
+  network.add_node("island")
+  expect least_shared_pair(network, "a", each("a", "b", "island"), 0) is :impossible
+  expect least_shared_pair(network, "a", "x", 0) fails :unknown_node("x")
+}
+
+test "more budget never gives a worse pair, and a proven one is the best of all" {
+  var unproven_count = 0, improved_count = 0
+  for seed in 0..3000 {
+    network = model.small_network(seed)
+    routes = model.all_routes(network, "0", "end")
+    least = model.least_overlap(network, routes)
+    var previous: (Int, Int)? = none
+    for budget in [0, 1, 2, 5, 10_000] {
+      answer = least_shared_pair(network, "0", "end", budget)
+      expect (answer is :impossible) == (routes.size < 2)
+      :proven(pair) | :unproven(pair) = answer else continue
+      expect routes.has(pair.main.edges) and routes.has(pair.backup.edges)
+      expect pair.main.edges != pair.backup.edges
+      overlap = model.overlap(network, pair.main.edges, pair.backup.edges)
+      expect pair.shared_risk == overlap.0 and pair.is_independent() == (overlap.1 == 0)
+      if answer is :proven(_) {
+        expect (seed, some(overlap)) == (seed, least)
+      } else {
+        expect budget < 10_000
+        unproven_count += 1
+      }
+
+      if previous is some(before) {
+        expect overlap <= before
+        if overlap < before { improved_count += 1 }
+      }
+
+      previous = overlap
+    }
+  }
+
+  // The networks have to be hard enough to need the branching.
+  expect unproven_count >= 300 and improved_count >= 30
+}
