@@ -23,20 +23,34 @@ pub type Cause = group(Text) | edge(Size)
 pub type Answer<T: Owned> = proven(T) | unproven(T) | impossible
 
 // Finds the route whose groups have the least total weight. After a first answer, the search
-// explores at most `budget` branches, each of which takes about as long as a shortest-path search.
+// explores at most `budget` branches, each of which takes a few passes over the network.
 pub fn least_exposed_route(network: Network, from: Str, to: Str, budget: Size) -> Answer<Route>
     fails Problem {
   claim succeeds == (network.nodes.has(from) and network.nodes.has(to))
   claim if succeeds and result is :proven(route) | :unproven(route) {
-    routes.is_real(network, route, from, to) and routes.has_true_exposure(network, route)
+    routes.is_true_route(network, route, from, to)
   }
 
   var explored = 0
-  found = route_search.search(Layout(network, from, to), () => {
+  least_exposed_route_until(network, from, to, () => {
     explored += 1
     explored > budget
-  }) else return :impossible
+  })
+}
 
+// The same, with a budget of your own, such as a deadline. should_stop is asked before each branch.
+pub fn least_exposed_route_until(
+  network: Network,
+  from: Str,
+  to: Str,
+  should_stop: fn() -> Bool,
+) -> Answer<Route> fails Problem {
+  claim succeeds == (network.nodes.has(from) and network.nodes.has(to))
+  claim if succeeds and result is :proven(route) | :unproven(route) {
+    routes.is_true_route(network, route, from, to)
+  }
+
+  found = route_search.search(Layout(network, from, to), should_stop) else return :impossible
   route = route_along(network, from, to, found.path)
   if found.is_proven { :proven(route) } else { :unproven(route) }
 }
@@ -48,21 +62,29 @@ pub fn least_shared_pair(network: Network, from: Str, to: Str, budget: Size) -> 
     fails Problem {
   claim succeeds == (network.nodes.has(from) and network.nodes.has(to))
   claim if succeeds and result is :proven(pair) | :unproven(pair) {
-    routes.is_real(network, pair.main, from, to)
-      and routes.is_real(network, pair.backup, from, to)
-      and routes.has_true_exposure(network, pair.main)
-      and routes.has_true_exposure(network, pair.backup)
-      and routes.has_true_overlap(network, pair)
-      and pair.main.exposure <= pair.backup.exposure
-      and pair.is_independent() == not routes.can_fail_together(network, pair.main, pair.backup)
+    routes.is_true_pair(network, pair, from, to)
   }
 
   var explored = 0
-  found = pair_search.search(Layout(network, from, to), () => {
+  least_shared_pair_until(network, from, to, () => {
     explored += 1
     explored > budget
-  }) else return :impossible
+  })
+}
 
+// The same, with a budget of your own, such as a deadline. should_stop is asked before each branch.
+pub fn least_shared_pair_until(
+  network: Network,
+  from: Str,
+  to: Str,
+  should_stop: fn() -> Bool,
+) -> Answer<Pair> fails Problem {
+  claim succeeds == (network.nodes.has(from) and network.nodes.has(to))
+  claim if succeeds and result is :proven(pair) | :unproven(pair) {
+    routes.is_true_pair(network, pair, from, to)
+  }
+
+  found = pair_search.search(Layout(network, from, to), should_stop) else return :impossible
   one = route_along(network, from, to, found.paths[0])
   other = route_along(network, from, to, found.paths[1])
   pair = routes.measure_pair(network, one, other)

@@ -94,7 +94,19 @@ fn weigh(network: Network, chosen: Set<Text>) -> (List<Text>, Int) {
 
 // The claims are written in terms of these definitions.
 
-pub spec fn is_real(network: Network, route: Route, from: Str, to: Str) -> Bool {
+pub spec fn is_true_route(network: Network, route: Route, from: Str, to: Str) -> Bool {
+  is_real(network, route, from, to) and has_true_exposure(network, route)
+}
+
+pub spec fn is_true_pair(network: Network, pair: Pair, from: Str, to: Str) -> Bool {
+  is_true_route(network, pair.main, from, to)
+    and is_true_route(network, pair.backup, from, to)
+    and pair.main.exposure <= pair.backup.exposure
+    and has_true_overlap(network, pair)
+    and pair.is_independent() == not can_fail_together(network, pair.main, pair.backup)
+}
+
+spec fn is_real(network: Network, route: Route, from: Str, to: Str) -> Bool {
   is_path(network, route.nodes, route.edges)
     and route.nodes[0] == from
     and route.nodes[route.edges.size] == to
@@ -122,13 +134,13 @@ spec fn touches(network: Network, edges: [Size], group: Text) -> Bool {
 }
 
 // This goes through the network's groups and not the route's edges, so none can count twice.
-pub spec fn has_true_exposure(network: Network, route: Route) -> Bool {
+spec fn has_true_exposure(network: Network, route: Route) -> Bool {
   touched = network.weights.entry_list().filter(group => touches(network, route.edges, group.key))
   route.groups == touched.map(group => group.key)
     and route.exposure == touched.sum(group => group.value)
 }
 
-pub spec fn has_true_overlap(network: Network, pair: Pair) -> Bool {
+spec fn has_true_overlap(network: Network, pair: Pair) -> Bool {
   shared = network.weights.entry_list().filter(group => {
     touches(network, pair.main.edges, group.key) and touches(network, pair.backup.edges, group.key)
   })
@@ -140,7 +152,7 @@ pub spec fn has_true_overlap(network: Network, pair: Pair) -> Bool {
 
 // The harm that a backup is for: one failure takes down an edge of each route. This looks only at
 // the edges, and not at any weight or at what a Route says about its groups.
-pub spec fn can_fail_together(network: Network, one: Route, other: Route) -> Bool {
+spec fn can_fail_together(network: Network, one: Route, other: Route) -> Bool {
   any number in one.edges {
     other.edges.has(number)
       or (number < network.edges.size

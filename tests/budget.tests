@@ -1,0 +1,36 @@
+import riskpaths
+import ./model
+
+test "a budget of n allows n branches, and the search never goes on after it's told to stop" {
+  for seed in 0..300 {
+    network = model.small_network(seed)
+    for budget in 0..4 {
+      var asked = 0
+      route = riskpaths.least_exposed_route_until(network, "0", "end", () => {
+        asked += 1
+        asked > budget
+      })
+
+      expect route == riskpaths.least_exposed_route(network, "0", "end", budget)
+      expect asked <= budget + 1 and (route is :unproven(_)) == (asked > budget)
+
+      asked = 0
+      pair = riskpaths.least_shared_pair_until(network, "0", "end", () => {
+        asked += 1
+        asked > budget
+      })
+
+      expect pair == riskpaths.least_shared_pair(network, "0", "end", budget)
+      expect asked <= budget + 1 and (pair is :unproven(_)) == (asked > budget)
+    }
+  }
+}
+
+test "a deadline that has passed still gives an answer" {
+  var network = riskpaths.Network()
+  for group in ["p", "q", "r"] { network.add_group(group, 1) }
+  for groups in [["p", "q"], ["q", "r"], ["r", "p"]] { network.add_edge("a", "b", groups) }
+  deadline = Clock.monotonic()
+  late = riskpaths.least_shared_pair_until(network, "a", "b", () => Clock.monotonic() >= deadline)
+  expect late is :unproven(pair) and pair.shared_risk == 1
+}
