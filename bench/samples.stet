@@ -1,0 +1,109 @@
+// Large networks of several kinds. Each has the nodes "from" and "to".
+
+import random
+import riskpaths { Network }
+
+// A square grid with its endpoints near opposite corners. Each edge has a light group of its own.
+// Each hazard is a disc, and is a group of the edges that begin inside it.
+pub fn hazard_map(side: Size, hazard_count: Size, radius: Size, seed: Int) -> Network {
+  var rng = random.new(seed), network = Network()
+  var hazards_at = List.filled(side * side, List<Text>())
+  for hazard in 0..hazard_count {
+    network.add_group("hazard {hazard}", 10 + rng.below(90))
+    (x0, y0, reach) = (rng.below(side), rng.below(side), 1 + rng.below(radius))
+    for y in max(y0 - reach, 0)..min(y0 + reach + 1, side) {
+      for x in max(x0 - reach, 0)..min(x0 + reach + 1, side) {
+        is_inside = (x - x0).pow(2) + (y - y0).pow(2) <= reach.pow(2)
+        if is_inside { hazards_at[y * side + x].push("hazard {hazard}") }
+      }
+    }
+  }
+
+  names = node_names(side * side, (side / 10) * (side + 1), (side - 1 - side / 10) * (side + 1))
+  for (node, next) in grid_links(side) {
+    own = "wear {node}-{next}"
+    network.add_group(own, 1 + rng.below(3))
+    edge = network.add_edge(names[node], names[next], [own])
+    for hazard in hazards_at[node] { network.tag_edge(edge, hazard) }
+  }
+
+  network
+}
+
+// A square grid whose groups pay no heed to where an edge is.
+pub fn scattered_grid(side: Size, group_count: Size, seed: Int) -> Network {
+  names = node_names(side * side, side + 1, (side - 2) * (side + 1))
+  tagged_at_random(names, grid_links(side), group_count, 1, seed)
+}
+
+// A ring with as many chords again, which is like a carrier's network with its ducts.
+pub fn mesh(node_count: Size, span: Size, group_count: Size, seed: Int) -> Network {
+  var rng = random.new(seed), links = List<(Int, Int)>()
+  for node in 0..node_count {
+    links.push((node, (node + 1) % node_count))
+    links.push((node, (node + 2 + rng.below(span)) % node_count))
+  }
+
+  tagged_at_random(node_names(node_count, 0, node_count / 2), links, group_count, 2, seed)
+}
+
+// Two rails joined by rungs, with no groups. Most routes across it block every backup.
+pub fn ladder(length: Size) -> Network {
+  var network = Network()
+  names = node_names(2 * length, 0, 2 * length - 1)
+  for node in 0..2 * length {
+    if node % 2 == 0 { network.add_edge(names[node], names[node + 1]) }
+    if node + 2 < names.size { network.add_edge(names[node], names[node + 2]) }
+  }
+
+  network
+}
+
+// One long route, on which every edge and group is a single cause.
+pub fn chain(length: Size) -> Network {
+  var network = Network()
+  names = node_names(length + 1, 0, length)
+  for node in 0..length {
+    if node % 10 == 0 { network.add_group("duct {node / 10}", 1) }
+    network.add_edge(names[node], names[node + 1], ["duct {node / 10}"])
+  }
+
+  network
+}
+
+fn node_names(count: Size, from: Int, to: Int) -> List<Text> {
+  List.filled_by(count, node => if node == from {
+    "from"
+  } else if node == to {
+    "to"
+  } else {
+    "{node}"
+  })
+}
+
+fn grid_links(side: Size) -> List<(Int, Int)> {
+  var links = List<(Int, Int)>()
+  for node in 0..side * side {
+    if node % side + 1 < side { links.push((node, node + 1)) }
+    if node + side < side * side { links.push((node, node + side)) }
+  }
+
+  links
+}
+
+fn tagged_at_random(
+  names: [Text],
+  links: [(Int, Int)],
+  group_count: Size,
+  tags: Size,
+  seed: Int,
+) -> Network {
+  var rng = random.stream(seed, 1), network = Network()
+  for group in 0..group_count { network.add_group("{group}", 1 + rng.below(100)) }
+  for (from, to) in links {
+    edge = network.add_edge(names[from], names[to])
+    for _ in 0..tags { network.tag_edge(edge, "{rng.below(group_count)}") }
+  }
+
+  network
+}
