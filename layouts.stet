@@ -81,6 +81,16 @@ pub fn Layout.cause_count(self) -> Size { @group_count + @edge_count }
 pub fn Layout.edge_cause(self, arc: Size) -> Size { @group_count + edge_of(arc) }
 pub fn Layout.causes_of_arc(self, arc: Size) -> [Size] { @causes_of_edge.row(edge_of(arc)) }
 
+// Says for each arc whether it fails with any of these causes.
+pub fn Layout.closed_arcs(self, causes: [Size]) -> List<Bool> {
+  var is_closed = List.filled(@heads.size, false)
+  for cause in causes {
+    for arc in @arcs_of_cause.row(cause) { is_closed[arc] = true }
+  }
+
+  is_closed
+}
+
 // Returns each cause on a path once, in the order that the path meets them.
 pub fn Layout.causes_on(self, path: [Size]) -> List<Size> {
   var causes = Set<Size>()

@@ -5,9 +5,10 @@
 // groups.
 
 import ./branches { Branch, Branches }
+import ./guesses
 import ./layouts { Cost, Layout }
 import ./reach
-import ./sweeps { Estimate }
+import ./sweeps
 
 pub data Found { path: List<Size>, is_proven: Bool }
 
@@ -25,7 +26,16 @@ pub fn search(layout: Layout, should_stop: fn() -> Bool) -> Found? {
 }
 
 type Decision = pay(Size) | avoid(Size)
-type Search { best: List<Size>, best_cost: Cost, branches: Branches<Decision> = Branches() }
+
+type Search {
+  best: List<Size>,
+  best_cost: Cost,
+  branches: Branches<Decision> = Branches(),
+  split_count: Size = 0,
+}
+
+// A guess takes longer than a sweep, and neighboring branches tend to get the same one.
+const splits_per_guess = 8
 
 fn Search.explore(edit self, layout: Layout, branch: Branch) {
   var costs = copy layout.weights, avoided = List<Size>(), paid: Cost = 0
@@ -42,9 +52,16 @@ fn Search.explore(edit self, layout: Layout, branch: Branch) {
   parent.bound = max(branch.bound, paid + estimate.bound)
   if parent.bound >= @best_cost { return }
 
-  group = layout.causes_on(estimate.path).max_by(cause => costs[cause])
+  if @split_count % splits_per_guess == 0 {
+    @offer(layout, guesses.guess_path(layout, costs, avoided) else panic("the sweep found a path"))
+  }
+
+  // Settling a heavy group that's on many edges does the most for the bound.
+  group = layout.causes_on(estimate.path)
+      .max_by(cause => costs[cause] * layout.arcs_of_cause.row(cause).size)
     else panic("a path that costs more than its bound has a cause")
 
+  @split_count += 1
   @branches.add(@branches.narrow(parent, :avoid(group)))
   @branches.add(@branches.narrow(parent, :pay(group)))
 }

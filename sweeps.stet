@@ -21,13 +21,10 @@ pub fn sweep(layout: Layout, take costs: List<Cost>, avoided: [Size]) -> Estimat
   var state = Sweep {
     unpaid: costs,
     accounts: List.filled(layout.cause_count(), Account {}),
-    arcs: List.filled(layout.heads.size, Wait {}),
+    waits: List.filled(layout.heads.size, Wait {}),
+    is_closed: layout.closed_arcs(avoided),
     is_reached: List.filled(layout.node_count, false),
     reached_by: List<Size>.filled(layout.node_count, 0),
-  }
-
-  for cause in avoided {
-    for arc in layout.arcs_of_cause.row(cause) { state.arcs[arc].is_closed = true }
   }
 
   state.reach(layout, layout.start)
@@ -49,7 +46,7 @@ pub fn sweep(layout: Layout, take costs: List<Cost>, avoided: [Size]) -> Estimat
 // While any arc waits on a cause, `due` says when it will be paid off, and its `unpaid` is stale.
 // `last_waiter` begins a linked list of the arcs that have waited on it.
 type Account { waiter_count: Size = 0, due: Cost = 0, last_waiter: Size? = none }
-type Wait { cause: Size? = none, earlier_waiter: Size? = none, is_closed: Bool = false }
+type Wait { cause: Size? = none, earlier_waiter: Size? = none }
 type Payoff { time: Cost, cause: Size }
 
 fn is_sooner(a: Payoff, b: Payoff) -> Bool { a.time < b.time }
@@ -58,7 +55,8 @@ type Sweep {
   now: Cost = 0,
   unpaid: List<Cost>,
   accounts: List<Account>,
-  arcs: List<Wait>,
+  waits: List<Wait>,
+  is_closed: List<Bool>,
   is_reached: List<Bool>,
   reached_by: List<Size>,
   // The arcs that leave a reached node, and aren't waiting.
@@ -70,15 +68,15 @@ type Sweep {
 fn Sweep.reach(edit self, layout: Layout, node: Size) {
   @is_reached[node] = true
   for arc in layout.arcs_into.row(node) {
-    cause = @arcs[arc].cause else continue
-    @arcs[arc].cause = none
+    cause = @waits[arc].cause else continue
+    @waits[arc].cause = none
     edit account = @accounts[cause]
     account.waiter_count -= 1
     if account.waiter_count == 0 { @unpaid[cause] = account.due - @now }
   }
 
   for arc in layout.arcs_from.row(node) {
-    if not @arcs[arc].is_closed and not @is_reached[layout.heads[arc]] { @ready.push_back(arc) }
+    if not @is_closed[arc] and not @is_reached[layout.heads[arc]] { @ready.push_back(arc) }
   }
 }
 
@@ -114,7 +112,7 @@ fn Sweep.wait(edit self, arc: Size, cause: Size) {
     @payoffs.push(Payoff { time: account.due, cause }, is_sooner)
   }
 
-  @arcs[arc] = Wait { cause, earlier_waiter: account.last_waiter }
+  @waits[arc] = Wait { cause, earlier_waiter: account.last_waiter }
   account.waiter_count += 1
   account.last_waiter = arc
 }
@@ -129,7 +127,7 @@ fn Sweep.pay_off(edit self, payoff: Payoff) {
   @unpaid[payoff.cause] = 0
   var waiter = replace(edit @accounts[payoff.cause], Account {}).last_waiter
   while waiter is some(arc) {
-    waiter = replace(edit @arcs[arc], Wait {}).earlier_waiter
+    waiter = replace(edit @waits[arc], Wait {}).earlier_waiter
     @ready.push_back(arc)
   }
 }

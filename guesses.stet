@@ -1,0 +1,55 @@
+// A quick guess at the least exposed path. It's usually much closer than a sweep's path, but it
+// gives no bound.
+
+import ./layouts { Cost, Layout }
+
+// How many arcs back a path remembers which causes it has paid for. Remembering them all would take
+// quadratic time on a long route. Forgetting one can only make the guess worse.
+const memory = 32
+
+type Visit { cost: Cost, node: Size }
+
+// Dijkstra's algorithm, in which an arc is only charged for the causes that the way to it hasn't
+// met. Returns none if no path avoids those causes.
+pub fn guess_path(layout: Layout, costs: [Cost], avoided: [Size]) -> List<Size>? {
+  is_closed = layout.closed_arcs(avoided)
+  var cheapest = List<Cost?>.filled(layout.node_count, none)
+  var reached_by = List<Size>.filled(layout.node_count, 0)
+
+  // For each cause, the last node that was visited with it already paid for.
+  var paid_at = List.filled(layout.cause_count(), -1)
+
+  // A step costs 1 and a weight costs more than all steps, so that a free detour isn't taken.
+  scale = Cost(layout.node_count)
+  var visits = Heap<Visit>()
+  cheapest[layout.start] = 0
+  visits.push(Visit { cost: 0, node: layout.start }, is_cheaper)
+  loop {
+    Visit { cost, node } = try visits.pop(is_cheaper)
+    if node == layout.goal { return layout.path_by(reached_by) }
+    if cheapest[node] != cost { continue }
+
+    var earlier = node
+    for _ in 0..memory {
+      if earlier == layout.start { break }
+      for cause in layout.causes_of_arc(reached_by[earlier]) { paid_at[cause] = node }
+      earlier = layout.tail(reached_by[earlier])
+    }
+
+    for arc in layout.arcs_from.row(node) {
+      if is_closed[arc] { continue }
+      var total = cost + 1
+      for cause in layout.causes_of_arc(arc) {
+        if paid_at[cause] != node { total += costs[cause] * scale }
+      }
+
+      next = layout.heads[arc]
+      if cheapest[next] is some(known) and known <= total { continue }
+      cheapest[next] = total
+      reached_by[next] = arc
+      visits.push(Visit { cost: total, node: next }, is_cheaper)
+    }
+  }
+}
+
+fn is_cheaper(a: Visit, b: Visit) -> Bool { a.cost < b.cost }
