@@ -48,14 +48,32 @@ fn shared_cost(layout: Layout, paths: Paths) -> Cost {
 type Side = Int where 0 <= it <= 1
 type Decision = pay(Size) | avoid(Side, Size)
 
-// What a branch's decisions add up to.
-type Terms { paid: BitSet = BitSet(), cost: Cost = 0, avoided: [List<Size>; 2] = [[], []] }
+// A branch, and what its decisions add up to.
+type Terms {
+  branch: Branch,
+  paid: BitSet = BitSet(),
+  cost: Cost = 0,
+  avoided: [List<Size>; 2] = [[], []],
+}
 
 fn Terms.apply(edit self, layout: Layout, decision: Decision) {
   match decision {
     :pay(cause) => if @paid.add(cause) { @cost += price(layout, cause) }
     :avoid(side, cause) => @avoided[side].push(cause)
   }
+}
+
+fn Terms.decide(edit self, layout: Layout, edit tree: Branches<Decision>, decision: Decision) {
+  @apply(layout, decision)
+  @branch = tree.narrow(@branch, decision)
+  @branch.bound = @cost
+}
+
+// Returns the causes that one side can't do without, apart from those that are settled already.
+fn Terms.needed_by(self, layout: Layout, side: Side, path: [Size]) -> BitSet {
+  barred = BitSet.of(@avoided[1 - side])
+  suspects = layout.causes_on(path).filter(cause => not @paid.has(cause) and not barred.has(cause))
+  BitSet.of(reach.unavoidable(layout, @avoided[side], suspects))
 }
 
 // Returns a path for one side that shares little with the other side's path.
@@ -71,8 +89,8 @@ fn Terms.path_beside(self, layout: Layout, side: Side, other: [Size]) -> List<Si
 
 type Search { best: Paths, best_cost: Cost, branches: Branches<Decision> = Branches() }
 
-fn Search.explore(edit self, layout: Layout, take branch: Branch) {
-  var terms = Terms {}
+fn Search.explore(edit self, layout: Layout, branch: Branch) {
+  var terms = Terms { branch }
   for decision in @branches.decisions(branch) { terms.apply(layout, decision) }
   draft = reach.shortest_path(layout, terms.avoided[0]) else return
   other = terms.path_beside(layout, 1, draft) else return
@@ -80,28 +98,50 @@ fn Search.explore(edit self, layout: Layout, take branch: Branch) {
   paths: Paths = [one, other]
   @offer(layout, paths)
 
-  // A cause that neither side can avoid has to be paid for.
-  conflicts = shared_causes(layout, paths).filter(cause => not terms.paid.has(cause))
-  needed = reach.unavoidable(layout, terms.avoided[0], conflicts)
-  for cause in reach.unavoidable(layout, terms.avoided[1], needed) {
-    terms.apply(layout, :pay(cause))
-    branch = @branches.narrow(branch, :pay(cause))
+  // A cause that both sides need has to be paid for.
+  needed = [terms.needed_by(layout, 0, paths[0]), terms.needed_by(layout, 1, paths[1])]
+  for cause in needed[0].iter() {
+    if needed[1].has(cause) { terms.decide(layout, edit @branches, :pay(cause)) }
   }
 
-  branch.bound = terms.cost
-  if branch.bound >= @best_cost { return }
-  cause = conflicts.filter(each => not terms.paid.has(each)).max_by(each => price(layout, each))
-    else panic("a pair that costs more than what's paid has a conflict")
+  if terms.cost >= @best_cost { return }
 
-  @branches.add(@branches.narrow(branch, :avoid(0, cause)))
-
-  // While the sides are alike, the other side's branch would be a mirror image.
-  if terms.avoided[0] != terms.avoided[1] {
-    @branches.add(@branches.narrow(branch, :avoid(1, cause)))
+  // If one side needs a cause that costs too much to share, then the other side has to avoid it.
+  conflicts = BitSet.of(shared_causes(layout, paths).filter(cause => not terms.paid.has(cause)))
+  var is_pair_ruled_out = false
+  for side in 0..2 {
+    for cause in needed[side].iter() {
+      if terms.paid.has(cause) or terms.cost + price(layout, cause) < @best_cost { continue }
+      terms.decide(layout, edit @branches, :avoid(1 - side, cause))
+      if conflicts.has(cause) { is_pair_ruled_out = true }
+    }
   }
 
-  branch.bound += price(layout, cause)
-  @branches.add(@branches.narrow(branch, :pay(cause)))
+  if is_pair_ruled_out {
+    @branches.add(terms.branch)
+  } else {
+    @split(layout, terms, conflicts.list(), needed)
+  }
+}
+
+fn Search.split(edit self, layout: Layout, terms: Terms, conflicts: [Size], needed: [BitSet; 2]) {
+  // A cause that one side needs makes only two branches. After that, a costly one settles the most.
+  cause: Size = conflicts.max_by(
+    each => (
+      needed[0].has(each) or needed[1].has(each),
+      price(layout, each) * layout.arcs_of_cause.row(each).size,
+    )
+  ) else panic("a pair that costs more than what's paid has a conflict")
+
+  for side in 0..2 {
+    is_mirror_image = side == 1 and terms.avoided[0] == terms.avoided[1]
+    if is_mirror_image or needed[side].has(cause) { continue }
+    @branches.add(@branches.narrow(terms.branch, :avoid(side, cause)))
+  }
+
+  var paying = @branches.narrow(terms.branch, :pay(cause))
+  paying.bound = terms.cost + price(layout, cause)
+  @branches.add(paying)
 }
 
 fn Search.offer(edit self, layout: Layout, take paths: Paths) {
