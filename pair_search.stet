@@ -8,6 +8,7 @@
 import bitset { BitSet }
 import ./branches { Branch, Branches }
 import ./disjoint
+import ./guesses
 import ./layouts { Cost, Layout }
 import ./reach
 import ./sweeps
@@ -19,7 +20,7 @@ pub data Found { paths: Paths, is_proven: Bool }
 // after the root.
 pub fn search(layout: Layout, should_stop: fn() -> Bool) -> Found? {
   (one, other) = try disjoint.paths(layout)
-  first: Paths = [one, other]
+  first = less_exposed(layout, [one, other])
   var state = Search { best_cost: shared_cost(layout, first), best: first }
   state.explore(layout, branches.root())
   while state.branches.next(state.best_cost) is some(branch) {
@@ -150,6 +151,38 @@ fn Search.offer(edit self, layout: Layout, take paths: Paths) {
     paths[1] = if @best[0] == paths[0] { @best[1] } else { @best[0] }
   }
 
-  cost = shared_cost(layout, paths)
-  if cost < @best_cost { (@best, @best_cost) = (paths, cost) }
+  if shared_cost(layout, paths) >= @best_cost { return }
+  @best = less_exposed(layout, paths)
+  @best_cost = shared_cost(layout, @best)
+}
+
+// The search only looks at what's shared, so its paths wander through any risk that the other one
+// misses. This tries for a less exposed pair that shares nothing new, and promises no more than
+// that.
+fn less_exposed(layout: Layout, paths: Paths) -> Paths {
+  shared = BitSet.of(shared_causes(layout, paths))
+  var best = copy paths
+  safest = guesses.guess_path(layout, layout.weights, []) else panic("there's a pair of paths")
+  for kept in [safest, paths[0], paths[1]] {
+    backup = reroute(layout, kept, shared) else continue
+    main = reroute(layout, backup, shared) else panic("the kept path is such a path")
+    for candidate in [[kept, backup], [main, backup]] {
+      is_better = exposures(layout, candidate) < exposures(layout, best)
+      if is_better and candidate[0] != candidate[1] { best = candidate }
+    }
+  }
+
+  best
+}
+
+// Guesses the least exposed path that has only the shared causes in common with the other.
+fn reroute(layout: Layout, other: [Size], shared: BitSet) -> List<Size>? {
+  avoided = layout.causes_on(other).filter(cause => not shared.has(cause))
+  guesses.guess_path(layout, layout.weights, avoided)
+}
+
+// The main route's exposure, and then the backup's.
+fn exposures(layout: Layout, paths: Paths) -> (Cost, Cost) {
+  (one, other) = (layout.exposure(paths[0]), layout.exposure(paths[1]))
+  (min(one, other), max(one, other))
 }

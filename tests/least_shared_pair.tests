@@ -46,6 +46,17 @@ test "an untagged edge is shared before a group that has weight" {
   expect pair.shared_risk == 0 and pair.shared_edges.size == 1 and not pair.is_independent()
 }
 
+test "a pair doesn't run needless risks just because they aren't shared" {
+  var network = Network()
+  for (group, weight) in [("volcano", 90), ("war", 80), ("rain", 2), ("wind", 1)] {
+    network.add_group(group, weight)
+    network.add_edge("a", "b", [group])
+  }
+
+  pair = proven_pair(network, "a", "b")
+  expect pair.main.groups == ["wind"] and pair.backup.groups == ["rain"]
+}
+
 test "a route isn't its own backup" {
   var network = Network()
   network.add_edge("a", "b")
