@@ -8,7 +8,7 @@ import ./reach
 // Returns none if there are fewer than two different paths.
 pub fn paths(layout: Layout) -> (List<Size>, List<Size>)? {
   any_path = try reach.shortest_path(layout, [])
-  bridges = reach.unavoidable(layout, [], any_path.map(arc => layout.edge_cause(arc)))
+  bridges = reach.unavoidable(layout, [], any_path, cause => cause >= layout.group_count)
   if bridges.size == any_path.size { return none }
 
   // By Menger's theorem, two units can flow if only the bridges carry both.

@@ -78,7 +78,6 @@ pub fn opposite(arc: Size) -> Size { arc ^ 1 }
 
 pub fn Layout.tail(self, arc: Size) -> Size { @heads[opposite(arc)] }
 pub fn Layout.cause_count(self) -> Size { @group_count + @edge_count }
-pub fn Layout.edge_cause(self, arc: Size) -> Size { @group_count + edge_of(arc) }
 pub fn Layout.causes_of_arc(self, arc: Size) -> [Size] { @causes_of_edge.row(edge_of(arc)) }
 
 // Says for each arc whether it fails with any of these causes.

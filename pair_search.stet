@@ -73,8 +73,14 @@ fn Terms.decide(edit self, layout: Layout, edit tree: Branches<Decision>, decisi
 // Returns the causes that one side can't do without, apart from those that are settled already.
 fn Terms.needed_by(self, layout: Layout, side: Side, path: [Size]) -> BitSet {
   barred = BitSet.of(@avoided[1 - side])
-  suspects = layout.causes_on(path).filter(cause => not @paid.has(cause) and not barred.has(cause))
-  BitSet.of(reach.unavoidable(layout, @avoided[side], suspects))
+  BitSet.of(
+    reach.unavoidable(
+      layout,
+      @avoided[side],
+      path,
+      cause => not (@paid.has(cause) or barred.has(cause)),
+    )
+  )
 }
 
 // Returns a path for one side that shares little with the other side's path.

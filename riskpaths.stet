@@ -104,7 +104,7 @@ pub fn single_causes(network: Network, from: Str, to: Str) -> List<Cause>? fails
 
   // Such a cause is on every route, so any one route has them all.
   path = try reach.shortest_path(layout, [])
-  cuts = reach.unavoidable(layout, [], layout.causes_on(path))
+  cuts = reach.unavoidable(layout, [], path, _ => true)
   cuts.sorted().map(cause => if cause < layout.group_count {
     Cause.group(network.weights.key_at(cause))
   } else {

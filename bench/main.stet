@@ -17,7 +17,7 @@ fn main() -> u8 {
   report("local mesh of 200", samples.mesh(200, 8, 200, 1), budget)
   report("wide mesh of 1,000", samples.mesh(1000, 1000, 40, 1), budget)
   report("ladder of 100,000", samples.ladder(100_000), budget)
-  report("chain of 1,000,000", samples.chain(1_000_000), budget)
+  report("necklace of 250,000", samples.necklace(250_000), budget)
   0
 }
 

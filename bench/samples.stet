@@ -59,13 +59,19 @@ pub fn ladder(length: Size) -> Network {
   network
 }
 
-// One long route, on which every edge and group is a single cause.
-pub fn chain(length: Size) -> Network {
+// Triangles joined by lone edges. Each triangle is in a duct of its own. The ducts and the lone
+// edges are single causes, and the triangles' edges aren't.
+pub fn necklace(bead_count: Size) -> Network {
   var network = Network()
-  names = node_names(length + 1, 0, length)
-  for node in 0..length {
-    if node % 10 == 0 { network.add_group("duct {node / 10}", 1) }
-    network.add_edge(names[node], names[node + 1], ["duct {node / 10}"])
+  names = node_names(3 * bead_count + 1, 0, 3 * bead_count)
+  for bead in 0..bead_count {
+    duct = "duct {bead}"
+    network.add_group(duct, 1)
+    for (from, to) in [(0, 1), (1, 2), (0, 2)] {
+      network.add_edge(names[3 * bead + from], names[3 * bead + to], [duct])
+    }
+
+    network.add_edge(names[3 * bead + 2], names[3 * bead + 3])
   }
 
   network
