@@ -1,0 +1,44 @@
+// Runs each query on large networks whose answers are known. Anything that's quadratic in the
+// length of a route would take far too long here.
+
+import riskpaths
+import ../bench/samples
+
+fn main() {
+  check_necklace(50_000)
+  check_ladder(50_000)
+  check_hazard_map(200)
+}
+
+fn check_necklace(bead_count: Size) {
+  network = samples.necklace(bead_count)
+  route_answer = riskpaths.least_exposed_route(network, "from", "to", 0)
+  confirm(route_answer is :proven(route) and route.exposure == bead_count, "the necklace's route")
+  pair_answer = riskpaths.least_shared_pair(network, "from", "to", 0)
+  :proven(pair) = pair_answer else panic("the necklace's pair isn't proven")
+  confirm(pair.shared_risk == bead_count, "the necklace's shared risk")
+  confirm(pair.shared_edges.size == bead_count, "the necklace's shared edges")
+  causes = riskpaths.single_causes(network, "from", "to")
+  confirm(causes?.size == 2 * bead_count, "the necklace's causes")
+}
+
+fn check_ladder(length: Size) {
+  network = samples.ladder(length)
+  answer = riskpaths.least_shared_pair(network, "from", "to", 0)
+  confirm(answer is :proven(pair) and pair.is_independent(), "the ladder's pair")
+  confirm(riskpaths.single_causes(network, "from", "to")?.size == 0, "the ladder's causes")
+}
+
+// This one is too hard to prove in a few branches.
+fn check_hazard_map(side: Size) {
+  network = samples.hazard_map(side, 4000, 6, 1)
+  :unproven(first) = riskpaths.least_exposed_route(network, "from", "to", 0) else panic("no budget")
+  later = riskpaths.least_exposed_route(network, "from", "to", 50)
+  confirm(later is :unproven(route) and route.exposure <= first.exposure, "the map's route")
+}
+
+fn confirm(is_right: Bool, what: Str) {
+  if is_right { return }
+  Log.line("wrong: {what}")
+  panic("a large network got a wrong answer")
+}
