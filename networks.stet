@@ -71,6 +71,19 @@ pub fn Network.add_edge(
 ) -> ignorable Size fails Problem {
   claim fails == groups.any(group => not (old @weights).has(group))
   claim if fails { identical(self, old self) }
+  claim identical(@weights, old @weights)
+  claim if succeeds {
+    result == old @edges.size and @edges.size == result + 1 and @edges[..result] == old @edges
+  }
+
+  claim if succeeds {
+    edge = @edges[result]
+    edge.from == from
+      and edge.to == to
+      and edge.is_one_way == is_one_way
+      and edge.groups.size == groups.size
+      and every i, group in groups { edge.groups[i] == group }
+  }
 
   var tags = List<Text>()
   for group in groups {
@@ -87,7 +100,14 @@ pub fn Network.add_edge(
 // Puts an existing edge in one more group.
 pub fn Network.tag_edge(edit self, edge: Int, group: Str) fails Problem {
   claim succeeds == (0 <= edge < old @edges.size and (old @weights).has(group))
-  claim if succeeds { @edges[edge].groups.has(group) } else { identical(self, old self) }
+  claim if fails { identical(self, old self) }
+  claim identical(@weights, old @weights) and @edges.size == old @edges.size
+  claim every other, before in old @edges {
+    after = @edges[other]
+    after.groups
+        == (if succeeds and other == edge { before.groups + [group] } else { before.groups })
+      and (after.from, after.to, after.is_one_way) == (before.from, before.to, before.is_one_way)
+  }
 
   if not 0 <= edge < @edges.size { fail :unknown_edge(edge) }
   if not @weights.has(group) { fail :unknown_group(group) }
