@@ -173,15 +173,15 @@ fn less_exposed(layout: Layout, paths: Paths) -> Paths {
     backup = reroute(layout, kept, shared) else continue
     main = reroute(layout, backup, shared) else panic("the kept path is such a path")
     for candidate in [[kept, backup], [main, backup]] {
-      is_better = exposures(layout, candidate) < exposures(layout, best)
-      if is_better and candidate[0] != candidate[1] { best = candidate }
+      if exposures(layout, candidate) < exposures(layout, best) { best = candidate }
     }
   }
 
   best
 }
 
-// Guesses the least exposed path that has only the shared causes in common with the other.
+// Guesses the least exposed path that has only the shared causes in common with the other. It's a
+// different path, since the edges that two different paths share don't make a whole one.
 fn reroute(layout: Layout, other: [Size], shared: BitSet) -> List<Size>? {
   avoided = layout.causes_on(other).filter(cause => not shared.has(cause))
   guesses.guess_path(layout, layout.weights, avoided)
