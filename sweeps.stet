@@ -22,6 +22,7 @@ pub fn sweep(layout: Layout, take costs: List<Cost>, avoided: [Size]) -> Estimat
     unpaid: costs,
     accounts: List.filled(layout.cause_count(), Account {}),
     waits: List.filled(layout.heads.size, Wait {}),
+    paid_counts: List<Size>.filled(layout.heads.size, 0),
     is_closed: layout.closed_arcs(avoided),
     is_reached: List.filled(layout.node_count, false),
     reached_by: List<Size>.filled(layout.node_count, 0),
@@ -56,6 +57,8 @@ type Sweep {
   unpaid: List<Cost>,
   accounts: List<Account>,
   waits: List<Wait>,
+  // For each arc, how many of its first causes are known to be paid off.
+  paid_counts: List<Size>,
   is_closed: List<Bool>,
   is_reached: List<Bool>,
   reached_by: List<Size>,
@@ -91,11 +94,18 @@ fn Sweep.try_arc(edit self, layout: Layout, arc: Size) {
   }
 }
 
+// Comparing all of an arc's causes each time would be quadratic for an edge in very many groups.
+const causes_compared = 16
+
 // Any unpaid cause would do. One that's being paid for already uses up no other cause's cost, which
 // leaves more for the bound.
-fn Sweep.cause_to_wait_on(self, layout: Layout, arc: Size) -> Size? {
+fn Sweep.cause_to_wait_on(edit self, layout: Layout, arc: Size) -> Size? {
+  causes = layout.causes_of_arc(arc)
+  edit paid_count = @paid_counts[arc]
+  while paid_count < causes.size and @unpaid[causes[paid_count]] == 0 { paid_count += 1 }
+
   var dearest: Size? = none, dearest_cost: Cost = 0
-  for cause in layout.causes_of_arc(arc) {
+  for cause in causes[paid_count..].first_items(causes_compared) {
     if @unpaid[cause] == 0 { continue }
     if @accounts[cause].waiter_count > 0 { return cause }
     if @unpaid[cause] > dearest_cost { (dearest, dearest_cost) = (cause, @unpaid[cause]) }

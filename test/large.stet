@@ -8,6 +8,7 @@ fn main() {
   check_necklace(50_000)
   check_ladder(50_000)
   check_hazard_map(200)
+  check_many_tags(300_000)
 }
 
 fn check_necklace(bead_count: Size) {
@@ -35,6 +36,18 @@ fn check_hazard_map(side: Size) {
   :unproven(first) = riskpaths.least_exposed_route(network, "from", "to", 0) else panic("no budget")
   later = riskpaths.least_exposed_route(network, "from", "to", 50)
   confirm(later is :unproven(route) and route.exposure <= first.exposure, "the map's route")
+}
+
+fn check_many_tags(group_count: Size) {
+  var network = riskpaths.Network()
+  edge = network.add_edge("from", "to")
+  for group in 0..group_count {
+    network.add_group("{group}", 2)
+    network.tag_edge(edge, "{group}")
+  }
+
+  answer = riskpaths.least_exposed_route(network, "from", "to", 0)
+  confirm(answer is :proven(route) and route.exposure == 2 * group_count, "one edge's many tags")
 }
 
 fn confirm(is_right: Bool, what: Str) {
