@@ -19,3 +19,12 @@
 5. When the budget ends early, I still get the best answer so far, marked as unproven. I'm only told
    that there's none if there is none.
 6. Each listed single cause disconnects the endpoints by itself, and no such cause is left out.
+
+## Other rules
+- From a node to itself, the route has no edges and no exposure, there's no pair, and there are no
+  single causes.
+- An edge from a node to itself is accepted, and no route uses it.
+- Tagging an edge with the same group twice is accepted, and it counts once.
+- Names are compared exactly, so "Paris" and "paris" are different nodes.
+- Which of several equally good answers is returned isn't specified, but it's the same every time.
+- A larger budget never gives a more exposed route, or a pair that shares more.

@@ -2,3 +2,97 @@
 
 A Stet package that finds routes that touch the least total risk when many edges can fail from one
 cause, and pairs of routes with no cause in common.
+
+Two cables that look independent may run through the same trench. You tag edges with any number of
+risk groups, and a route pays each group's weight once, however often it touches it.
+
+## Using it
+Add it to your project with `stet add PATH/TO/THIS/FOLDER local/riskpaths`.
+
+```stet
+import local/riskpaths { Network }
+
+fn main() {
+  var network = Network()
+  network.add_group("trench", 5)
+  network.add_group("bridge", 7)
+  network.add_edge("A", "B", ["trench"])
+  network.add_edge("B", "C", ["trench"])
+  network.add_edge("A", "C", ["bridge"])
+
+  match riskpaths.least_exposed_route(network, "A", "C", budget: 1000) {
+    :proven(route) => Console.print("{route.nodes.join("-")} risks {route.exposure}")
+    :unproven(route) => Console.print("the best so far risks {route.exposure}")
+    :impossible => Console.print("there's no route")
+  }
+
+  match riskpaths.least_shared_pair(network, "A", "C", budget: 1000) {
+    :proven(pair) => Console.print("independent: {pair.is_independent()}")
+    :unproven(pair) => Console.print("the best so far shares {pair.shared_risk}")
+    :impossible => Console.print("there's no backup")
+  }
+}
+```
+```text
+A-B-C risks 5
+independent: true
+```
+demo/main.stet is a longer example. Build it with `stet build demo/main.stet -o tmp/demo`.
+
+| To build a network | |
+|-|-|
+| `add_group(name, weight)` | Declares a risk group. A weight is a whole number, 0 or more, and all of them together have to fit in an Int. |
+| `add_edge(from, to, groups, is_one_way)` | Adds an edge and its nodes, and returns its number. By default it has no groups and goes both ways. Parallel edges are allowed. |
+| `tag_edge(number, group)` | Puts an edge in one more group. |
+| `add_node(name)` | Adds a node that has no edges. |
+
+| To ask about it | |
+|-|-|
+| `least_exposed_route(network, from, to, budget)` | A `Route`, with its `nodes`, `edges`, `groups` and `exposure`. |
+| `least_shared_pair(network, from, to, budget)` | A `Pair` of different routes, with `main`, `backup`, `shared_groups`, `shared_edges`, `shared_risk` and `is_independent()`. |
+| `single_causes(network, from, to)` | Each `:group(name)` and `:edge(number)` whose failure alone leaves no route. It's none if there's no route to begin with. |
+
+An unknown node, group or edge, a group that's declared twice, or a bad weight fails with a `Problem`.
+
+A pair has the least shared weight, and then the fewest shared edges and groups. So if a proven pair
+isn't independent, no pair is. The main route is the less exposed of the two. The search tries to
+keep both exposures low, but only what they share is minimized.
+
+## Budgets
+Both searches are NP-hard, and use branch and bound. They always find a first answer, even with a
+budget of 0, and then explore at most `budget` branches. A branch takes a few passes over the network.
+
+- `:proven(best)`: the search finished, so there's no better answer.
+- `:unproven(best)`: the budget ended first. This is the best so far, and its figures are still exact.
+- `:impossible`: there's no route, or for a pair there aren't two. That doesn't depend on the budget.
+
+For a time limit, call `least_exposed_route_until` or `least_shared_pair_until` with a function such
+as `() => Clock.monotonic() >= deadline` in place of the budget. It's asked between branches.
+
+These times are from bench/main.stet, on one core with a budget of 1,000. Groups that are scattered
+at random are much harder than those that cover one area.
+
+| Network | Edges | Route | Pair | Single causes |
+|-|-:|-|-|-|
+| A grid under 150 round hazards | 19,800 | 100 ms, proven | 50 ms, proven | 3 ms |
+| A grid with 60 scattered groups | 1,740 | 65 ms, unproven | 2 ms, proven | under 1 ms |
+| A ring with chords and 200 scattered groups | 400 | 25 ms, unproven | under 1 ms, proven | under 1 ms |
+| A long chain of triangles | 1,000,000 | 0.5 s, proven | 3 s, proven | 0.4 s |
+
+## What's proved
+These hold for every route and pair that's returned, whether it's marked proven or not:
+- A route's groups are exactly those on its edges, and its exposure counts each of them once.
+- A pair's shared edges, groups and risk are exactly those of its two routes.
+- A pair is called independent exactly when its routes share no edge and no group.
+
+It's also proved that weights, edges and tags are stored as given, that a refused one changes
+nothing, and that a query only fails for an unknown node. The two `_until` calls are proved for a
+function that counts branches, and not for one of yours.
+
+**Checked on every call:** a route leads from the start to the destination, never goes the wrong way
+on an edge, and never comes back to a node. A search that broke this would panic.
+
+**Only tested:** that an answer marked `:proven` is the best, that `:impossible` is right, that a
+backup differs from its main route, that the budget is kept, and that the single causes are right and
+complete. The tests compare the answers with a list of every route on thousands of small networks,
+and with every set of groups on hundreds of larger ones.
