@@ -46,6 +46,44 @@ test "an untagged edge is shared before a group that has weight" {
   expect pair.shared_risk == 0 and pair.shared_edges.size == 1 and not pair.is_independent()
 }
 
+// Three untagged chains in a row, with two shortcuts in one trench. Only one route can use the
+// trench for nothing, so the best pair shares a whole chain.
+fn chains(length: Size) -> Network {
+  var network = Network()
+  network.add_group("trench", 1)
+  for link in ["sa", "ab", "bt"] {
+    stops: List<Text> = [link[..1]] + List.filled_by(length - 1, i => "{link} {i}") + [link[1..]]
+    for i in 0..length { network.add_edge(stops[i], stops[i + 1]) }
+  }
+
+  for link in ["sb", "at"] { network.add_edge(link[..1], link[1..], ["trench"]) }
+  network
+}
+
+test "the least weight outranks any number of shared edges" {
+  expect least_shared_pair(chains(20), "s", "t", 10_000) is :proven(pair)
+    and (pair.shared_risk, pair.shared_edges.size) == (0, 20)
+
+  // The proof takes a branch for each two edges of the chain, but the answer comes at once.
+  expect least_shared_pair(chains(1000), "s", "t", 10) is :unproven(pair)
+    and (pair.shared_risk, pair.shared_edges.size) == (0, 1000)
+}
+
+test "the least weight outranks any number of weightless groups" {
+  rumor_count = each(20, 200)
+  var network = Network()
+  for (group, weight) in [("light", 1), ("heavy", 9)] { network.add_group(group, weight) }
+  for groups in [["heavy"], ["light"], ["heavy"]] { network.add_edge("a", "b", groups) }
+  network.tag_edge(2, "light")
+  for rumor in 0..rumor_count {
+    network.add_group("{rumor}", 0)
+    for edge in 0..2 { network.tag_edge(edge, "{rumor}") }
+  }
+
+  expect least_shared_pair(network, "a", "b", 10_000) is :proven(pair)
+    and (pair.shared_risk, pair.shared_groups.size) == (0, rumor_count)
+}
+
 test "a pair doesn't run needless risks just because they aren't shared" {
   var network = Network()
   for (group, weight) in [("volcano", 90), ("war", 80), ("rain", 2), ("wind", 1)] {

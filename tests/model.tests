@@ -72,6 +72,57 @@ pub fn single_causes(network: Network, from: Str, to: Str) -> List<Cause>? {
   causes
 }
 
+// The same list for a network with too many routes. It fails each cause in turn, and looks for a
+// way.
+pub fn causes_by_failing(network: Network, from: Str, to: Str) -> List<Cause>? {
+  if not is_joined(network, from, to, _ => true) { return none }
+  var causes = List<Cause>()
+  for group, _ in network.weights {
+    survives = is_joined(network, from, to, edge => not network.edges[edge].groups.has(group))
+    if not survives { causes.push(:group(group)) }
+  }
+
+  for failed in 0..network.edges.size {
+    if not is_joined(network, from, to, edge => edge != failed) { causes.push(:edge(failed)) }
+  }
+
+  causes
+}
+
+fn is_joined(network: Network, from: Str, to: Str, works: fn(Size) -> Bool) -> Bool {
+  var reached = Set<Text>(), before = 0
+  reached.add(from)
+  while reached.size != before {
+    before = reached.size
+    for number, edge in network.edges {
+      if not works(number) { continue }
+      if reached.has(edge.from) { reached.add(edge.to) }
+      if reached.has(edge.to) and not edge.is_one_way { reached.add(edge.from) }
+    }
+  }
+
+  reached.has(to)
+}
+
+// A strip of nodes named by number, with two edges for each. It narrows here and there, so some
+// edges have to be shared. Many groups weigh the same or nothing, so a pair's count often decides.
+pub fn strip(seed: Int, node_count: Size, group_count: Size) -> Network {
+  var rng = random.new(seed), network = Network()
+  weight_limit = [1, 2, 3, 50][rng.below(4)]
+  for group in 0..group_count { network.add_group("{group}", rng.below(weight_limit)) }
+  tag_limit = 3 + rng.below(2)
+  for near in 0..node_count - 1 {
+    for span in [1 + rng.below(2), 1 + rng.below(5)] {
+      far = min(near + span, node_count - 1)
+      (from, to) = if rng.chance(0.1) { (far, near) } else { (near, far) }
+      edge = network.add_edge("{from}", "{to}", is_one_way: rng.chance(0.5))
+      for _ in 0..rng.below(tag_limit) { network.tag_edge(edge, "{rng.below(group_count)}") }
+    }
+  }
+
+  network
+}
+
 // A network with the nodes "0" and "end". It may have loops, parallel edges, one-way edges,
 // repeated tags, ties and weights of 0. Edges mostly join near neighbors, so that routes have some
 // length.

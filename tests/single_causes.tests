@@ -40,3 +40,20 @@ test "the single causes are those that every route touches" {
       == (seed, model.single_causes(network, "0", "end"))
   }
 }
+
+test "on long networks, the single causes are those whose failure leaves no way through" {
+  set_time_limit(120s)
+  var group_cuts = 0, edge_cuts = 0, apart = 0
+  for seed in 0..300 {
+    goal = 20 + seed % 60
+    network = model.strip(seed, goal + 1, 3 + seed % 23)
+    causes = single_causes(network, "0", "{goal}")
+    expect (seed, causes) == (seed, model.causes_by_failing(network, "0", "{goal}"))
+    apart += Int(causes is none)
+    for cause in causes else [] {
+      if cause is :group(_) { group_cuts += 1 } else { edge_cuts += 1 }
+    }
+  }
+
+  expect group_cuts >= 200 and edge_cuts >= 50 and apart >= 1
+}
