@@ -16,6 +16,7 @@ pub type Network {
   claim every edge in @edges {
     every group in edge.groups { @weights.has(group) }
   }
+  claim every edge in @edges { @nodes.has(edge.from) and @nodes.has(edge.to) }
   claim @total_weight == @weights.values().sum()
 
 pub type Problem =
@@ -40,6 +41,8 @@ Problem is Shown {
 }
 
 pub fn Network.new() -> Network {
+  claim result.nodes.is_empty() and result.edges.is_empty() and result.weights.is_empty()
+
   Network { nodes: Set(), edges: [], weights: Map(), total_weight: 0 }
 }
 
@@ -51,6 +54,8 @@ pub fn Network.add_group(edit self, name: Str, weight: Int) fails Problem {
     other == name or @weights.get(other) == (old @weights).get(other)
   }
 
+  claim identical(@nodes, old @nodes) and @edges == old @edges
+
   if @weights.has(name) { fail :duplicate_group(name) }
   if weight < 0 { fail :negative_weight(name) }
   @total_weight = @total_weight.checked_add(weight) else fail :total_weight_overflows(name)
@@ -58,7 +63,12 @@ pub fn Network.add_group(edit self, name: Str, weight: Int) fails Problem {
 }
 
 // Adds a node if it's new. Only a node that has no edges needs this.
-pub fn Network.add_node(edit self, name: Str) { @nodes.add(name) }
+pub fn Network.add_node(edit self, name: Str) {
+  claim every node: Text { @nodes.has(node) == (node == name or (old @nodes).has(node)) }
+  claim identical(self, Network { ..old self, nodes: @nodes })
+
+  @nodes.add(name)
+}
 
 // Adds an edge, and its nodes if they're new, and returns the edge's number. The groups have to be
 // declared first, so that a misspelled one can't make two edges look independent.
@@ -72,6 +82,12 @@ pub fn Network.add_edge(
   claim fails == groups.any(group => not (old @weights).has(group))
   claim if fails { identical(self, old self) }
   claim identical(@weights, old @weights)
+  claim if succeeds {
+    every node: Text {
+      @nodes.has(node) == (node == from or node == to or (old @nodes).has(node))
+    }
+  }
+
   claim if succeeds {
     result == old @edges.size and @edges.size == result + 1 and @edges[..result] == old @edges
   }
@@ -101,7 +117,8 @@ pub fn Network.add_edge(
 pub fn Network.tag_edge(edit self, edge: Int, group: Str) fails Problem {
   claim succeeds == (0 <= edge < old @edges.size and (old @weights).has(group))
   claim if fails { identical(self, old self) }
-  claim identical(@weights, old @weights) and @edges.size == old @edges.size
+  claim identical(@nodes, old @nodes) and identical(@weights, old @weights)
+  claim @edges.size == old @edges.size
   claim every other, before in old @edges {
     after = @edges[other]
     after.groups

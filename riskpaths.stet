@@ -25,7 +25,7 @@ pub type Answer<T: Owned> = proven(T) | unproven(T) | impossible
 // Finds the route whose groups have the least total weight. After a first answer, the search
 // explores at most `budget` branches, each of which takes a few passes over the network.
 pub fn least_exposed_route(network: Network, from: Str, to: Str, budget: Size) -> Answer<Route>
-    fails Problem {
+    fails Problem uses nothing {
   claim succeeds == (network.nodes.has(from) and network.nodes.has(to))
   claim if succeeds and result is :proven(route) | :unproven(route) {
     routes.is_true_route(network, route, from, to)
@@ -59,7 +59,7 @@ pub fn least_exposed_route_until(
 // the pair that shares the fewest edges and groups, so a proven pair is independent if any pair is.
 // It's impossible if there are fewer than two routes.
 pub fn least_shared_pair(network: Network, from: Str, to: Str, budget: Size) -> Answer<Pair>
-    fails Problem {
+    fails Problem uses nothing {
   claim succeeds == (network.nodes.has(from) and network.nodes.has(to))
   claim if succeeds and result is :proven(pair) | :unproven(pair) {
     routes.is_true_pair(network, pair, from, to)
@@ -97,7 +97,8 @@ fn route_along(network: Network, from: Str, to: Str, path: [Size]) -> Route {
 
 // Lists each group and each edge whose failure alone would leave no route. The groups come first,
 // and both are in the order that they were added. Returns none if there's no route to begin with.
-pub fn single_causes(network: Network, from: Str, to: Str) -> List<Cause>? fails Problem {
+pub fn single_causes(network: Network, from: Str, to: Str) -> List<Cause>? fails Problem
+    uses nothing {
   claim succeeds == (network.nodes.has(from) and network.nodes.has(to))
 
   layout = Layout(network, from, to)

@@ -34,3 +34,17 @@ test "a deadline that has passed still gives an answer" {
   late = riskpaths.least_shared_pair_until(network, "a", "b", () => Clock.monotonic() >= deadline)
   expect late is :unproven(pair) and pair.shared_risk == 1
 }
+
+test "a question gets the same answer every time, though many answers tie" {
+  for seed in 0..100 {
+    (network, rebuilt) = (model.strip(seed, 20, 6), model.strip(seed, 20, 6))
+    for budget in [0, 3, 1000] {
+      route = riskpaths.least_exposed_route(network, "0", "19", budget)
+      pair = riskpaths.least_shared_pair(network, "0", "19", budget)
+      for again in [network, rebuilt] {
+        expect riskpaths.least_shared_pair(again, "0", "19", budget) == pair
+        expect riskpaths.least_exposed_route(again, "0", "19", budget) == route
+      }
+    }
+  }
+}
