@@ -1,0 +1,26 @@
+// A function that takes a closure is only proved for the closures that the package gives it. These
+// calls give each `_until` search one that could answer anything at each branch, so that its claims
+// hold for a deadline, or any other rule of the caller's.
+
+import ./riskpaths { Answer, Network, Pair, Problem, Route }
+import ./routes
+
+pub port Caller {
+  should_stop() -> Bool
+}
+
+pub fn route_for_any_caller(network: Network, from: Str, to: Str) -> Answer<Route> fails Problem {
+  claim if succeeds and result is :proven(route) | :unproven(route) {
+    routes.is_true_route(network, route, from, to)
+  }
+
+  riskpaths.least_exposed_route_until(network, from, to, () => Caller.should_stop())
+}
+
+pub fn pair_for_any_caller(network: Network, from: Str, to: Str) -> Answer<Pair> fails Problem {
+  claim if succeeds and result is :proven(pair) | :unproven(pair) {
+    routes.is_true_pair(network, pair, from, to)
+  }
+
+  riskpaths.least_shared_pair_until(network, from, to, () => Caller.should_stop())
+}
