@@ -4,33 +4,40 @@
 // cause after those. An arc is an edge in one direction: edge e is arc 2e forward and 2e + 1 back.
 // A path is a list of arcs from the start to the goal.
 
+part proofs/layouts
+
 import ./networks { Network, Problem }
 import ./rows { Rows }
 
 // This is wider than a weight, so that a search can put a tie-breaker below one.
 pub type Cost = i128
 
-pub data Layout {
-  start: Size,
-  goal: Size,
-  node_count: Size,
-  edge_count: Size,
-  group_count: Size,
+pub type Layout {
+  pub readonly start: Size,
+  pub readonly goal: Size,
+  pub readonly node_count: Size,
+  pub readonly edge_count: Size,
+  pub readonly group_count: Size,
   // For each cause. An edge weighs nothing.
-  weights: List<Cost>,
+  pub readonly weights: List<Cost>,
   // The node that each arc leads to.
-  heads: List<Size>,
+  pub readonly heads: List<Size>,
   // For each node. The back arc of a one-way edge is in no row.
-  arcs_from: Rows,
-  arcs_into: Rows,
+  pub readonly arcs_from: Rows,
+  pub readonly arcs_into: Rows,
   // For each edge, its groups and then itself. None is listed twice.
-  causes_of_edge: Rows,
+  pub readonly causes_of_edge: Rows,
   // For each cause, the arcs that fail with it.
-  arcs_of_cause: Rows,
+  pub readonly arcs_of_cause: Rows,
 }
+  claim @heads.size == 2 * @edge_count and @weights.size == @group_count + @edge_count
+  claim @start < @node_count and @goal < @node_count and every node in @heads { node < @node_count }
+  claim every cause, weight in @weights { weight >= 0 and (cause < @group_count or weight == 0) }
+  claim @has_true_arcs() and @has_true_causes()
 
 pub fn Layout.new(network: Network, from: Str, to: Str) -> Layout fails Problem {
   claim succeeds == (network.nodes.has(from) and network.nodes.has(to))
+  claim if succeeds { result.stands_for(network, from, to) }
 
   start = network.nodes.position(from) else fail :unknown_node(from)
   goal = network.nodes.position(to) else fail :unknown_node(to)
@@ -38,22 +45,66 @@ pub fn Layout.new(network: Network, from: Str, to: Str) -> Layout fails Problem 
   var heads = List<Size>(), node_arcs = List<(Size, Size)>(), causes = List<Size>()
   var edge_causes = List<(Size, Size)>(), cause_arcs = List<(Size, Size)>()
   for number, edge in network.edges {
-    for node in [edge.to[..], edge.from[..]] {
-      heads.push(network.nodes.position(node) else panic("an edge brings its nodes with it"))
+    invariant heads.size == 2 * number
+      and every arc, node in heads { node == head_in(network, arc) }
+    invariant lists_edge_causes(network, edge_causes, number, [])
+    invariant lists_node_arcs(network, node_arcs, 2 * number)
+    invariant lists_cause_arcs(network, cause_arcs, 2 * number, [])
+
+    heads.push(network.nodes.position(edge.to) else panic("an edge brings its nodes with it"))
+    heads.push(network.nodes.position(edge.from) else panic("an edge brings its nodes with it"))
+    list_causes(network, number, edit causes)
+    for at, cause in causes {
+      invariant lists_edge_causes(network, edge_causes, number, causes[..at])
+
+      edge_causes.push((number, cause))
     }
 
-    causes.clear()
-    for group in edge.groups {
-      causes.push(network.weights.position(group) else panic("an edge's groups are declared"))
-    }
-
-    causes.sort()
-    causes.dedup()
-    causes.push(group_count + number)
-    for cause in causes { edge_causes.push((number, cause)) }
     for arc in 2 * number..2 * number + if edge.is_one_way { 1 } else { 2 } {
+      invariant lists_node_arcs(network, node_arcs, arc)
+        and lists_cause_arcs(network, cause_arcs, arc, [])
+
       node_arcs.push((heads[opposite(arc)], arc))
-      for cause in causes { cause_arcs.push((cause, arc)) }
+      for at, cause in causes {
+        invariant lists_cause_arcs(network, cause_arcs, arc, causes[..at])
+
+        cause_arcs.push((cause, arc))
+      }
+    }
+  }
+
+  arcs_from = Rows(network.nodes.size, node_arcs)
+  arcs_into = Rows(network.nodes.size, node_arcs.map(((_, arc)) => (heads[arc], arc)))
+  causes_of_edge = Rows(network.edges.size, edge_causes)
+  arcs_of_cause = Rows(group_count + network.edges.size, cause_arcs)
+  prove every node in heads { node < network.nodes.size }
+  prove every node: Size {
+    every arc: Size {
+      arcs_from.at(node).has(arc) == (is_arc_in(network, arc) and node == heads[other_arc(arc)])
+    }
+  }
+
+  prove every (_, arc) in node_arcs { is_arc_in(network, arc) }
+  prove every arc: Size {
+    if is_arc_in(network, arc) { node_arcs.has((heads[other_arc(arc)], arc)) }
+  }
+
+  prove every node: Size {
+    every arc: Size {
+      arcs_into.at(node).has(arc) == (is_arc_in(network, arc) and node == heads[arc])
+    }
+  }
+
+  prove every edge: Size {
+    every cause: Size {
+      causes_of_edge.at(edge).has(cause) == is_cause_in(network, edge, cause)
+    }
+  }
+
+  prove every cause: Size {
+    every arc: Size {
+      arcs_of_cause.at(cause).has(arc)
+        == (is_arc_in(network, arc) and is_cause_in(network, arc / 2, cause))
     }
   }
 
@@ -65,18 +116,42 @@ pub fn Layout.new(network: Network, from: Str, to: Str) -> Layout fails Problem 
     group_count,
     weights: network.weights.map((_, weight) => Cost(weight))
       + List.filled(network.edges.size, Cost(0)),
-    arcs_from: Rows(network.nodes.size, node_arcs),
-    arcs_into: Rows(network.nodes.size, node_arcs.map(((_, arc)) => (heads[arc], arc))),
     heads,
-    causes_of_edge: Rows(network.edges.size, edge_causes),
-    arcs_of_cause: Rows(group_count + network.edges.size, cause_arcs),
+    arcs_from,
+    arcs_into,
+    causes_of_edge,
+    arcs_of_cause,
   }
 }
 
-pub fn edge_of(arc: Size) -> Size { arc / 2 }
-pub fn opposite(arc: Size) -> Size { arc ^ 1 }
+// Replaces the list with an edge's causes.
+fn list_causes(network: Network, edge: Size, edit causes: List<Size>) {
+  claim every cause: Size { causes.has(cause) == is_cause_in(network, edge, cause) }
 
-pub fn Layout.tail(self, arc: Size) -> Size { @heads[opposite(arc)] }
+  causes.clear()
+  for group in network.edges[edge].groups {
+    causes.push(network.weights.position(group) else panic("an edge's groups are declared"))
+  }
+
+  causes.sort()
+  causes.dedup()
+  causes.push(network.weights.size + edge)
+}
+
+pub fn edge_of(arc: Size) -> Size { arc / 2 }
+
+pub fn opposite(arc: Size) -> Size {
+  claim result == other_arc(arc)
+
+  arc ^ 1
+}
+
+pub fn Layout.tail(self, arc: Size) -> Size {
+  claim result == @tail_of(arc)
+
+  @heads[opposite(arc)]
+}
+
 pub fn Layout.cause_count(self) -> Size { @group_count + @edge_count }
 pub fn Layout.causes_of_arc(self, arc: Size) -> [Size] { @causes_of_edge.row(edge_of(arc)) }
 
@@ -111,4 +186,94 @@ pub fn Layout.path_by(self, reached_by: [Size]) -> List<Size> {
 
   path.reverse()
   path
+}
+
+// The claims are written in terms of these definitions.
+
+spec fn other_arc(arc: Int) -> Int {
+  if arc % 2 == 0 { arc + 1 } else { arc - 1 }
+}
+
+pub spec fn Layout.head_of(self, arc: Int) -> Int {
+  if 0 <= arc < @heads.size { @heads[arc] } else { 0 }
+}
+
+pub spec fn Layout.tail_of(self, arc: Int) -> Int { @head_of(other_arc(arc)) }
+
+// False for the back arc of a one-way edge.
+pub spec fn Layout.is_arc(self, arc: Int) -> Bool {
+  0 <= arc < @heads.size and @arcs_from.at(@tail_of(arc)).has(arc)
+}
+
+pub spec fn Layout.fails_with(self, arc: Int, cause: Int) -> Bool {
+  @causes_of_edge.at(arc / 2).has(cause)
+}
+
+spec fn Layout.has_true_arcs(self) -> Bool {
+  every node: Size {
+    every arc: Size {
+      @arcs_from.at(node).has(arc) == (@is_arc(arc) and @tail_of(arc) == node)
+        and @arcs_into.at(node).has(arc) == (@is_arc(arc) and @head_of(arc) == node)
+    }
+  }
+}
+
+spec fn Layout.has_true_causes(self) -> Bool {
+  every cause: Size {
+    every arc: Size {
+      @arcs_of_cause.at(cause).has(arc) == (@is_arc(arc) and @fails_with(arc, cause))
+        and if arc < @heads.size and cause >= @group_count {
+          @fails_with(arc, cause) == (cause == @group_count + arc / 2)
+        }
+    }
+  }
+}
+
+// The layout is the user's network, with its nodes and groups numbered in order.
+pub spec fn Layout.stands_for(self, network: Network, from: Str, to: Str) -> Bool {
+  network.nodes.position(from) == @start
+    and network.nodes.position(to) == @goal
+    and (@node_count, @edge_count, @group_count)
+      == (network.nodes.size, network.edges.size, network.weights.size)
+    and (every group, entry in network.weights.entry_list() { @weights[group] == entry.value })
+    and (every arc, node in @heads { node == head_in(network, arc) })
+    and (every arc in 0..@heads.size { @is_arc(arc) == is_arc_in(network, arc) })
+    and every edge in 0..@edge_count {
+      every cause: Size {
+        @causes_of_edge.at(edge).has(cause) == is_cause_in(network, edge, cause)
+      }
+    }
+}
+
+spec fn is_arc_in(network: Network, arc: Int) -> Bool {
+  0 <= arc < 2 * network.edges.size and (arc % 2 == 0 or not network.edges[arc / 2].is_one_way)
+}
+
+spec fn head_in(network: Network, arc: Int) -> Int {
+  opaque
+
+  claim if 0 <= arc < 2 * network.edges.size { 0 <= result < network.nodes.size }
+
+  if not 0 <= arc < 2 * network.edges.size { return -1 }
+  edge = network.edges[arc / 2]
+  network.nodes.position(if arc % 2 == 0 { edge.to } else { edge.from }) else -1
+}
+
+spec fn is_cause_in(network: Network, edge: Int, cause: Int) -> Bool {
+  opaque
+
+  claim if result {
+    0 <= edge < network.edges.size and 0 <= cause < network.weights.size + network.edges.size
+  }
+
+  claim if 0 <= edge < network.edges.size and cause >= network.weights.size {
+    result == (cause == network.weights.size + edge)
+  }
+
+  0 <= edge < network.edges.size
+    and if 0 <= cause < network.weights.size {
+      network.edges[edge].groups.has(network.weights.entry_list()[cause].key)
+    } else {
+      cause == network.weights.size + edge
+    }
 }

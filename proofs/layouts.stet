@@ -1,0 +1,49 @@
+// What Layout.new has listed so far: all that comes before `done`, and the causes in `begun` for
+// that one.
+
+part of layouts
+
+spec fn lists_edge_causes(
+  network: Network,
+  pairs: [(Size, Size)],
+  done: Int,
+  begun: [Size],
+) -> Bool {
+  every edge: Size {
+    every cause: Size {
+      pairs.has((edge, cause))
+        == if edge == done {
+          begun.has(cause)
+        } else {
+          edge < done and is_cause_in(network, edge, cause)
+        }
+    }
+  }
+}
+
+spec fn lists_node_arcs(network: Network, pairs: [(Size, Size)], done: Int) -> Bool {
+  every node: Size {
+    every arc: Size {
+      pairs.has((node, arc))
+        == (arc < done and is_arc_in(network, arc) and node == head_in(network, other_arc(arc)))
+    }
+  }
+}
+
+spec fn lists_cause_arcs(
+  network: Network,
+  pairs: [(Size, Size)],
+  done: Int,
+  begun: [Size],
+) -> Bool {
+  every cause: Size {
+    every arc: Size {
+      pairs.has((cause, arc))
+        == if arc == done {
+          begun.has(cause)
+        } else {
+          arc < done and is_arc_in(network, arc) and is_cause_in(network, arc / 2, cause)
+        }
+    }
+  }
+}
