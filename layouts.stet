@@ -8,6 +8,7 @@ part proofs/layouts
 
 import ./networks { Network, Problem }
 import ./rows { Rows }
+import ./walks
 
 // This is wider than a weight, so that a search can put a tie-breaker below one.
 pub type Cost = i128
@@ -178,8 +179,16 @@ pub fn Layout.exposure(self, path: [Size]) -> Cost {
 
 // Returns the path to the goal, given the arc that each node on it was reached by.
 pub fn Layout.path_by(self, reached_by: [Size]) -> List<Size> {
+  claim walks.is_traced(self, result, reached_by)
+
   var path = List<Size>(), node = @goal
   while node != @start {
+    invariant node == traced_to(self, path, path.size)
+    invariant every i, arc in path {
+      from = traced_to(self, path, i)
+      from != @start and from < reached_by.size and reached_by[from] == arc
+    }
+
     path.push(reached_by[node])
     node = @tail(reached_by[node])
   }

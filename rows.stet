@@ -52,8 +52,11 @@ pub fn Rows.row(self, row: Size) -> [Size] {
 }
 
 // The same row, for claims. One that isn't there is empty.
-pub spec fn Rows.at(self, row: Int) -> [Size] {
+pub spec fn Rows.at(self, row: Int) -> [Int] {
   opaque
+
+  claim every item in result { 0 <= item <= Size.largest() }
+
   is_there = 0 <= row < @starts.size - 1 and @starts[row] <= @starts[row + 1] <= @items.size
   if is_there { @items[@starts[row]..@starts[row + 1]] } else { [] }
 }

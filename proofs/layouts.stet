@@ -47,3 +47,8 @@ spec fn lists_cause_arcs(
     }
   }
 }
+
+// Where path_by has got to after going back along this many arcs.
+spec fn traced_to(layout: Layout, arcs: [Int], count: Int) -> Int {
+  if 0 < count <= arcs.size { layout.tail_of(arcs[count - 1]) } else { layout.goal }
+}

@@ -1,0 +1,228 @@
+// Why a flood reaches exactly the nodes that can be reached.
+
+part of reach
+
+// What a cause adds to an arc's count when it fails.
+spec fn hits(layout: Layout, cause: Int, arc: Int) -> Int {
+  layout.arcs_of_cause.at(cause).count_of(arc)
+}
+
+spec fn all_hits(layout: Layout, failed: [Int], arc: Int) -> Int {
+  failed.sum(cause => hits(layout, cause, arc))
+}
+
+spec fn Flood.has_failed(self, layout: Layout, failed: [Int]) -> Bool {
+  @failures.size == layout.heads.size
+    and every arc, count in @failures { count == all_hits(layout, failed, arc) }
+}
+
+spec fn Flood.is_sound(self, layout: Layout) -> Bool {
+  @failures.size == layout.heads.size
+    and @is_reached.size == layout.node_count
+    and @reached_by.size == layout.node_count
+    and @milestones.size == layout.node_count
+    and @order.size > 0
+    and @order[0] == layout.start
+    and @lists_the_reached()
+    and (every node in @order { @milestones[node] <= @farthest })
+    and (any node in @order { @milestones[node] == @farthest })
+    and every i in 1..@order.size {
+      arc = @reached_by[@order[i]]
+      layout.is_arc(arc)
+        and @failures[arc] == 0
+        and layout.head_of(arc) == @order[i]
+        and any j in 0..i { @order[j] == layout.tail_of(arc) }
+    }
+}
+
+spec fn Flood.lists_the_reached(self) -> Bool {
+  (every node in @order { node < @is_reached.size and @is_reached[node] })
+    and (every node in 0..@is_reached.size { not @is_reached[node] or @order.has(node) })
+    and @order.all_distinct(node => node)
+}
+
+spec fn Flood.is_tried(self, layout: Layout, arc: Int) -> Bool {
+  0 <= arc < @failures.size
+    and (@failures[arc] > 0 or walks.is_in(@is_reached, layout.head_of(arc)))
+}
+
+// Every arc from the first nodes in the order has been tried.
+spec fn Flood.is_done_to(self, layout: Layout, count: Int) -> Bool {
+  0 <= count <= @order.size and every i in 0..count {
+    every arc in layout.arcs_from.at(@order[i]) { @is_tried(layout, arc) }
+  }
+}
+
+// It has only reached more.
+spec fn Flood.extends(self, earlier: Flood) -> Bool {
+  earlier.order.size <= @order.size
+    and (every i, node in earlier.order { @order[i] == node })
+    and @milestones == earlier.milestones
+    and @reached_by.size == earlier.reached_by.size
+    and @is_reached.size == earlier.is_reached.size
+    and (every node in 0..@is_reached.size { @is_reached[node] or not earlier.is_reached[node] })
+    and every node in earlier.order {
+      node < @reached_by.size and @reached_by[node] == earlier.reached_by[node]
+    }
+}
+
+// They differ only in their failures.
+spec fn Flood.is_like(self, other: Flood) -> Bool {
+  @order == other.order
+    and @is_reached == other.is_reached
+    and @reached_by == other.reached_by
+    and @milestones == other.milestones
+    and @farthest == other.farthest
+}
+
+proof fn has_no_hits(layout: Layout, failed: [Int], arc: Int) {
+  require layout.is_arc(arc)
+  claim (all_hits(layout, failed, arc) == 0) == walks.is_open(layout, arc, failed)
+
+  prove every cause in failed {
+    (hits(layout, cause, arc) > 0) == layout.fails_with(arc, cause)
+  }
+}
+
+proof fn opens_what_has_not_failed(flood: Flood, layout: Layout, failed: [Int]) {
+  require flood.has_failed(layout, failed)
+  claim every arc, count in flood.failures {
+    if layout.is_arc(arc) { (count == 0) == walks.is_open(layout, arc, failed) }
+  } by {
+    has_no_hits(layout, failed, arc)
+  }
+}
+
+proof fn is_stopped(flood: Flood, layout: Layout, failed: [Int]) {
+  require flood.is_sound(layout) and flood.has_failed(layout, failed)
+  require flood.is_done_to(layout, flood.order.size)
+    and flood.farthest < flood.milestones[layout.goal]
+  claim not is_joined(layout, failed)
+
+  opens_what_has_not_failed(flood, layout, failed)
+  walks.is_shut_in(layout, flood.is_reached, failed)
+}
+
+// A repair tries the arcs that it opens.
+spec fn Flood.keeps_tried(self, layout: Layout, earlier: Flood) -> Bool {
+  every arc in 0..layout.heads.size {
+    if layout.is_arc(arc)
+        and walks.is_in(earlier.is_reached, layout.tail_of(arc))
+        and earlier.is_tried(layout, arc) {
+      @is_tried(layout, arc)
+    }
+  }
+}
+
+spec fn Flood.is_back_at(self, earlier: Flood) -> Bool {
+  @extends(earlier)
+    and @order == earlier.order
+    and @is_reached == earlier.is_reached
+    and @failures == earlier.failures
+    and @farthest == earlier.farthest
+}
+
+spec fn causes_of(suspects: [Suspect]) -> [Int] { suspects.map(suspect => Int(suspect.cause)) }
+
+spec fn cuts_among(layout: Layout, failed: [Int], suspects: [Suspect]) -> [Int] {
+  causes_of(suspects).filter(cause => is_cut(layout, failed, cause))
+}
+
+// The milestones are those of the path's first arcs.
+spec fn marks(layout: Layout, milestones: [Int], path: [Int], done: Int) -> Bool {
+  0 <= done <= path.size
+    and milestones.size == layout.node_count
+    and milestones[walks.node_after(layout, path, layout.start, done)] == done
+    and every node, milestone in milestones {
+      milestone == 0 or (0 < milestone <= done and layout.head_of(path[milestone - 1]) == node)
+    }
+}
+
+// From a node that's past the suspect, the goal can be reached without it. The goal is such a node.
+spec fn is_passed(layout: Layout, failed: [Int], milestones: [Int], suspect: Suspect) -> Bool {
+  milestones.size == layout.node_count
+    and suspect.past <= milestones[layout.goal]
+    and every node, milestone in milestones {
+      if milestone >= suspect.past { can_go(layout, node, layout.goal, failed + [suspect.cause]) }
+    }
+}
+
+proof fn rest_is_clear(
+  layout: Layout,
+  failed: [Int],
+  milestones: [Int],
+  path: [Int],
+  suspect: Suspect,
+) {
+  require is_walk(layout, path, failed) and marks(layout, milestones, path, path.size)
+  require 0 < suspect.past <= path.size
+  require every i in suspect.past..path.size { not layout.fails_with(path[i], suspect.cause) }
+  claim is_passed(layout, failed, milestones, suspect)
+
+  prove every node, milestone in milestones {
+    if milestone >= suspect.past { can_go(layout, node, layout.goal, failed + [suspect.cause]) }
+  } by {
+    walks.can_follow(layout, path[milestone..], node, layout.goal, failed + [suspect.cause])
+  }
+}
+
+proof fn can_go_to_reached(flood: Flood, layout: Layout, failed: [Int], at: Int) {
+  require flood.is_sound(layout) and flood.has_failed(layout, failed) and 0 <= at < flood.order.size
+  decreases at
+  claim can_go(layout, layout.start, flood.order[at], failed)
+
+  if at == 0 {
+    walks.can_follow(layout, [], layout.start, layout.start, failed)
+  } else {
+    arc = flood.reached_by[flood.order[at]]
+    has_no_hits(layout, failed, arc)
+    prove every j in 0..at { can_go(layout, layout.start, flood.order[j], failed) } by {
+      can_go_to_reached(flood, layout, failed, j)
+    }
+
+    walks.can_follow(layout, [arc], layout.tail_of(arc), flood.order[at], failed)
+    walks.can_go_on(layout, layout.start, layout.tail_of(arc), flood.order[at], failed)
+  }
+}
+
+proof fn clears_all(flood: Flood, layout: Layout, failed: [Int], suspects: [Suspect]) {
+  require flood.is_sound(layout) and flood.has_failed(layout, failed + causes_of(suspects))
+  require every suspect in suspects {
+    is_passed(layout, failed, flood.milestones, suspect) and suspect.past <= flood.farthest
+  }
+
+  claim cuts_among(layout, failed, suspects) == []
+
+  if flood.order.find_where(node => flood.milestones[node] == flood.farthest) is some(at) {
+    node = flood.order[at]
+    broken = failed + causes_of(suspects)
+    can_go_to_reached(flood, layout, broken, at)
+    prove every i, suspect in suspects { not is_cut(layout, failed, suspect.cause) } by {
+      prove broken[failed.size + i] == suspect.cause
+      walks.can_go_with_fewer(layout, layout.start, node, broken, failed + [suspect.cause])
+      walks.can_go_on(layout, layout.start, node, layout.goal, failed + [suspect.cause])
+    }
+  }
+}
+
+proof fn halves_add_up(layout: Layout, failed: [Int], suspects: [Suspect], middle: Int) {
+  require 0 <= middle <= suspects.size
+
+  (early, late) = (suspects[..middle], suspects[middle..])
+  claim cuts_among(layout, failed, suspects)
+    == cuts_among(layout, failed, early) + cuts_among(layout, failed, late)
+  claim every arc in 0..layout.heads.size {
+    all = all_hits(layout, failed + causes_of(suspects), arc)
+    all == all_hits(layout, failed + causes_of(early), arc) + all_hits(layout, causes_of(late), arc)
+      and all
+        == all_hits(layout, failed + causes_of(late), arc) + all_hits(layout, causes_of(early), arc)
+  }
+
+  prove causes_of(suspects) == causes_of(early) + causes_of(late)
+}
+
+proof fn is_restored(flood: Flood, earlier: Flood, layout: Layout) {
+  require earlier.is_sound(layout) and flood.lists_the_reached() and flood.order == earlier.order
+  require flood.is_reached.size == earlier.is_reached.size
+  claim flood.is_reached == earlier.is_reached
+}

@@ -1,0 +1,205 @@
+// What the searches' claims are about: the ways through a layout. Nothing here is built.
+//
+// A walk is like a path, but it may come back to a node. So what's true of every walk is true of
+// every path.
+
+import ./layouts { Layout }
+
+pub spec data Walk { arcs: List<Int> }
+
+// Where a walk is after this many of its arcs.
+pub spec fn node_after(layout: Layout, arcs: [Int], from: Int, count: Int) -> Int {
+  if 0 < count <= arcs.size { layout.head_of(arcs[count - 1]) } else { from }
+}
+
+pub spec fn leads(layout: Layout, arcs: [Int], from: Int, to: Int) -> Bool {
+  node_after(layout, arcs, from, arcs.size) == to and every i, arc in arcs {
+    layout.is_arc(arc) and layout.tail_of(arc) == node_after(layout, arcs, from, i)
+  }
+}
+
+pub spec fn meets(layout: Layout, arcs: [Int], cause: Int) -> Bool {
+  any arc in arcs { layout.fails_with(arc, cause) }
+}
+
+pub spec fn is_open(layout: Layout, arc: Int, failed: [Int]) -> Bool {
+  every cause in failed { not layout.fails_with(arc, cause) }
+}
+
+pub spec fn avoids(layout: Layout, arcs: [Int], failed: [Int]) -> Bool {
+  every arc in arcs { is_open(layout, arc, failed) }
+}
+
+// It leads from the start to the goal, and meets none of the failed causes.
+pub spec fn is_walk(layout: Layout, arcs: [Int], failed: [Int]) -> Bool {
+  leads(layout, arcs, layout.start, layout.goal) and avoids(layout, arcs, failed)
+}
+
+pub spec fn can_go(layout: Layout, from: Int, to: Int, failed: [Int]) -> Bool {
+  opaque
+  any walk: Walk {
+    leads(layout, walk.arcs, from, to) and avoids(layout, walk.arcs, failed)
+  }
+}
+
+pub spec fn is_joined(layout: Layout, failed: [Int]) -> Bool {
+  can_go(layout, layout.start, layout.goal, failed)
+}
+
+// With this cause failed too, the goal can't be reached.
+pub spec fn is_cut(layout: Layout, failed: [Int], cause: Int) -> Bool {
+  not is_joined(layout, failed + [cause])
+}
+
+pub proof fn can_follow(layout: Layout, arcs: [Int], from: Int, to: Int, failed: [Int]) {
+  require leads(layout, arcs, from, to) and avoids(layout, arcs, failed)
+  claim can_go(layout, from, to, failed)
+
+  walk = Walk { arcs }
+  prove leads(layout, walk.arcs, from, to) and avoids(layout, walk.arcs, failed)
+}
+
+pub proof fn can_go_on(layout: Layout, from: Int, middle: Int, to: Int, failed: [Int]) {
+  require can_go(layout, from, middle, failed) and can_go(layout, middle, to, failed)
+  claim can_go(layout, from, to, failed)
+
+  prove every first: Walk {
+    every second: Walk {
+      if leads(layout, first.arcs, from, middle)
+          and avoids(layout, first.arcs, failed)
+          and leads(layout, second.arcs, middle, to)
+          and avoids(layout, second.arcs, failed) {
+        can_go(layout, from, to, failed)
+      }
+    }
+  } by {
+    can_follow(layout, first.arcs + second.arcs, from, to, failed)
+  }
+}
+
+pub proof fn can_go_with_fewer(layout: Layout, from: Int, to: Int, failed: [Int], fewer: [Int]) {
+  require can_go(layout, from, to, failed) and every cause in fewer { failed.has(cause) }
+  claim can_go(layout, from, to, fewer)
+}
+
+pub proof fn meets_cut(layout: Layout, arcs: [Int], failed: [Int], cause: Int) {
+  require is_walk(layout, arcs, failed) and is_cut(layout, failed, cause)
+  claim meets(layout, arcs, cause)
+
+  if not meets(layout, arcs, cause) {
+    can_follow(layout, arcs, layout.start, layout.goal, failed + [cause])
+  }
+}
+
+// A region is a set of nodes, with a Bool for each.
+pub spec fn is_in(region: [Bool], node: Int) -> Bool { 0 <= node < region.size and region[node] }
+
+pub spec fn is_exit(layout: Layout, region: [Bool], arc: Int) -> Bool {
+  layout.is_arc(arc)
+    and is_in(region, layout.tail_of(arc))
+    and not is_in(region, layout.head_of(arc))
+}
+
+pub proof fn takes_an_exit(layout: Layout, region: [Bool], arcs: [Int]) {
+  require leads(layout, arcs, layout.start, layout.goal)
+  require is_in(region, layout.start) and not is_in(region, layout.goal)
+  claim any arc in arcs { is_exit(layout, region, arc) }
+
+  if every arc in arcs { not is_exit(layout, region, arc) } {
+    prove every i in 0..arcs.size + 1 { is_in(region, node_after(layout, arcs, layout.start, i)) }
+  }
+}
+
+pub proof fn is_shut_in(layout: Layout, region: [Bool], failed: [Int]) {
+  require is_in(region, layout.start) and not is_in(region, layout.goal)
+  require every arc: Size {
+    not (is_exit(layout, region, arc) and is_open(layout, arc, failed))
+  }
+
+  claim not is_joined(layout, failed)
+
+  prove every walk: Walk { not is_walk(layout, walk.arcs, failed) } by {
+    takes_an_exit(layout, region, walk.arcs)
+  }
+}
+
+// Each node of the region but the start was reached by an open arc from another.
+pub spec fn is_grown(layout: Layout, region: [Bool], reached_by: [Int], failed: [Int]) -> Bool {
+  region.size == reached_by.size and every node, arc in reached_by {
+    if region[node] and node != layout.start {
+      layout.is_arc(arc)
+        and is_open(layout, arc, failed)
+        and layout.head_of(arc) == node
+        and is_in(region, layout.tail_of(arc))
+    }
+  }
+}
+
+// Where a path is before its arc number i, going by its arcs' tails.
+pub spec fn node_before(layout: Layout, arcs: [Int], i: Int) -> Int {
+  if 0 <= i < arcs.size { layout.tail_of(arcs[i]) } else { layout.goal }
+}
+
+// It's what you get by following reached_by back from the goal, as far as the start.
+pub spec fn is_traced(layout: Layout, arcs: [Int], reached_by: [Int]) -> Bool {
+  node_before(layout, arcs, 0) == layout.start and every i, arc in arcs {
+    node = node_before(layout, arcs, i + 1)
+    node != layout.start and node < reached_by.size and reached_by[node] == arc
+  }
+}
+
+// It never comes back to a node.
+pub spec fn is_simple(layout: Layout, arcs: [Int]) -> Bool {
+  every j in 0..arcs.size + 1 {
+    every i in 0..j {
+      node_after(layout, arcs, layout.start, i) != node_after(layout, arcs, layout.start, j)
+    }
+  }
+}
+
+pub proof fn traces_a_path(
+  layout: Layout,
+  arcs: [Int],
+  region: [Bool],
+  reached_by: [Int],
+  failed: [Int],
+) {
+  require is_traced(layout, arcs, reached_by)
+  require is_grown(layout, region, reached_by, failed) and is_in(region, layout.goal)
+  claim is_walk(layout, arcs, failed) and is_simple(layout, arcs)
+
+  prove every back in 0..arcs.size + 1 {
+    is_in(region, node_before(layout, arcs, arcs.size - back))
+  }
+
+  prove every i, arc in arcs {
+    layout.is_arc(arc)
+      and is_open(layout, arc, failed)
+      and layout.head_of(arc) == node_before(layout, arcs, i + 1)
+  } by {
+    prove is_in(region, node_before(layout, arcs, arcs.size - (arcs.size - i - 1)))
+  }
+
+  prove every i in 0..arcs.size + 1 {
+    node_after(layout, arcs, layout.start, i) == node_before(layout, arcs, i)
+  }
+
+  prove every j in 0..arcs.size + 1 {
+    every i in 0..j { node_before(layout, arcs, i) != node_before(layout, arcs, j) }
+  } by {
+    never_returns(layout, arcs, reached_by, i, j)
+  }
+}
+
+proof fn never_returns(layout: Layout, arcs: [Int], reached_by: [Int], i: Int, j: Int) {
+  require is_traced(layout, arcs, reached_by) and 0 <= i < j <= arcs.size
+  decreases i
+  claim node_before(layout, arcs, i) != node_before(layout, arcs, j)
+
+  prove arcs[j - 1] == reached_by[node_before(layout, arcs, j)]
+
+  if i > 0 {
+    never_returns(layout, arcs, reached_by, i - 1, j - 1)
+    prove arcs[i - 1] == reached_by[node_before(layout, arcs, i)]
+  }
+}
