@@ -35,6 +35,7 @@ pub type Layout {
   claim @start < @node_count and @goal < @node_count and every node in @heads { node < @node_count }
   claim every cause, weight in @weights { weight >= 0 and (cause < @group_count or weight == 0) }
   claim @has_true_arcs() and @has_true_causes()
+  claim every node in 0..@node_count { @arcs_from.at(node).all_distinct(arc => arc) }
 
 pub fn Layout.new(network: Network, from: Str, to: Str) -> Layout fails Problem {
   claim succeeds == (network.nodes.has(from) and network.nodes.has(to))
@@ -79,6 +80,7 @@ pub fn Layout.new(network: Network, from: Str, to: Str) -> Layout fails Problem 
   causes_of_edge = Rows(network.edges.size, edge_causes)
   arcs_of_cause = Rows(group_count + network.edges.size, cause_arcs)
   prove every node in heads { node < network.nodes.size }
+  prove every node in 0..network.nodes.size { arcs_from.at(node).all_distinct(arc => arc) }
   prove every node: Size {
     every arc: Size {
       arcs_from.at(node).has(arc) == (is_arc_in(network, arc) and node == heads[other_arc(arc)])
@@ -158,9 +160,28 @@ pub fn Layout.causes_of_arc(self, arc: Size) -> [Size] { @causes_of_edge.row(edg
 
 // Says for each arc whether it fails with any of these causes.
 pub fn Layout.closed_arcs(self, causes: [Size]) -> List<Bool> {
+  claim result.size == @heads.size
+  claim every arc, is_shut in result {
+    if @is_arc(arc) { is_shut == not walks.is_open(self, arc, causes) }
+  }
+
   var is_closed = List.filled(@heads.size, false)
-  for cause in causes {
-    for arc in @arcs_of_cause.row(cause) { is_closed[arc] = true }
+  for done, cause in causes {
+    invariant is_closed.size == @heads.size
+    invariant every arc, is_shut in is_closed {
+      if @is_arc(arc) { is_shut == not walks.is_open(self, arc, causes[..done]) }
+    }
+
+    spec before = is_closed
+    arcs = @arcs_of_cause.row(cause)
+    for at, arc in arcs {
+      invariant is_closed.size == @heads.size
+      invariant every each, is_shut in is_closed {
+        is_shut == (before[each] or arcs[..at].has(each))
+      }
+
+      is_closed[arc] = true
+    }
   }
 
   is_closed

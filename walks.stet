@@ -203,3 +203,35 @@ proof fn never_returns(layout: Layout, arcs: [Int], reached_by: [Int], i: Int, j
     prove arcs[i - 1] == reached_by[node_before(layout, arcs, i)]
   }
 }
+
+// What a walk costs if each cause that it meets is paid for once.
+pub spec fn cost_of(layout: Layout, costs: [Int], arcs: [Int]) -> Int {
+  range_list(0, costs.size).sum(cause => if meets(layout, arcs, cause) { costs[cause] } else { 0 })
+}
+
+pub spec fn are_costs(layout: Layout, costs: [Int]) -> Bool {
+  costs.size == layout.weights.size and every cost in costs { cost >= 0 }
+}
+
+pub proof fn costs_something(layout: Layout, costs: [Int], arcs: [Int]) {
+  require are_costs(layout, costs)
+  claim cost_of(layout, costs, arcs) >= 0
+}
+
+// If no cost goes up, a walk saves at least what's taken off one of its causes.
+pub proof fn saves(layout: Layout, before: [Int], after: [Int], arcs: [Int], cause: Int) {
+  require after.size == before.size and every i, cost in after { cost <= before[i] }
+  require 0 <= cause < before.size and meets(layout, arcs, cause)
+  claim cost_of(layout, after, arcs) + before[cause] - after[cause] <= cost_of(layout, before, arcs)
+
+  between = before.with_item_at(cause, after[cause])
+  changes_one_cost(layout, before, arcs, cause, after[cause])
+  prove cost_of(layout, after, arcs) <= cost_of(layout, between, arcs)
+}
+
+pub proof fn changes_one_cost(layout: Layout, costs: [Int], arcs: [Int], cause: Int, cost: Int) {
+  require 0 <= cause < costs.size
+  claim cost_of(layout, costs.with_item_at(cause, cost), arcs)
+    == cost_of(layout, costs, arcs)
+      + if meets(layout, arcs, cause) { cost - costs[cause] } else { 0 }
+}

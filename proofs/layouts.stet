@@ -22,12 +22,14 @@ spec fn lists_edge_causes(
 }
 
 spec fn lists_node_arcs(network: Network, pairs: [(Size, Size)], done: Int) -> Bool {
-  every node: Size {
-    every arc: Size {
-      pairs.has((node, arc))
-        == (arc < done and is_arc_in(network, arc) and node == head_in(network, other_arc(arc)))
+  pairs.all_distinct(pair => pair.1)
+    and (every (_, arc) in pairs { arc < done })
+    and every node: Size {
+      every arc: Size {
+        pairs.has((node, arc))
+          == (arc < done and is_arc_in(network, arc) and node == head_in(network, other_arc(arc)))
+      }
     }
-  }
 }
 
 spec fn lists_cause_arcs(
