@@ -307,3 +307,12 @@ spec fn is_cause_in(network: Network, edge: Int, cause: Int) -> Bool {
       cause == network.weights.size + edge
     }
 }
+
+pub proof fn has_its_ends(layout: Layout, network: Network, from: Str, to: Str, number: Int) {
+  require layout.stands_for(network, from, to) and 0 <= number < network.edges.size
+
+  edge = network.edges[number]
+  claim (network.nodes.position(edge.to) else -1) == layout.head_of(2 * number)
+  claim (network.nodes.position(edge.from) else -1) == layout.head_of(2 * number + 1)
+  claim layout.is_arc(2 * number) and layout.is_arc(2 * number + 1) == not edge.is_one_way
+}

@@ -83,6 +83,7 @@ pub fn unavoidable(
   var cuts = List<Size>()
   var flood = Flood(layout, failed.list() + last_met.keys(), milestones)
   flood.sift(layout, 0, suspects, edit cuts, proof_only(failed))
+  proof cuts_are_distinct(layout, failed, suspects)
   prove every cause: Size {
     if is_cut(layout, failed, cause) { walks.meets(layout, path, cause) }
   } by {

@@ -5,10 +5,12 @@ pub module
 
 import ./layouts { Layout, edge_of }
 import ./networks
+import ./numbering
 import ./pair_search
 import ./reach
 import ./route_search
 import ./routes
+import ./rules
 
 pub type Network = networks.Network
 pub type Edge = networks.Edge
@@ -100,15 +102,57 @@ fn route_along(network: Network, from: Str, to: Str, path: [Size]) -> Route {
 pub fn single_causes(network: Network, from: Str, to: Str) -> List<Cause>? fails Problem
     uses nothing {
   claim succeeds == (network.nodes.has(from) and network.nodes.has(to))
+  claim if succeeds {
+    (result is not none) == rules.is_connected(network, from, to)
+  }
+
+  claim if succeeds and result is some(causes) {
+    every cause: Cause {
+      causes.has(cause) == rules.disconnects(network, cause, from, to)
+    }
+  }
+
+  claim if succeeds and result is some(causes) { causes.all_distinct(cause => cause) }
 
   layout = Layout(network, from, to)
+  proof numbering.is_connected_alike(layout, network, from, to)
 
   // Such a cause is on every route, so any one route has them all.
   path = try reach.shortest_path(layout, [])
   cuts = reach.unavoidable(layout, [], path, _ => true)
-  cuts.sorted().map(cause => if cause < layout.group_count {
-    Cause.group(network.weights.key_at(cause))
+  proof numbering.only_causes_cut(layout, path)
+  causes = causes_numbered(network, cuts)
+  prove every cause: Cause {
+    causes.has(cause) == rules.disconnects(network, cause, from, to)
+  } by {
+    numbering.disconnects_alike(layout, network, from, to, cause)
+  }
+
+  causes
+}
+
+fn causes_numbered(network: Network, numbers: [Size]) -> List<Cause> {
+  proved require every number in numbers { number < network.weights.size + network.edges.size }
+  proved require numbers.all_distinct(number => number)
+  claim every cause: Cause {
+    result.has(cause) == any number in numbers { number == numbering.number_of(network, cause) }
+  }
+
+  claim result.all_distinct(cause => cause)
+
+  numbers.sorted().map(number => cause_numbered(network, number))
+}
+
+fn cause_numbered(network: Network, number: Size) -> Cause {
+  claim if number < network.weights.size + network.edges.size {
+    every cause: Cause {
+      (cause == result) == (numbering.number_of(network, cause) == number)
+    }
+  }
+
+  if number < network.weights.size {
+    :group(network.weights.key_at(number))
   } else {
-    Cause.edge(cause - layout.group_count)
-  })
+    :edge(number - network.weights.size)
+  }
 }

@@ -122,12 +122,12 @@ spec fn is_path(network: Network, nodes: [Text], edges: [Size]) -> Bool {
     }
 }
 
-spec fn leads(edge: Edge, from: Text, to: Text) -> Bool {
+pub spec fn leads(edge: Edge, from: Text, to: Text) -> Bool {
   (edge.from == from and edge.to == to)
     or (not edge.is_one_way and edge.from == to and edge.to == from)
 }
 
-spec fn touches(network: Network, edges: [Size], group: Text) -> Bool {
+pub spec fn touches(network: Network, edges: [Size], group: Text) -> Bool {
   any number in edges {
     number < network.edges.size and network.edges[number].groups.has(group)
   }

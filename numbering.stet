@@ -1,0 +1,202 @@
+// Why what's proved of a layout's walks is true of the ways through the user's network. Nothing
+// here is built.
+
+import ./layouts { Layout }
+import ./networks { Network }
+import ./riskpaths { Cause }
+import ./routes { touches }
+import ./rules { Way, is_way }
+import ./walks { Walk, is_walk, meets, node_after }
+
+// The arcs are those edges, each in some direction.
+pub spec fn runs_along(layout: Layout, arcs: [Int], edges: [Size]) -> Bool {
+  arcs.size == edges.size and every i, arc in arcs { layout.is_arc(arc) and arc / 2 == edges[i] }
+}
+
+// The walk and the way are the same, node for node and edge for edge.
+pub spec fn are_alike(layout: Layout, network: Network, arcs: [Int], way: Way) -> Bool {
+  runs_along(layout, arcs, way.edges)
+    and way.nodes.size == arcs.size + 1
+    and every i, node in way.nodes {
+      (network.nodes.position(node) else -1) == node_after(layout, arcs, layout.start, i)
+    }
+}
+
+pub spec fn walk_for(network: Network, way: Way) -> Walk {
+  opaque
+
+  claim result.arcs.size == way.edges.size
+  claim every i, arc in result.arcs { arc == arc_for(network, way, i) }
+
+  Walk { arcs: range_list(0, way.edges.size).map(i => arc_for(network, way, i)) }
+}
+
+spec fn arc_for(network: Network, way: Way, i: Int) -> Int {
+  number = way.edges.get(i) else return 0
+  is_forward = network.edges.get(number) is some(edge)
+    and way.nodes.get(i) == edge.from
+    and way.nodes.get(i + 1) == edge.to
+  2 * Int(number) + if is_forward { 0 } else { 1 }
+}
+
+pub proof fn way_is_a_walk(layout: Layout, network: Network, from: Str, to: Str, way: Way) {
+  require layout.stands_for(network, from, to) and is_way(network, way, from, to)
+
+  arcs = walk_for(network, way).arcs
+  claim is_walk(layout, arcs, []) and are_alike(layout, network, arcs, way)
+
+  prove every i, arc in arcs {
+    layout.is_arc(arc)
+      and arc / 2 == way.edges[i]
+      and (network.nodes.position(way.nodes[i]) else -1) == layout.tail_of(arc)
+      and (network.nodes.position(way.nodes[i + 1]) else -1) == layout.head_of(arc)
+  } by {
+    layouts.has_its_ends(layout, network, from, to, way.edges[i])
+  }
+}
+
+spec fn name_of(network: Network, node: Int) -> Text {
+  if 0 <= node < network.nodes.size { network.nodes.key_at(node) } else { "" }
+}
+
+pub spec fn way_for(layout: Layout, network: Network, arcs: [Int]) -> Way {
+  opaque
+
+  claim result.edges.size == arcs.size and result.nodes.size == arcs.size + 1
+  claim every i, arc in arcs {
+    if layout.is_arc(arc) { result.edges[i] == arc / 2 }
+  }
+
+  claim every i, node in result.nodes {
+    node == name_of(network, node_after(layout, arcs, layout.start, i))
+  }
+
+  Way {
+    nodes: range_list(0, arcs.size + 1)
+      .map(i => name_of(network, node_after(layout, arcs, layout.start, i))),
+    edges: arcs.map(arc => Size.of(if layout.is_arc(arc) { arc / 2 } else { 0 }) else 0),
+  }
+}
+
+pub proof fn walk_is_a_way(layout: Layout, network: Network, from: Str, to: Str, arcs: [Int]) {
+  require layout.stands_for(network, from, to) and is_walk(layout, arcs, [])
+
+  way = way_for(layout, network, arcs)
+  claim is_way(network, way, from, to) and runs_along(layout, arcs, way.edges)
+
+  prove every i, number in way.edges {
+    number < network.edges.size
+      and routes.leads(network.edges[number], way.nodes[i], way.nodes[i + 1])
+  } by {
+    prove layout.is_arc(arcs[i])
+      and way.nodes[i] == name_of(network, layout.tail_of(arcs[i]))
+      and way.nodes[i + 1] == name_of(network, layout.head_of(arcs[i]))
+    layouts.has_its_ends(layout, network, from, to, number)
+  }
+}
+
+pub proof fn meets_the_same(
+  layout: Layout,
+  network: Network,
+  from: Str,
+  to: Str,
+  arcs: [Int],
+  edges: [Size],
+) {
+  require layout.stands_for(network, from, to) and runs_along(layout, arcs, edges)
+  claim every group, entry in network.weights.entry_list() {
+    meets(layout, arcs, group) == touches(network, edges, entry.key)
+  }
+
+  claim every edge in 0..network.edges.size {
+    meets(layout, arcs, layout.group_count + edge) == edges.has(edge)
+  }
+
+  prove every group, entry in network.weights.entry_list() {
+    every i, arc in arcs {
+      layout.fails_with(arc, group) == network.edges[edges[i]].groups.has(entry.key)
+    }
+  }
+}
+
+pub proof fn is_connected_alike(layout: Layout, network: Network, from: Str, to: Str) {
+  require layout.stands_for(network, from, to)
+  claim walks.is_joined(layout, []) == rules.is_connected(network, from, to)
+
+  prove every way: Way {
+    if is_way(network, way, from, to) { walks.is_joined(layout, []) }
+  } by {
+    way_is_a_walk(layout, network, from, to, way)
+    walks.can_follow(layout, walk_for(network, way).arcs, layout.start, layout.goal, [])
+  }
+
+  prove every walk: Walk {
+    if is_walk(layout, walk.arcs, []) { rules.is_connected(network, from, to) }
+  } by {
+    walk_is_a_way(layout, network, from, to, walk.arcs)
+  }
+}
+
+// A cause's number in the layout, or -1 if the network has no such group or edge.
+pub spec fn number_of(network: Network, cause: Cause) -> Int {
+  match cause {
+    :group(name) => network.weights.position(name) else -1
+    :edge(number) => if number < network.edges.size { network.weights.size + number } else { -1 }
+  }
+}
+
+proof fn is_broken_alike(
+  layout: Layout,
+  network: Network,
+  from: Str,
+  to: Str,
+  arcs: [Int],
+  way: Way,
+  cause: Cause,
+) {
+  require layout.stands_for(network, from, to) and runs_along(layout, arcs, way.edges)
+  claim rules.is_broken_by(network, way, cause) == meets(layout, arcs, number_of(network, cause))
+
+  meets_the_same(layout, network, from, to, arcs, way.edges)
+}
+
+pub proof fn disconnects_alike(layout: Layout, network: Network, from: Str, to: Str, cause: Cause) {
+  require layout.stands_for(network, from, to)
+
+  number = number_of(network, cause)
+  claim walks.is_cut(layout, [], number) == rules.disconnects(network, cause, from, to)
+
+  prove every way: Way {
+    if is_way(network, way, from, to) and walks.is_cut(layout, [], number) {
+      rules.is_broken_by(network, way, cause)
+    }
+  } by {
+    way_is_a_walk(layout, network, from, to, way)
+    walks.meets_cut(layout, walk_for(network, way).arcs, [], number)
+    is_broken_alike(layout, network, from, to, walk_for(network, way).arcs, way, cause)
+  }
+
+  prove every walk: Walk {
+    if is_walk(layout, walk.arcs, [number]) { not rules.disconnects(network, cause, from, to) }
+  } by {
+    walk_is_a_way(layout, network, from, to, walk.arcs)
+    is_broken_alike(
+      layout,
+      network,
+      from,
+      to,
+      walk.arcs,
+      way_for(layout, network, walk.arcs),
+      cause,
+    )
+  }
+}
+
+pub proof fn only_causes_cut(layout: Layout, path: [Int]) {
+  require is_walk(layout, path, [])
+  claim every cause: Int {
+    if walks.is_cut(layout, [], cause) { 0 <= cause < layout.weights.size }
+  } by {
+    walks.meets_cut(layout, path, [], cause)
+  }
+}

@@ -1,0 +1,35 @@
+// The words that the public claims use for "the best", "impossible" and "disconnects". They only
+// look at the user's own network. Nothing here is built.
+
+import ./networks { Network }
+import ./riskpaths { Cause }
+import ./routes { leads, touches }
+
+// Any way through a network, even one that comes back to a node. Every route is one.
+pub spec data Way { nodes: List<Text>, edges: List<Size> }
+
+pub spec fn is_way(network: Network, way: Way, from: Str, to: Str) -> Bool {
+  way.nodes.size == way.edges.size + 1
+    and way.nodes[0] == from
+    and way.nodes[way.edges.size] == to
+    and every i, number in way.edges {
+      number < network.edges.size and leads(network.edges[number], way.nodes[i], way.nodes[i + 1])
+    }
+}
+
+pub spec fn is_connected(network: Network, from: Str, to: Str) -> Bool {
+  any way: Way { is_way(network, way, from, to) }
+}
+
+pub spec fn is_broken_by(network: Network, way: Way, cause: Cause) -> Bool {
+  match cause {
+    :group(name) => touches(network, way.edges, name)
+    :edge(number) => way.edges.has(number)
+  }
+}
+
+pub spec fn disconnects(network: Network, cause: Cause, from: Str, to: Str) -> Bool {
+  every way: Way {
+    if is_way(network, way, from, to) { is_broken_by(network, way, cause) }
+  }
+}
