@@ -2,6 +2,7 @@
 // gives no bound.
 
 import ./layouts { Cost, Layout }
+import ./walks
 
 // How many arcs back a path remembers which causes it has paid for. Remembering them all would take
 // quadratic time on a long route. Forgetting one can only make the guess worse.
@@ -12,6 +13,8 @@ type Visit { cost: Cost, node: Size }
 // Dijkstra's algorithm, in which an arc is only charged for the causes that the way to it hasn't
 // met. Returns none if no path avoids those causes.
 pub fn guess_path(layout: Layout, costs: [Cost], avoided: [Size]) -> List<Size>? {
+  claim if result is some(path) { walks.is_walk(layout, path, avoided) }
+
   is_closed = layout.closed_arcs(avoided)
   var cheapest = List<Cost?>.filled(layout.node_count, none)
   var reached_by = List<Size>.filled(layout.node_count, 0)
@@ -25,8 +28,22 @@ pub fn guess_path(layout: Layout, costs: [Cost], avoided: [Size]) -> List<Size>?
   cheapest[layout.start] = 0
   visits.push(Visit { cost: 0, node: layout.start }, is_cheaper)
   loop {
+    invariant has_ways_in(layout, cheapest, reached_by, avoided)
+    invariant every visit in visits.items() { is_known(cheapest, visit.node) }
+
     Visit { cost, node } = try visits.pop(is_cheaper)
-    if node == layout.goal { return layout.path_by(reached_by) }
+    if node == layout.goal {
+      path = layout.path_by(reached_by)
+      proof walks.traces_a_path(
+        layout,
+        path,
+        cheapest.map(each => each is not none),
+        reached_by,
+        avoided,
+      )
+      return path
+    }
+
     if cheapest[node] != cost { continue }
 
     var earlier = node
@@ -37,6 +54,9 @@ pub fn guess_path(layout: Layout, costs: [Cost], avoided: [Size]) -> List<Size>?
     }
 
     for arc in layout.arcs_from.row(node) {
+      invariant has_ways_in(layout, cheapest, reached_by, avoided) and is_known(cheapest, node)
+      invariant every visit in visits.items() { is_known(cheapest, visit.node) }
+
       if is_closed[arc] { continue }
       var total = cost + 1
       for cause in layout.causes_of_arc(arc) {
@@ -53,3 +73,24 @@ pub fn guess_path(layout: Layout, costs: [Cost], avoided: [Size]) -> List<Size>?
 }
 
 fn is_cheaper(a: Visit, b: Visit) -> Bool { a.cost < b.cost }
+
+spec fn is_known(cheapest: [Cost?], node: Int) -> Bool {
+  0 <= node < cheapest.size and cheapest[node] is not none
+}
+
+// Each node that has a cost, apart from the start, has an open arc to it from another.
+spec fn has_ways_in(
+  layout: Layout,
+  cheapest: [Cost?],
+  reached_by: [Size],
+  avoided: [Size],
+) -> Bool {
+  cheapest.size == reached_by.size and every node, arc in reached_by {
+    if is_known(cheapest, node) and node != layout.start {
+      layout.is_arc(arc)
+        and walks.is_open(layout, arc, avoided)
+        and layout.head_of(arc) == node
+        and is_known(cheapest, layout.tail_of(arc))
+    }
+  }
+}

@@ -189,13 +189,25 @@ pub fn Layout.closed_arcs(self, causes: [Size]) -> List<Bool> {
 
 // Returns each cause on a path once, in the order that the path meets them.
 pub fn Layout.causes_on(self, path: [Size]) -> List<Size> {
+  claim every cause: Size { result.has(cause) == walks.meets(self, path, cause) }
+  claim result.all_distinct(cause => cause)
+
   var causes = Set<Size>()
-  for arc in path { causes.extend(@causes_of_arc(arc)) }
+  for done, arc in path {
+    invariant every cause: Size { causes.has(cause) == walks.meets(self, path[..done], cause) }
+
+    causes.extend(@causes_of_arc(arc))
+  }
+
   causes.into_list()
 }
 
 pub fn Layout.exposure(self, path: [Size]) -> Cost {
-  @causes_on(path).sum(cause => @weights[cause])
+  claim if walks.is_walk(self, path, []) { result == walks.cost_of(self, @weights, path) }
+
+  causes = @causes_on(path)
+  proof if walks.is_walk(self, path, []) { walks.sums_members(causes, @weights) }
+  causes.sum(cause => @weights[cause])
 }
 
 // Returns the path to the goal, given the arc that each node on it was reached by.

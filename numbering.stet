@@ -4,7 +4,8 @@
 import ./layouts { Layout }
 import ./networks { Network }
 import ./riskpaths { Cause }
-import ./routes { touches }
+import ./route_search
+import ./routes { Route, touches }
 import ./rules { Way, is_way }
 import ./walks { Walk, is_walk, meets, node_after }
 
@@ -134,6 +135,51 @@ pub proof fn is_connected_alike(layout: Layout, network: Network, from: Str, to:
     if is_walk(layout, walk.arcs, []) { rules.is_connected(network, from, to) }
   } by {
     walk_is_a_way(layout, network, from, to, walk.arcs)
+  }
+}
+
+proof fn is_exposed_alike(
+  layout: Layout,
+  network: Network,
+  from: Str,
+  to: Str,
+  arcs: [Int],
+  edges: [Size],
+) {
+  require layout.stands_for(network, from, to) and runs_along(layout, arcs, edges)
+  claim walks.cost_of(layout, layout.weights, arcs) == rules.exposure_of(network, edges)
+
+  meets_the_same(layout, network, from, to, arcs, edges)
+  entries = network.weights.entry_list()
+  terms = range_list(0, layout.weights.size)
+    .map(cause => if meets(layout, arcs, cause) { Int(layout.weights[cause]) } else { 0 })
+  prove terms[..entries.size]
+    == entries.map(group => if touches(network, edges, group.key) { group.value } else { 0 })
+  prove terms[entries.size..].sum() == 0
+  prove terms.sum() == terms[..entries.size].sum()
+  prove walks.cost_of(layout, layout.weights, arcs) == terms.sum()
+}
+
+pub proof fn is_least_exposed_alike(
+  layout: Layout,
+  network: Network,
+  from: Str,
+  to: Str,
+  path: [Int],
+  route: Route,
+) {
+  require layout.stands_for(network, from, to) and runs_along(layout, path, route.edges)
+  require routes.is_true_route(network, route, from, to)
+    and route_search.is_least_exposed(layout, path)
+  claim rules.is_least_exposed(network, route, from, to)
+
+  is_exposed_alike(layout, network, from, to, path, route.edges)
+  prove route.exposure == rules.exposure_of(network, route.edges)
+  prove every way: Way {
+    if is_way(network, way, from, to) { route.exposure <= rules.exposure_of(network, way.edges) }
+  } by {
+    way_is_a_walk(layout, network, from, to, way)
+    is_exposed_alike(layout, network, from, to, walk_for(network, way).arcs, way.edges)
   }
 }
 

@@ -4,6 +4,7 @@
 
 import ./riskpaths { Answer, Network, Pair, Problem, Route }
 import ./routes
+import ./rules
 
 pub port Caller {
   should_stop() -> Bool
@@ -12,6 +13,14 @@ pub port Caller {
 pub fn route_for_any_caller(network: Network, from: Str, to: Str) -> Answer<Route> fails Problem {
   claim if succeeds and result is :proven(route) | :unproven(route) {
     routes.is_true_route(network, route, from, to)
+  }
+
+  claim if succeeds {
+    (result is :impossible) == not rules.is_connected(network, from, to)
+  }
+
+  claim if succeeds and result is :proven(route) {
+    rules.is_least_exposed(network, route, from, to)
   }
 
   riskpaths.least_exposed_route_until(network, from, to, () => Caller.should_stop())

@@ -33,6 +33,14 @@ pub fn least_exposed_route(network: Network, from: Str, to: Str, budget: Size) -
     routes.is_true_route(network, route, from, to)
   }
 
+  claim if succeeds {
+    (result is :impossible) == not rules.is_connected(network, from, to)
+  }
+
+  claim if succeeds and result is :proven(route) {
+    rules.is_least_exposed(network, route, from, to)
+  }
+
   var explored = 0
   least_exposed_route_until(network, from, to, () => {
     explored += 1
@@ -52,8 +60,22 @@ pub fn least_exposed_route_until(
     routes.is_true_route(network, route, from, to)
   }
 
-  found = route_search.search(Layout(network, from, to), should_stop) else return :impossible
+  claim if succeeds {
+    (result is :impossible) == not rules.is_connected(network, from, to)
+  }
+
+  claim if succeeds and result is :proven(route) {
+    rules.is_least_exposed(network, route, from, to)
+  }
+
+  layout = Layout(network, from, to)
+  proof numbering.is_connected_alike(layout, network, from, to)
+  found = route_search.search(layout, should_stop) else return :impossible
   route = route_along(network, from, to, found.path)
+  proof if found.is_proven {
+    numbering.is_least_exposed_alike(layout, network, from, to, found.path, route)
+  }
+
   if found.is_proven { :proven(route) } else { :unproven(route) }
 }
 
@@ -94,6 +116,9 @@ pub fn least_shared_pair_until(
 }
 
 fn route_along(network: Network, from: Str, to: Str, path: [Size]) -> Route {
+  claim routes.is_true_route(network, result, from, to)
+  claim result.edges.size == path.size and every i, arc in path { result.edges[i] == arc / 2 }
+
   routes.measure_route(network, from, to, path.map(edge_of)) else panic("a search returns routes")
 }
 

@@ -4,20 +4,37 @@
 // a bound and a path. If the path costs more than the bound, the branch is split on one of its
 // groups.
 
+part proofs/route_search
+
 import ./branches { Branch, Branches }
 import ./guesses
 import ./layouts { Cost, Layout }
 import ./reach
 import ./sweeps
+import ./walks { Walk, cost_of, is_walk }
 
 pub data Found { path: List<Size>, is_proven: Bool }
 
+pub spec fn is_least_exposed(layout: Layout, path: [Int]) -> Bool {
+  every walk: Walk {
+    if is_walk(layout, walk.arcs, []) {
+      cost_of(layout, layout.weights, path) <= cost_of(layout, layout.weights, walk.arcs)
+    }
+  }
+}
+
 // Returns none if there's no path. should_stop is asked before each branch after the root.
 pub fn search(layout: Layout, should_stop: fn() -> Bool) -> Found? {
+  claim (result is not none) == walks.is_joined(layout, [])
+  claim if result is some(found) { is_walk(layout, found.path, []) }
+  claim if result is some(found) and found.is_proven { is_least_exposed(layout, found.path) }
+
   first = try reach.shortest_path(layout, [])
   var state = Search { best_cost: layout.exposure(first), best: first }
   state.explore(layout, branches.root())
   while state.branches.next(state.best_cost) is some(branch) {
+    invariant state.is_sound(layout) and state.covers_all(layout)
+
     if should_stop() { return Found { path: take state.best, is_proven: false } }
     state.explore(layout, branch)
   }
@@ -38,14 +55,32 @@ type Search {
 const splits_per_guess = 8
 
 fn Search.explore(edit self, layout: Layout, branch: Branch) {
+  proved require @is_sound(layout) and @branches.has(branch)
+  claim @is_sound(layout) and @best_cost <= old @best_cost and @branches.extends(old @branches)
+  claim every walk: Walk {
+    if is_walk(layout, walk.arcs, []) and is_under(layout, old @branches, branch, walk.arcs) {
+      @covers(layout, walk.arcs)
+    }
+  }
+
   var costs = copy layout.weights, avoided = List<Size>(), paid: Cost = 0
-  for decision in @branches.decisions(branch) {
+  decisions = @branches.decisions(branch)
+  for done, decision in decisions {
+    invariant walks.are_costs(layout, costs)
+    invariant every walk: Walk {
+      if fits(layout, decisions[..done], walk.arcs) {
+        keeps_to(layout, costs, avoided, paid, walk.arcs)
+      }
+    }
+
+    proof if decision is :pay(group) and group < costs.size { pays_for(layout, costs, group) }
     match decision {
       :pay(group) => paid += replace(edit costs[group], 0)
       :avoid(group) => avoided.push(group)
     }
   }
 
+  proof walks.shows_a_way(layout, avoided)
   estimate = sweeps.sweep(layout, costs, avoided) else return
   @offer(layout, estimate.path)
   var parent = branch
@@ -67,6 +102,9 @@ fn Search.explore(edit self, layout: Layout, branch: Branch) {
 }
 
 fn Search.offer(edit self, layout: Layout, path: [Size]) {
+  proved require @is_sound(layout) and is_walk(layout, path, [])
+  claim @is_sound(layout) and @best_cost <= old @best_cost
+
   cost = layout.exposure(path)
   if cost < @best_cost { (@best, @best_cost) = (copy path, cost) }
 }

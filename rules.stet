@@ -3,7 +3,7 @@
 
 import ./networks { Network }
 import ./riskpaths { Cause }
-import ./routes { leads, touches }
+import ./routes { Route, leads, touches }
 
 // Any way through a network, even one that comes back to a node. Every route is one.
 pub spec data Way { nodes: List<Text>, edges: List<Size> }
@@ -19,6 +19,18 @@ pub spec fn is_way(network: Network, way: Way, from: Str, to: Str) -> Bool {
 
 pub spec fn is_connected(network: Network, from: Str, to: Str) -> Bool {
   any way: Way { is_way(network, way, from, to) }
+}
+
+pub spec fn exposure_of(network: Network, edges: [Size]) -> Int {
+  network.weights.entry_list()
+    .filter(group => touches(network, edges, group.key))
+    .sum(group => group.value)
+}
+
+pub spec fn is_least_exposed(network: Network, route: Route, from: Str, to: Str) -> Bool {
+  every way: Way {
+    if is_way(network, way, from, to) { route.exposure <= exposure_of(network, way.edges) }
+  }
 }
 
 pub spec fn is_broken_by(network: Network, way: Way, cause: Cause) -> Bool {

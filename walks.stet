@@ -59,6 +59,12 @@ pub proof fn can_follow(layout: Layout, arcs: [Int], from: Int, to: Int, failed:
   prove leads(layout, walk.arcs, from, to) and avoids(layout, walk.arcs, failed)
 }
 
+pub proof fn shows_a_way(layout: Layout, failed: [Int]) {
+  claim every walk: Walk {
+    if is_walk(layout, walk.arcs, failed) { is_joined(layout, failed) }
+  }
+}
+
 pub proof fn can_go_on(layout: Layout, from: Int, middle: Int, to: Int, failed: [Int]) {
   require can_go(layout, from, middle, failed) and can_go(layout, middle, to, failed)
   claim can_go(layout, from, to, failed)
@@ -206,6 +212,7 @@ proof fn never_returns(layout: Layout, arcs: [Int], reached_by: [Int], i: Int, j
 
 // What a walk costs if each cause that it meets is paid for once.
 pub spec fn cost_of(layout: Layout, costs: [Int], arcs: [Int]) -> Int {
+  opaque
   range_list(0, costs.size).sum(cause => if meets(layout, arcs, cause) { costs[cause] } else { 0 })
 }
 
@@ -234,4 +241,23 @@ pub proof fn changes_one_cost(layout: Layout, costs: [Int], arcs: [Int], cause: 
   claim cost_of(layout, costs.with_item_at(cause, cost), arcs)
     == cost_of(layout, costs, arcs)
       + if meets(layout, arcs, cause) { cost - costs[cause] } else { 0 }
+}
+
+// A sum over some causes is a sum over all of them, with 0 for the others.
+pub proof fn sums_members(causes: [Int], costs: [Int]) {
+  require causes.all_distinct(cause => cause) and every cause in causes { 0 <= cause < costs.size }
+  decreases causes.size
+  claim causes.sum(cause => costs.get(cause) else 0)
+    == range_list(0, costs.size).sum(cause => if causes.has(cause) { costs[cause] } else { 0 })
+
+  if causes.last() is some(last) {
+    rest = causes[..causes.size - 1]
+    sums_members(rest, costs)
+    sum_differs_at(
+      range_list(0, costs.size),
+      last,
+      cause => if causes.has(cause) { costs.get(cause) else 0 } else { 0 },
+      cause => if rest.has(cause) { costs.get(cause) else 0 } else { 0 },
+    )
+  }
 }
