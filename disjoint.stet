@@ -1,15 +1,25 @@
 // Two paths that share as few edges as possible, whatever their groups. Choosing one path and then
 // the other can miss them, since the first may cut off every second one.
 
+part proofs/disjoint
+
 import graph
 import ./layouts { Layout }
 import ./reach
+import ./walks { Walk, is_simple, is_walk, node_after }
 
 // Returns none if there are fewer than two different paths.
 pub fn paths(layout: Layout) -> (List<Size>, List<Size>)? {
+  claim if result is some((one, other)) { is_walk(layout, one, []) and is_walk(layout, other, []) }
+  claim if result is none { walks.has_one_path_at_most(layout) }
+
+  proof walks.shows_a_way(layout, [])
   any_path = try reach.shortest_path(layout, [])
   bridges = reach.unavoidable(layout, [], any_path, cause => cause >= layout.group_count)
-  if bridges.size == any_path.size { return none }
+  if bridges.size == any_path.size {
+    proof has_no_other_path(layout, any_path, bridges)
+    return none
+  }
 
   // By Menger's theorem, two units can flow if only the bridges carry both.
   var room = List.filled(layout.heads.size, u32(0))
@@ -31,8 +41,12 @@ pub fn paths(layout: Layout) -> (List<Size>, List<Size>)? {
 }
 
 fn take_path(layout: Layout, edit flows: [u32]) -> List<Size> {
+  claim is_walk(layout, result, [])
+
   var path = List<Size>(), node = layout.start
   while node != layout.goal {
+    invariant walks.leads(layout, path, layout.start, node)
+
     arc: Size = layout.arcs_from.row(node).first_where(out => flows[out] > 0)
       else panic("what flows into a node flows out")
 

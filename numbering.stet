@@ -138,6 +138,43 @@ pub proof fn is_connected_alike(layout: Layout, network: Network, from: Str, to:
   }
 }
 
+proof fn route_is_a_path(layout: Layout, network: Network, from: Str, to: Str, way: Way) {
+  require layout.stands_for(network, from, to) and rules.is_route(network, way, from, to)
+
+  arcs = walk_for(network, way).arcs
+  claim walks.is_path(layout, arcs) and runs_along(layout, arcs, way.edges)
+
+  way_is_a_walk(layout, network, from, to, way)
+}
+
+pub proof fn has_no_two_routes(layout: Layout, network: Network, from: Str, to: Str) {
+  require layout.stands_for(network, from, to)
+  claim if walks.has_one_path_at_most(layout) { not rules.has_two_routes(network, from, to) }
+
+  prove every one: Way {
+    every other: Way {
+      if walks.has_one_path_at_most(layout)
+          and rules.is_route(network, one, from, to)
+          and rules.is_route(network, other, from, to) {
+        one.edges == other.edges
+      }
+    }
+  } by {
+    route_is_a_path(layout, network, from, to, one)
+    route_is_a_path(layout, network, from, to, other)
+  }
+}
+
+pub proof fn shows_two_routes(network: Network, from: Str, to: Str, one: Route, other: Route) {
+  require routes.is_true_route(network, one, from, to)
+    and routes.is_true_route(network, other, from, to)
+  require one.edges != other.edges
+  claim rules.has_two_routes(network, from, to)
+
+  prove rules.is_route(network, Way { nodes: one.nodes, edges: one.edges }, from, to)
+  prove rules.is_route(network, Way { nodes: other.nodes, edges: other.edges }, from, to)
+}
+
 proof fn is_exposed_alike(
   layout: Layout,
   network: Network,

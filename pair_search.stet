@@ -12,6 +12,7 @@ import ./guesses
 import ./layouts { Cost, Layout }
 import ./reach
 import ./sweeps
+import ./walks
 
 pub type Paths = [List<Size>; 2]
 pub data Found { paths: Paths, is_proven: Bool }
@@ -19,6 +20,8 @@ pub data Found { paths: Paths, is_proven: Bool }
 // Returns none if there are fewer than two different paths. should_stop is asked before each branch
 // after the root.
 pub fn search(layout: Layout, should_stop: fn() -> Bool) -> Found? {
+  claim if result is none { walks.has_one_path_at_most(layout) }
+
   (one, other) = try disjoint.paths(layout)
   first = less_exposed(layout, [one, other])
   var state = Search { best_cost: shared_cost(layout, first), best: first }

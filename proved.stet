@@ -31,5 +31,9 @@ pub fn pair_for_any_caller(network: Network, from: Str, to: Str) -> Answer<Pair>
     routes.is_true_pair(network, pair, from, to)
   }
 
+  claim if succeeds {
+    (result is :impossible) == not rules.has_two_routes(network, from, to)
+  }
+
   riskpaths.least_shared_pair_until(network, from, to, () => Caller.should_stop())
 }

@@ -89,6 +89,10 @@ pub fn least_shared_pair(network: Network, from: Str, to: Str, budget: Size) -> 
     routes.is_true_pair(network, pair, from, to)
   }
 
+  claim if succeeds {
+    (result is :impossible) == not rules.has_two_routes(network, from, to)
+  }
+
   var explored = 0
   least_shared_pair_until(network, from, to, () => {
     explored += 1
@@ -108,9 +112,17 @@ pub fn least_shared_pair_until(
     routes.is_true_pair(network, pair, from, to)
   }
 
-  found = pair_search.search(Layout(network, from, to), should_stop) else return :impossible
+  claim if succeeds {
+    (result is :impossible) == not rules.has_two_routes(network, from, to)
+  }
+
+  layout = Layout(network, from, to)
+  proof numbering.has_no_two_routes(layout, network, from, to)
+  found = pair_search.search(layout, should_stop) else return :impossible
   one = route_along(network, from, to, found.paths[0])
   other = route_along(network, from, to, found.paths[1])
+  if one.edges == other.edges { panic("a route isn't its own backup") }
+  proof numbering.shows_two_routes(network, from, to, one, other)
   pair = routes.measure_pair(network, one, other)
   if found.is_proven { :proven(pair) } else { :unproven(pair) }
 }

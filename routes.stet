@@ -101,6 +101,7 @@ pub spec fn is_true_route(network: Network, route: Route, from: Str, to: Str) ->
 pub spec fn is_true_pair(network: Network, pair: Pair, from: Str, to: Str) -> Bool {
   is_true_route(network, pair.main, from, to)
     and is_true_route(network, pair.backup, from, to)
+    and pair.main.edges != pair.backup.edges
     and pair.main.exposure <= pair.backup.exposure
     and has_true_overlap(network, pair)
     and pair.is_independent() == not can_fail_together(network, pair.main, pair.backup)

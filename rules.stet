@@ -21,6 +21,21 @@ pub spec fn is_connected(network: Network, from: Str, to: Str) -> Bool {
   any way: Way { is_way(network, way, from, to) }
 }
 
+// A route is a way that never comes back to a node.
+pub spec fn is_route(network: Network, way: Way, from: Str, to: Str) -> Bool {
+  is_way(network, way, from, to) and way.nodes.all_distinct(node => node)
+}
+
+pub spec fn has_two_routes(network: Network, from: Str, to: Str) -> Bool {
+  any one: Way {
+    any other: Way {
+      is_route(network, one, from, to)
+        and is_route(network, other, from, to)
+        and one.edges != other.edges
+    }
+  }
+}
+
 pub spec fn exposure_of(network: Network, edges: [Size]) -> Int {
   network.weights.entry_list()
     .filter(group => touches(network, edges, group.key))

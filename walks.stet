@@ -163,6 +163,18 @@ pub spec fn is_simple(layout: Layout, arcs: [Int]) -> Bool {
   }
 }
 
+pub spec fn has_one_path_at_most(layout: Layout) -> Bool {
+  every one: Walk {
+    every other: Walk {
+      if is_path(layout, one.arcs) and is_path(layout, other.arcs) { one.arcs == other.arcs }
+    }
+  }
+}
+
+pub spec fn is_path(layout: Layout, arcs: [Int]) -> Bool {
+  is_walk(layout, arcs, []) and is_simple(layout, arcs)
+}
+
 pub proof fn traces_a_path(
   layout: Layout,
   arcs: [Int],
