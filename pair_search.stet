@@ -5,6 +5,8 @@
 // for, then in any pair one side avoids it, or the other does, or it's paid for. Those are the
 // three new branches.
 
+part proofs/pair_search
+
 import bitset { BitSet }
 import ./branches { Branch, Branches }
 import ./disjoint
@@ -12,7 +14,7 @@ import ./guesses
 import ./layouts { Cost, Layout }
 import ./reach
 import ./sweeps
-import ./walks
+import ./walks { Walk, is_walk, meets }
 
 pub type Paths = [List<Size>; 2]
 pub data Found { paths: Paths, is_proven: Bool }
@@ -37,16 +39,28 @@ pub fn search(layout: Layout, should_stop: fn() -> Bool) -> Found? {
 // What it costs to share a cause. Weight comes first, and the number of causes breaks a tie. So
 // only an independent pair costs nothing, and a path paired with itself is never the best.
 fn price(layout: Layout, cause: Size) -> Cost {
+  claim cause < layout.weights.size and result == price_of(layout, cause)
+
   layout.weights[cause] * (layout.cause_count() + 1) + 1
 }
 
 fn shared_causes(layout: Layout, paths: Paths) -> List<Size> {
+  claim every cause: Size {
+    result.has(cause) == walks.both_meet(layout, paths[0], paths[1], cause)
+  }
+
+  claim result.all_distinct(cause => cause)
+
   on_other = BitSet.of(layout.causes_on(paths[1]))
   layout.causes_on(paths[0]).filter(cause => on_other.has(cause))
 }
 
 fn shared_cost(layout: Layout, paths: Paths) -> Cost {
-  shared_causes(layout, paths).sum(cause => price(layout, cause))
+  claim if are_walks(layout, paths) { result == overlap(layout, paths[0], paths[1]) }
+
+  shared = shared_causes(layout, paths)
+  proof if are_walks(layout, paths) { sums_shared(layout, paths[0], paths[1], shared) }
+  shared.sum(cause => price(layout, cause))
 }
 
 type Side = Int where 0 <= it <= 1
@@ -155,6 +169,9 @@ fn Search.split(edit self, layout: Layout, terms: Terms, conflicts: [Size], need
 }
 
 fn Search.offer(edit self, layout: Layout, take paths: Paths) {
+  proved require @is_sound(layout) and are_walks(layout, paths)
+  claim @is_sound(layout) and @best_cost <= old @best_cost
+
   // A path isn't its own backup, and it shares less with any other path than with itself.
   if paths[0] == paths[1] {
     paths[1] = if @best[0] == paths[0] { @best[1] } else { @best[0] }
@@ -169,23 +186,36 @@ fn Search.offer(edit self, layout: Layout, take paths: Paths) {
 // misses. This tries for a less exposed pair that shares nothing new, and promises no more than
 // that.
 fn less_exposed(layout: Layout, paths: Paths) -> Paths {
+  proved require are_walks(layout, paths)
+  claim are_walks(layout, result)
+  claim overlap(layout, result[0], result[1]) <= overlap(layout, paths[0], paths[1])
+
   shared = BitSet.of(shared_causes(layout, paths))
   var best = copy paths
   safest = guesses.guess_path(layout, layout.weights, []) else panic("there's a pair of paths")
   for kept in [safest, paths[0], paths[1]] {
+    invariant are_walks(layout, best) and shares_only(layout, best[0], best[1], shared)
+
     backup = reroute(layout, kept, shared) else continue
     main = reroute(layout, backup, shared) else panic("the kept path is such a path")
     for candidate in [[kept, backup], [main, backup]] {
+      invariant are_walks(layout, best) and shares_only(layout, best[0], best[1], shared)
+
       if exposures(layout, candidate) < exposures(layout, best) { best = candidate }
     }
   }
 
+  proof shares_no_more(layout, best[0], best[1], paths[0], paths[1])
   best
 }
 
 // Guesses the least exposed path that has only the shared causes in common with the other. It's a
 // different path, since the edges that two different paths share don't make a whole one.
 fn reroute(layout: Layout, other: [Size], shared: BitSet) -> List<Size>? {
+  claim if result is some(path) {
+    is_walk(layout, path, []) and shares_only(layout, path, other, shared)
+  }
+
   avoided = layout.causes_on(other).filter(cause => not shared.has(cause))
   guesses.guess_path(layout, layout.weights, avoided)
 }

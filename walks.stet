@@ -22,6 +22,10 @@ pub spec fn meets(layout: Layout, arcs: [Int], cause: Int) -> Bool {
   any arc in arcs { layout.fails_with(arc, cause) }
 }
 
+pub spec fn both_meet(layout: Layout, one: [Int], other: [Int], cause: Int) -> Bool {
+  meets(layout, one, cause) and meets(layout, other, cause)
+}
+
 pub spec fn is_open(layout: Layout, arc: Int, failed: [Int]) -> Bool {
   every cause in failed { not layout.fails_with(arc, cause) }
 }
