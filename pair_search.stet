@@ -23,16 +23,31 @@ pub data Found { paths: Paths, is_proven: Bool }
 // after the root.
 pub fn search(layout: Layout, should_stop: fn() -> Bool) -> Found? {
   claim if result is none { walks.has_one_path_at_most(layout) }
+  claim if result is some(found) {
+    is_walk(layout, found.paths[0], []) and is_walk(layout, found.paths[1], [])
+  }
+
+  claim if result is some(found) and found.is_proven {
+    walks.shares_least(layout, found.paths[0], found.paths[1])
+  }
 
   (one, other) = try disjoint.paths(layout)
   first = less_exposed(layout, [one, other])
   var state = Search { best_cost: shared_cost(layout, first), best: first }
+  proof overlaps_are_fair(layout)
   state.explore(layout, branches.root())
-  while state.branches.next(state.best_cost) is some(branch) {
+  loop {
+    invariant state.is_sound(layout) and state.covers_all(layout)
+
+    spec before = state
+    branch = state.branches.next(state.best_cost) else break
+    spec rest = state.branches
     if should_stop() { return Found { paths: take state.best, is_proven: false } }
     state.explore(layout, branch)
+    proof stays_covered(layout, before, rest, branch, state)
   }
 
+  proof cheapest_shares_least(layout, state.best[0], state.best[1])
   Found { paths: take state.best, is_proven: true }
 }
 
@@ -74,21 +89,58 @@ type Terms {
   avoided: [List<Size>; 2] = [[], []],
 }
 
+fn Terms.of(layout: Layout, tree: Branches<Decision>, branch: Branch) -> Terms {
+  proved require tree.has(branch)
+  claim result.is_of(layout, tree) and result.branch == branch
+
+  var terms = Terms { branch }
+  decisions = tree.decisions(branch)
+  for done, decision in decisions {
+    invariant terms.sums_up(layout, decisions[..done]) and terms.branch == branch
+
+    terms.apply(layout, decision)
+  }
+
+  terms
+}
+
 fn Terms.apply(edit self, layout: Layout, decision: Decision) {
+  proved require @cost == cost_of_paid(layout, @paid)
+  claim @cost == cost_of_paid(layout, @paid) and @branch == old @branch
+  claim every each: Decision { @has(each) == (each == decision or (old self).has(each)) }
+
   match decision {
     :pay(cause) => if @paid.add(cause) { @cost += price(layout, cause) }
     :avoid(side, cause) => @avoided[side].push(cause)
   }
+
+  proof if decision is :pay(cause) { pays_for(layout, old @paid, @paid, cause) }
 }
 
 fn Terms.decide(edit self, layout: Layout, edit tree: Branches<Decision>, decision: Decision) {
+  proved require @is_of(layout, tree)
+  claim @is_of(layout, tree) and tree.extends(old tree)
+  claim every each: Decision { @has(each) == (each == decision or (old self).has(each)) }
+  claim every one: Walk {
+    every other: Walk {
+      if (old self).fits(layout, one, other) and obeys(layout, decision, one, other) {
+        @holds(layout, one, other)
+      }
+    }
+  }
+
   @apply(layout, decision)
   @branch = tree.narrow(@branch, decision)
   @branch.bound = @cost
+  proof costs_what_is_paid(self, layout)
 }
 
 // Returns the causes that one side can't do without, apart from those that are settled already.
 fn Terms.needed_by(self, layout: Layout, side: Side, path: [Size]) -> BitSet {
+  proved require is_walk(layout, path, @avoided[side])
+  claim @needs(layout, side, result)
+
+  proof walks.meets_every_cut(layout, @avoided[side])
   barred = BitSet.of(@avoided[1 - side])
   BitSet.of(
     reach.unavoidable(
@@ -102,8 +154,13 @@ fn Terms.needed_by(self, layout: Layout, side: Side, path: [Size]) -> BitSet {
 
 // Returns a path for one side that shares little with the other side's path.
 fn Terms.path_beside(self, layout: Layout, side: Side, other: [Size]) -> List<Size>? {
+  claim (result is not none) == walks.is_joined(layout, @avoided[side])
+  claim if result is some(path) { is_walk(layout, path, @avoided[side]) }
+
   var costs = List.filled(layout.cause_count(), Cost(0))
   for cause in layout.causes_on(other) {
+    invariant walks.are_costs(layout, costs)
+
     if not @paid.has(cause) { costs[cause] = price(layout, cause) }
   }
 
@@ -114,41 +171,117 @@ fn Terms.path_beside(self, layout: Layout, side: Side, other: [Size]) -> List<Si
 type Search { best: Paths, best_cost: Cost, branches: Branches<Decision> = Branches() }
 
 fn Search.explore(edit self, layout: Layout, branch: Branch) {
-  var terms = Terms { branch }
-  for decision in @branches.decisions(branch) { terms.apply(layout, decision) }
+  proved require @is_sound(layout) and @branches.has(branch)
+  claim @is_sound(layout) and @best_cost <= old @best_cost and @branches.extends(old @branches)
+  claim every one: Walk {
+    every other: Walk {
+      if is_under(layout, old @branches, branch, one, other) { @covers(layout, one, other) }
+    }
+  }
+
+  var terms = Terms.of(layout, @branches, branch)
+  proof {
+    fits_its_trail(terms, layout, @branches)
+    walks.shows_a_way(layout, terms.avoided[0])
+    walks.shows_a_way(layout, terms.avoided[1])
+  }
+
   draft = reach.shortest_path(layout, terms.avoided[0]) else return
   other = terms.path_beside(layout, 1, draft) else return
   one = terms.path_beside(layout, 0, other) else panic("the draft is such a path")
   paths: Paths = [one, other]
   @offer(layout, paths)
 
-  // A cause that both sides need has to be paid for.
   needed = [terms.needed_by(layout, 0, paths[0]), terms.needed_by(layout, 1, paths[1])]
-  for cause in needed[0].iter() {
-    if needed[1].has(cause) { terms.decide(layout, edit @branches, :pay(cause)) }
-  }
-
+  terms.pay_for_needs(layout, edit @branches, needed)
+  proof costs_what_is_paid(terms, layout)
   if terms.cost >= @best_cost { return }
 
-  // If one side needs a cause that costs too much to share, then the other side has to avoid it.
   conflicts = BitSet.of(shared_causes(layout, paths).filter(cause => not terms.paid.has(cause)))
-  var is_pair_ruled_out = false
-  for side in 0..2 {
-    for cause in needed[side].iter() {
-      if terms.paid.has(cause) or terms.cost + price(layout, cause) < @best_cost { continue }
-      terms.decide(layout, edit @branches, :avoid(1 - side, cause))
-      if conflicts.has(cause) { is_pair_ruled_out = true }
-    }
-  }
-
+  is_pair_ruled_out = terms.bar_from_needs(layout, edit @branches, needed, conflicts, @best_cost)
   if is_pair_ruled_out {
     @branches.add(terms.branch)
+    proof fits_its_trail(terms, layout, @branches)
   } else {
     @split(layout, terms, conflicts.list(), needed)
   }
 }
 
+// A cause that both sides need has to be paid for.
+fn Terms.pay_for_needs(
+  edit self,
+  layout: Layout,
+  edit tree: Branches<Decision>,
+  needed: [BitSet; 2],
+) {
+  proved require @is_of(layout, tree) and @needs_all(layout, needed)
+  claim @is_of(layout, tree) and tree.extends(old tree) and @needs_all(layout, needed)
+  claim every one: Walk {
+    every other: Walk {
+      if (old self).holds(layout, one, other) { @holds(layout, one, other) }
+    }
+  }
+
+  for cause in needed[0].iter() {
+    invariant @is_of(layout, tree) and tree.extends(old tree) and @needs_all(layout, needed)
+    invariant every one: Walk {
+      every other: Walk {
+        if (old self).holds(layout, one, other) { @holds(layout, one, other) }
+      }
+    }
+
+    spec before = self
+    if needed[1].has(cause) { @decide(layout, edit tree, :pay(cause)) }
+    proof still_needs(before, self, layout, needed)
+  }
+}
+
+// If one side needs a cause that costs too much to share, then the other side has to avoid it.
+// Returns true if that's one of the conflicts.
+fn Terms.bar_from_needs(
+  edit self,
+  layout: Layout,
+  edit tree: Branches<Decision>,
+  needed: [BitSet; 2],
+  conflicts: BitSet,
+  best_cost: Cost,
+) -> Bool {
+  proved require @is_of(layout, tree) and @needs_all(layout, needed)
+  claim @is_of(layout, tree) and tree.extends(old tree) and @needs_all(layout, needed)
+  claim @keeps_better(old self, layout, best_cost)
+
+  var is_pair_ruled_out = false
+  for side in 0..2 {
+    invariant @is_of(layout, tree) and tree.extends(old tree) and @needs_all(layout, needed)
+    invariant @keeps_better(old self, layout, best_cost)
+
+    for cause in needed[side].iter() {
+      invariant @is_of(layout, tree) and tree.extends(old tree) and @needs_all(layout, needed)
+      invariant @keeps_better(old self, layout, best_cost)
+
+      if @paid.has(cause) or @cost + price(layout, cause) < best_cost { continue }
+      spec before = self
+      proof costs_one_more(self, layout, cause)
+      @decide(layout, edit tree, :avoid(1 - side, cause))
+      prove every each: Size { @has(:pay(each)) == before.has(:pay(each)) }
+      proof still_needs(before, self, layout, needed)
+      if conflicts.has(cause) { is_pair_ruled_out = true }
+    }
+  }
+
+  is_pair_ruled_out
+}
+
 fn Search.split(edit self, layout: Layout, terms: Terms, conflicts: [Size], needed: [BitSet; 2]) {
+  proved require terms.is_of(layout, @branches) and terms.needs_all(layout, needed)
+  proved require every cause in conflicts { not terms.paid.has(cause) }
+  claim @branches.extends(old @branches)
+  claim every one: Walk {
+    every other: Walk {
+      if terms.holds(layout, one, other) { is_waiting(layout, @branches, one, other) }
+    }
+  }
+
   // A cause that one side needs makes only two branches. After that, a costly one settles the most.
   cause: Size = conflicts.max_by(
     each => (
@@ -157,15 +290,43 @@ fn Search.split(edit self, layout: Layout, terms: Terms, conflicts: [Size], need
     )
   ) else panic("a pair that costs more than what's paid has a conflict")
 
+  proof {
+    fits_its_trail(terms, layout, @branches)
+    overlaps_are_fair(layout)
+  }
+
   for side in 0..2 {
+    invariant @branches.extends(old @branches)
+    invariant every one: Walk {
+      every other: Walk {
+        is_done = (side > 0 and not meets(layout, one.arcs, cause))
+          or (side > 1 and not meets(layout, other.arcs, cause))
+        if is_done and terms.holds(layout, one, other) { is_waiting(layout, @branches, one, other) }
+      }
+    }
+
     is_mirror_image = side == 1 and terms.avoided[0] == terms.avoided[1]
     if is_mirror_image or needed[side].has(cause) { continue }
     @branches.add(@branches.narrow(terms.branch, :avoid(side, cause)))
   }
 
+  spec avoiding = @branches
   var paying = @branches.narrow(terms.branch, :pay(cause))
   paying.bound = terms.cost + price(layout, cause)
   @branches.add(paying)
+  proof {
+    still_waits(layout, avoiding, @branches)
+    costs_one_more(terms, layout, cause)
+    prove @branches.trail(paying) == [:pay(cause)] + (old @branches).trail(terms.branch)
+    prove every one: Walk {
+      every other: Walk {
+        if terms.holds(layout, one, other)
+            and walks.both_meet(layout, one.arcs, other.arcs, cause) {
+          is_under(layout, @branches, paying, one, other)
+        }
+      }
+    }
+  }
 }
 
 fn Search.offer(edit self, layout: Layout, take paths: Paths) {

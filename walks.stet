@@ -101,6 +101,18 @@ pub proof fn meets_cut(layout: Layout, arcs: [Int], failed: [Int], cause: Int) {
   }
 }
 
+pub proof fn meets_every_cut(layout: Layout, failed: [Int]) {
+  claim every cause: Size {
+    every walk: Walk {
+      if is_cut(layout, failed, cause) and is_walk(layout, walk.arcs, failed) {
+        meets(layout, walk.arcs, cause)
+      }
+    }
+  } by {
+    meets_cut(layout, walk.arcs, failed, cause)
+  }
+}
+
 // A region is a set of nodes, with a Bool for each.
 pub spec fn is_in(region: [Bool], node: Int) -> Bool { 0 <= node < region.size and region[node] }
 
@@ -275,5 +287,31 @@ pub proof fn sums_members(causes: [Int], costs: [Int]) {
       cause => if causes.has(cause) { costs.get(cause) else 0 } else { 0 },
       cause => if rest.has(cause) { costs.get(cause) else 0 } else { 0 },
     )
+  }
+}
+
+pub spec fn shared_weight(layout: Layout, one: [Int], other: [Int]) -> Int {
+  opaque
+  range_list(0, layout.weights.size)
+    .sum(cause => if both_meet(layout, one, other, cause) { Int(layout.weights[cause]) } else { 0 })
+}
+
+pub spec fn shared_count(layout: Layout, one: [Int], other: [Int]) -> Int {
+  opaque
+  range_list(0, layout.weights.size).count(cause => both_meet(layout, one, other, cause))
+}
+
+pub spec fn rank_of(layout: Layout, one: [Int], other: [Int]) -> (Int, Int) {
+  (shared_weight(layout, one, other), shared_count(layout, one, other))
+}
+
+// No two walks share less weight, or as much weight in fewer causes.
+pub spec fn shares_least(layout: Layout, main: [Int], backup: [Int]) -> Bool {
+  every one: Walk {
+    every other: Walk {
+      if is_walk(layout, one.arcs, []) and is_walk(layout, other.arcs, []) {
+        rank_of(layout, main, backup) <= rank_of(layout, one.arcs, other.arcs)
+      }
+    }
   }
 }
