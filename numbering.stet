@@ -5,7 +5,7 @@ import ./layouts { Layout }
 import ./networks { Network }
 import ./riskpaths { Cause }
 import ./route_search
-import ./routes { Route, touches }
+import ./routes { Pair, Route, touches }
 import ./rules { Way, is_way }
 import ./walks { Walk, is_walk, meets, node_after }
 
@@ -217,6 +217,133 @@ pub proof fn is_least_exposed_alike(
   } by {
     way_is_a_walk(layout, network, from, to, way)
     is_exposed_alike(layout, network, from, to, walk_for(network, way).arcs, way.edges)
+  }
+}
+
+proof fn ranks_alike(
+  layout: Layout,
+  network: Network,
+  from: Str,
+  to: Str,
+  one: [Int],
+  other: [Int],
+  one_edges: [Size],
+  other_edges: [Size],
+) {
+  require layout.stands_for(network, from, to)
+  require runs_along(layout, one, one_edges) and runs_along(layout, other, other_edges)
+  claim walks.rank_of(layout, one, other) == rules.rank_of(network, one_edges, other_edges)
+
+  meets_the_same(layout, network, from, to, one, one_edges)
+  meets_the_same(layout, network, from, to, other, other_edges)
+  entries = network.weights.entry_list()
+  causes = range_list(0, layout.weights.size)
+  terms = causes.map(cause => if walks.both_meet(layout, one, other, cause) {
+    Int(layout.weights[cause])
+  } else {
+    0
+  })
+
+  prove terms[..entries.size]
+    == entries.map(
+      group => if touches(network, one_edges, group.key)
+          and touches(network, other_edges, group.key) {
+        group.value
+      } else {
+        0
+      }
+    )
+  prove terms[entries.size..].sum() == 0
+  prove walks.shared_weight(layout, one, other) == terms.sum()
+  prove walks.shared_weight(layout, one, other) == rules.rank_of(network, one_edges, other_edges).0
+
+  flags = causes.map(cause => walks.both_meet(layout, one, other, cause))
+  prove flags[..entries.size] == entries.map(
+    group => touches(network, one_edges, group.key) and touches(network, other_edges, group.key)
+  )
+  prove flags[entries.size..] == range_list(0, network.edges.size)
+    .map(number => one_edges.has(number) and other_edges.has(number))
+  prove walks.shared_count(layout, one, other) == flags.count(flag => flag)
+  prove flags.count(flag => flag)
+    == flags[..entries.size].count(flag => flag) + flags[entries.size..].count(flag => flag)
+}
+
+// A route takes no edge twice, so a pair's own figures are its rank.
+proof fn has_its_rank(network: Network, pair: Pair, from: Str, to: Str) {
+  require routes.is_true_pair(network, pair, from, to)
+  claim (pair.shared_risk, pair.shared_groups.size + pair.shared_edges.size)
+    == rules.rank_of(network, pair.main.edges, pair.backup.edges)
+
+  prove pair.main.edges.all_distinct(number => number)
+  prove pair.shared_edges.all_distinct(number => number)
+
+  numbers = range_list(0, network.edges.size)
+  ones = numbers.map(_ => 1)
+  walks.sums_members(pair.shared_edges, ones)
+  prove pair.shared_edges.sum(number => ones.get(number) else 0) == pair.shared_edges.size
+  prove pair.shared_edges.size
+    == numbers.count(number => pair.main.edges.has(number) and pair.backup.edges.has(number))
+}
+
+pub proof fn is_least_shared_alike(
+  layout: Layout,
+  network: Network,
+  from: Str,
+  to: Str,
+  main: [Int],
+  backup: [Int],
+  pair: Pair,
+) {
+  require layout.stands_for(network, from, to) and routes.is_true_pair(network, pair, from, to)
+  require runs_along(layout, main, pair.main.edges)
+    and runs_along(layout, backup, pair.backup.edges)
+  require walks.shares_least(layout, main, backup)
+  claim rules.is_least_shared(network, pair, from, to)
+
+  has_its_rank(network, pair, from, to)
+  ranks_alike(layout, network, from, to, main, backup, pair.main.edges, pair.backup.edges)
+  prove every one: Way {
+    every other: Way {
+      if is_way(network, one, from, to) and is_way(network, other, from, to) {
+        walks.rank_of(layout, main, backup) <= rules.rank_of(network, one.edges, other.edges)
+      }
+    }
+  } by {
+    way_is_a_walk(layout, network, from, to, one)
+    way_is_a_walk(layout, network, from, to, other)
+    ranks_alike(
+      layout,
+      network,
+      from,
+      to,
+      walk_for(network, one).arcs,
+      walk_for(network, other).arcs,
+      one.edges,
+      other.edges,
+    )
+  }
+}
+
+pub proof fn is_safe_if_any_is(network: Network, pair: Pair, from: Str, to: Str) {
+  require rules.is_least_shared(network, pair, from, to)
+    and routes.is_true_pair(network, pair, from, to)
+  claim if rules.has_safe_pair(network, from, to) { pair.is_independent() }
+
+  prove pair.shared_risk >= 0
+  prove every one: Way {
+    every other: Way {
+      if is_way(network, one, from, to)
+          and is_way(network, other, from, to)
+          and not routes.can_fail_together(network, one.edges, other.edges) {
+        pair.is_independent()
+      }
+    }
+  } by {
+    prove every group in network.weights.entry_list() {
+      not (touches(network, one.edges, group.key) and touches(network, other.edges, group.key))
+    }
+
+    prove rules.rank_of(network, one.edges, other.edges) == (0, 0)
   }
 }
 

@@ -35,5 +35,10 @@ pub fn pair_for_any_caller(network: Network, from: Str, to: Str) -> Answer<Pair>
     (result is :impossible) == not rules.has_two_routes(network, from, to)
   }
 
+  claim if succeeds and result is :proven(pair) { rules.is_least_shared(network, pair, from, to) }
+  claim if succeeds and result is :proven(pair) and rules.has_safe_pair(network, from, to) {
+    pair.is_independent()
+  }
+
   riskpaths.least_shared_pair_until(network, from, to, () => Caller.should_stop())
 }

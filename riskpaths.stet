@@ -11,6 +11,7 @@ import ./reach
 import ./route_search
 import ./routes
 import ./rules
+import ./walks
 
 pub type Network = networks.Network
 pub type Edge = networks.Edge
@@ -93,6 +94,11 @@ pub fn least_shared_pair(network: Network, from: Str, to: Str, budget: Size) -> 
     (result is :impossible) == not rules.has_two_routes(network, from, to)
   }
 
+  claim if succeeds and result is :proven(pair) { rules.is_least_shared(network, pair, from, to) }
+  claim if succeeds and result is :proven(pair) and rules.has_safe_pair(network, from, to) {
+    pair.is_independent()
+  }
+
   var explored = 0
   least_shared_pair_until(network, from, to, () => {
     explored += 1
@@ -116,6 +122,11 @@ pub fn least_shared_pair_until(
     (result is :impossible) == not rules.has_two_routes(network, from, to)
   }
 
+  claim if succeeds and result is :proven(pair) { rules.is_least_shared(network, pair, from, to) }
+  claim if succeeds and result is :proven(pair) and rules.has_safe_pair(network, from, to) {
+    pair.is_independent()
+  }
+
   layout = Layout(network, from, to)
   proof numbering.has_no_two_routes(layout, network, from, to)
   found = pair_search.search(layout, should_stop) else return :impossible
@@ -123,7 +134,20 @@ pub fn least_shared_pair_until(
   other = route_along(network, from, to, found.paths[1])
   if one.edges == other.edges { panic("a route isn't its own backup") }
   proof numbering.shows_two_routes(network, from, to, one, other)
+  spec old_one = one
   pair = routes.measure_pair(network, one, other)
+  proof if found.is_proven {
+    (first, second) = (found.paths[0], found.paths[1])
+    walks.ranks_either_way(layout, first, second)
+    if pair.main == old_one {
+      numbering.is_least_shared_alike(layout, network, from, to, first, second, pair)
+    } else {
+      numbering.is_least_shared_alike(layout, network, from, to, second, first, pair)
+    }
+
+    numbering.is_safe_if_any_is(network, pair, from, to)
+  }
+
   if found.is_proven { :proven(pair) } else { :unproven(pair) }
 }
 

@@ -45,7 +45,8 @@ pub fn measure_pair(network: Network, take one: Route, take other: Route) -> Pai
     or (result.main, result.backup) == (old other, old one)
   claim result.main.exposure <= result.backup.exposure
   claim has_true_overlap(network, result)
-  claim result.is_independent() == not can_fail_together(network, result.main, result.backup)
+  claim result.is_independent()
+    == not can_fail_together(network, result.main.edges, result.backup.edges)
 
   (main, backup) = if other.exposure < one.exposure { (other, one) } else { (one, other) }
   backup_edges = Set.of(backup.edges)
@@ -104,7 +105,7 @@ pub spec fn is_true_pair(network: Network, pair: Pair, from: Str, to: Str) -> Bo
     and pair.main.edges != pair.backup.edges
     and pair.main.exposure <= pair.backup.exposure
     and has_true_overlap(network, pair)
-    and pair.is_independent() == not can_fail_together(network, pair.main, pair.backup)
+    and pair.is_independent() == not can_fail_together(network, pair.main.edges, pair.backup.edges)
 }
 
 spec fn is_real(network: Network, route: Route, from: Str, to: Str) -> Bool {
@@ -153,10 +154,10 @@ spec fn has_true_overlap(network: Network, pair: Pair) -> Bool {
 
 // The harm that a backup is for: one failure takes down an edge of each route. This looks only at
 // the edges, and not at any weight or at what a Route says about its groups.
-spec fn can_fail_together(network: Network, one: Route, other: Route) -> Bool {
-  any number in one.edges {
-    other.edges.has(number)
+pub spec fn can_fail_together(network: Network, one: [Size], other: [Size]) -> Bool {
+  any number in one {
+    other.has(number)
       or (number < network.edges.size
-        and any group in network.edges[number].groups { touches(network, other.edges, group) })
+        and any group in network.edges[number].groups { touches(network, other, group) })
   }
 }

@@ -3,7 +3,7 @@
 
 import ./networks { Network }
 import ./riskpaths { Cause }
-import ./routes { Route, leads, touches }
+import ./routes { Pair, Route, leads, touches }
 
 // Any way through a network, even one that comes back to a node. Every route is one.
 pub spec data Way { nodes: List<Text>, edges: List<Size> }
@@ -45,6 +45,37 @@ pub spec fn exposure_of(network: Network, edges: [Size]) -> Int {
 pub spec fn is_least_exposed(network: Network, route: Route, from: Str, to: Str) -> Bool {
   every way: Way {
     if is_way(network, way, from, to) { route.exposure <= exposure_of(network, way.edges) }
+  }
+}
+
+// The weight of the groups that both touch, and then how many groups and edges they share.
+pub spec fn rank_of(network: Network, one: [Size], other: [Size]) -> (Int, Int) {
+  groups = network.weights.entry_list()
+    .filter(group => touches(network, one, group.key) and touches(network, other, group.key))
+  edge_count =
+    range_list(0, network.edges.size).count(number => one.has(number) and other.has(number))
+  (groups.sum(group => group.value), groups.size + edge_count)
+}
+
+pub spec fn is_least_shared(network: Network, pair: Pair, from: Str, to: Str) -> Bool {
+  rank = (pair.shared_risk, pair.shared_groups.size + pair.shared_edges.size)
+  every one: Way {
+    every other: Way {
+      if is_way(network, one, from, to) and is_way(network, other, from, to) {
+        rank <= rank_of(network, one.edges, other.edges)
+      }
+    }
+  }
+}
+
+// There are two ways that no one failure can take down. This doesn't look at any weight.
+pub spec fn has_safe_pair(network: Network, from: Str, to: Str) -> Bool {
+  any one: Way {
+    any other: Way {
+      is_way(network, one, from, to)
+        and is_way(network, other, from, to)
+        and not routes.can_fail_together(network, one.edges, other.edges)
+    }
   }
 }
 

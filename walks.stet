@@ -315,3 +315,7 @@ pub spec fn shares_least(layout: Layout, main: [Int], backup: [Int]) -> Bool {
     }
   }
 }
+
+pub proof fn ranks_either_way(layout: Layout, one: [Int], other: [Int]) {
+  claim rank_of(layout, one, other) == rank_of(layout, other, one)
+}
