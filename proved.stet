@@ -23,6 +23,12 @@ pub fn route_for_any_caller(network: Network, from: Str, to: Str) -> Answer<Rout
     rules.is_least_exposed(network, route, from, to)
   }
 
+  claim if succeeds {
+    (result is :unproven(_)) == (Caller.should_stop returned true)
+  }
+
+  claim before Caller.should_stop { not Caller.should_stop returned true }
+
   riskpaths.least_exposed_route_until(network, from, to, () => Caller.should_stop())
 }
 
@@ -39,6 +45,12 @@ pub fn pair_for_any_caller(network: Network, from: Str, to: Str) -> Answer<Pair>
   claim if succeeds and result is :proven(pair) and rules.has_safe_pair(network, from, to) {
     pair.is_independent()
   }
+
+  claim if succeeds {
+    (result is :unproven(_)) == (Caller.should_stop returned true)
+  }
+
+  claim before Caller.should_stop { not Caller.should_stop returned true }
 
   riskpaths.least_shared_pair_until(network, from, to, () => Caller.should_stop())
 }
