@@ -58,7 +58,7 @@ pub fn Branches.decisions(self, branch: Branch) -> List<Decision> {
 
   var decisions = List<Decision>(), step = branch.last_step
   while step is some(at) {
-    invariant (step else -1) < @steps.size
+    // What's listed and what's left make up the whole trail.
     invariant identical(decisions + trail_from(@steps, step), @trail(branch))
 
     decisions.push(@steps[at].decision)

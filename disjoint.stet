@@ -13,7 +13,6 @@ pub fn paths(layout: Layout) -> (List<Size>, List<Size>)? {
   claim if result is some((one, other)) { is_walk(layout, one, []) and is_walk(layout, other, []) }
   claim if result is none { walks.has_one_path_at_most(layout) }
 
-  proof walks.shows_a_way(layout, [])
   any_path = try reach.shortest_path(layout, [])
   bridges = reach.unavoidable(layout, [], any_path, cause => cause >= layout.group_count)
   if bridges.size == any_path.size {

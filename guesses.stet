@@ -28,7 +28,6 @@ pub fn guess_path(layout: Layout, costs: [Cost], avoided: [Size]) -> List<Size>?
   cheapest[layout.start] = 0
   visits.push(Visit { cost: 0, node: layout.start }, is_cheaper)
   loop {
-    invariant has_ways_in(layout, cheapest, reached_by, avoided)
     invariant every visit in visits.items() { is_known(cheapest, visit.node) }
 
     Visit { cost, node } = try visits.pop(is_cheaper)
@@ -55,7 +54,6 @@ pub fn guess_path(layout: Layout, costs: [Cost], avoided: [Size]) -> List<Size>?
 
     for arc in layout.arcs_from.row(node) {
       invariant has_ways_in(layout, cheapest, reached_by, avoided) and is_known(cheapest, node)
-      invariant every visit in visits.items() { is_known(cheapest, visit.node) }
 
       if is_closed[arc] { continue }
       var total = cost + 1

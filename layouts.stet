@@ -167,7 +167,6 @@ pub fn Layout.closed_arcs(self, causes: [Size]) -> List<Bool> {
 
   var is_closed = List.filled(@heads.size, false)
   for done, cause in causes {
-    invariant is_closed.size == @heads.size
     invariant every arc, is_shut in is_closed {
       if @is_arc(arc) { is_shut == not walks.is_open(self, arc, causes[..done]) }
     }
@@ -175,7 +174,6 @@ pub fn Layout.closed_arcs(self, causes: [Size]) -> List<Bool> {
     spec before = is_closed
     arcs = @arcs_of_cause.row(cause)
     for at, arc in arcs {
-      invariant is_closed.size == @heads.size
       invariant every each, is_shut in is_closed {
         is_shut == (before[each] or arcs[..at].has(each))
       }
@@ -318,13 +316,4 @@ spec fn is_cause_in(network: Network, edge: Int, cause: Int) -> Bool {
     } else {
       cause == network.weights.size + edge
     }
-}
-
-pub proof fn has_its_ends(layout: Layout, network: Network, from: Str, to: Str, number: Int) {
-  require layout.stands_for(network, from, to) and 0 <= number < network.edges.size
-
-  edge = network.edges[number]
-  claim (network.nodes.position(edge.to) else -1) == layout.head_of(2 * number)
-  claim (network.nodes.position(edge.from) else -1) == layout.head_of(2 * number + 1)
-  claim layout.is_arc(2 * number) and layout.is_arc(2 * number + 1) == not edge.is_one_way
 }

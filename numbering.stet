@@ -51,8 +51,6 @@ pub proof fn way_is_a_walk(layout: Layout, network: Network, from: Str, to: Str,
       and arc / 2 == way.edges[i]
       and (network.nodes.position(way.nodes[i]) else -1) == layout.tail_of(arc)
       and (network.nodes.position(way.nodes[i + 1]) else -1) == layout.head_of(arc)
-  } by {
-    layouts.has_its_ends(layout, network, from, to, way.edges[i])
   }
 }
 
@@ -92,7 +90,6 @@ pub proof fn walk_is_a_way(layout: Layout, network: Network, from: Str, to: Str,
     prove layout.is_arc(arcs[i])
       and way.nodes[i] == name_of(network, layout.tail_of(arcs[i]))
       and way.nodes[i + 1] == name_of(network, layout.head_of(arcs[i]))
-    layouts.has_its_ends(layout, network, from, to, number)
   }
 }
 
@@ -128,7 +125,6 @@ pub proof fn is_connected_alike(layout: Layout, network: Network, from: Str, to:
     if is_way(network, way, from, to) { walks.is_joined(layout, []) }
   } by {
     way_is_a_walk(layout, network, from, to, way)
-    walks.can_follow(layout, walk_for(network, way).arcs, layout.start, layout.goal, [])
   }
 
   prove every walk: Walk {
@@ -160,6 +156,7 @@ pub proof fn has_no_two_routes(layout: Layout, network: Network, from: Str, to: 
       }
     }
   } by {
+    // Both routes are paths, so they're the same one.
     route_is_a_path(layout, network, from, to, one)
     route_is_a_path(layout, network, from, to, other)
   }
@@ -190,11 +187,7 @@ proof fn is_exposed_alike(
   entries = network.weights.entry_list()
   terms = range_list(0, layout.weights.size)
     .map(cause => if meets(layout, arcs, cause) { Int(layout.weights[cause]) } else { 0 })
-  prove terms[..entries.size]
-    == entries.map(group => if touches(network, edges, group.key) { group.value } else { 0 })
-  prove terms[entries.size..].sum() == 0
   prove terms.sum() == terms[..entries.size].sum()
-  prove walks.cost_of(layout, layout.weights, arcs) == terms.sum()
 }
 
 pub proof fn is_least_exposed_alike(
@@ -211,7 +204,6 @@ pub proof fn is_least_exposed_alike(
   claim rules.is_least_exposed(network, route, from, to)
 
   is_exposed_alike(layout, network, from, to, path, route.edges)
-  prove route.exposure == rules.exposure_of(network, route.edges)
   prove every way: Way {
     if is_way(network, way, from, to) { route.exposure <= rules.exposure_of(network, way.edges) }
   } by {
@@ -309,6 +301,7 @@ pub proof fn is_least_shared_alike(
       }
     }
   } by {
+    // Both ways are walks, so the search has allowed for them.
     way_is_a_walk(layout, network, from, to, one)
     way_is_a_walk(layout, network, from, to, other)
     ranks_alike(
@@ -366,8 +359,6 @@ proof fn is_broken_alike(
 ) {
   require layout.stands_for(network, from, to) and runs_along(layout, arcs, way.edges)
   claim rules.is_broken_by(network, way, cause) == meets(layout, arcs, number_of(network, cause))
-
-  meets_the_same(layout, network, from, to, arcs, way.edges)
 }
 
 pub proof fn disconnects_alike(layout: Layout, network: Network, from: Str, to: Str, cause: Cause) {
@@ -406,7 +397,5 @@ pub proof fn only_causes_cut(layout: Layout, path: [Int]) {
   require is_walk(layout, path, [])
   claim every cause: Int {
     if walks.is_cut(layout, [], cause) { 0 <= cause < layout.weights.size }
-  } by {
-    walks.meets_cut(layout, path, [], cause)
   }
 }

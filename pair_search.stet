@@ -159,8 +159,6 @@ fn Terms.path_beside(self, layout: Layout, side: Side, other: [Size]) -> List<Si
 
   var costs = List.filled(layout.cause_count(), Cost(0))
   for cause in layout.causes_on(other) {
-    invariant walks.are_costs(layout, costs)
-
     if not @paid.has(cause) { costs[cause] = price(layout, cause) }
   }
 
@@ -181,6 +179,7 @@ fn Search.explore(edit self, layout: Layout, branch: Branch) {
 
   var terms = Terms.of(layout, @branches, branch)
   proof {
+    // If either side has no way through, the branch holds no pair.
     fits_its_trail(terms, layout, @branches)
     walks.shows_a_way(layout, terms.avoided[0])
     walks.shows_a_way(layout, terms.avoided[1])
@@ -223,16 +222,7 @@ fn Terms.pay_for_needs(
   }
 
   for cause in needed[0].iter() {
-    invariant @is_of(layout, tree) and tree.extends(old tree) and @needs_all(layout, needed)
-    invariant every one: Walk {
-      every other: Walk {
-        if (old self).holds(layout, one, other) { @holds(layout, one, other) }
-      }
-    }
-
-    spec before = self
     if needed[1].has(cause) { @decide(layout, edit tree, :pay(cause)) }
-    proof still_needs(before, self, layout, needed)
   }
 }
 
@@ -252,9 +242,6 @@ fn Terms.bar_from_needs(
 
   var is_pair_ruled_out = false
   for side in 0..2 {
-    invariant @is_of(layout, tree) and tree.extends(old tree) and @needs_all(layout, needed)
-    invariant @keeps_better(old self, layout, best_cost)
-
     for cause in needed[side].iter() {
       invariant @is_of(layout, tree) and tree.extends(old tree) and @needs_all(layout, needed)
       invariant @keeps_better(old self, layout, best_cost)
@@ -264,7 +251,6 @@ fn Terms.bar_from_needs(
       proof costs_one_more(self, layout, cause)
       @decide(layout, edit tree, :avoid(1 - side, cause))
       prove every each: Size { @has(:pay(each)) == before.has(:pay(each)) }
-      proof still_needs(before, self, layout, needed)
       if conflicts.has(cause) { is_pair_ruled_out = true }
     }
   }
@@ -317,15 +303,6 @@ fn Search.split(edit self, layout: Layout, terms: Terms, conflicts: [Size], need
   proof {
     still_waits(layout, avoiding, @branches)
     costs_one_more(terms, layout, cause)
-    prove @branches.trail(paying) == [:pay(cause)] + (old @branches).trail(terms.branch)
-    prove every one: Walk {
-      every other: Walk {
-        if terms.holds(layout, one, other)
-            and walks.both_meet(layout, one.arcs, other.arcs, cause) {
-          is_under(layout, @branches, paying, one, other)
-        }
-      }
-    }
   }
 }
 
@@ -360,8 +337,6 @@ fn less_exposed(layout: Layout, paths: Paths) -> Paths {
     backup = reroute(layout, kept, shared) else continue
     main = reroute(layout, backup, shared) else panic("the kept path is such a path")
     for candidate in [[kept, backup], [main, backup]] {
-      invariant are_walks(layout, best) and shares_only(layout, best[0], best[1], shared)
-
       if exposures(layout, candidate) < exposures(layout, best) { best = candidate }
     }
   }

@@ -24,7 +24,6 @@ pub fn shortest_path(layout: Layout, failed: [Size]) -> List<Size>? {
   proof {
     opens_what_has_not_failed(flood, layout, failed)
     walks.traces_a_path(layout, path, flood.is_reached, flood.reached_by, failed)
-    walks.can_follow(layout, path, layout.start, layout.goal, failed)
   }
 
   path
@@ -124,12 +123,7 @@ fn Flood.new(layout: Layout, failed: [Size], take milestones: List<Size>) -> Flo
   }
 
   flood.is_reached[layout.start] = true
-  spec fresh = flood
-  for done, cause in failed {
-    invariant flood.has_failed(layout, failed[..done]) and flood.is_like(fresh)
-
-    flood.break_cause(layout, cause)
-  }
+  for cause in failed { flood.break_cause(layout, cause) }
 
   flood
 }
@@ -259,11 +253,8 @@ fn Flood.repair_all(edit self, layout: Layout, suspects: [Suspect]) {
     count == (old @failures)[arc] - all_hits(layout, causes_of(suspects), arc)
   }
 
-  for done, suspect in suspects {
+  for suspect in suspects {
     invariant @is_sound(layout) and @extends(old self) and @keeps_tried(layout, old self)
-    invariant every arc, count in @failures {
-      count == (old @failures)[arc] - all_hits(layout, causes_of(suspects[..done]), arc)
-    }
 
     @repair_cause(layout, suspect.cause)
   }
@@ -275,11 +266,8 @@ fn Flood.break_all(edit self, layout: Layout, suspects: [Suspect]) {
     count == (old @failures)[arc] + all_hits(layout, causes_of(suspects), arc)
   }
 
-  for done, suspect in suspects {
+  for suspect in suspects {
     invariant @is_like(old self) and @failures.size == old @failures.size
-    invariant every arc, count in @failures {
-      count == (old @failures)[arc] + all_hits(layout, causes_of(suspects[..done]), arc)
-    }
 
     @break_cause(layout, suspect.cause)
   }
@@ -293,7 +281,6 @@ fn Flood.go_back(edit self, reached_count: Size, farthest: Size) {
     == Flood { ..old self, is_reached: @is_reached, order: (old @order)[..reached_count], farthest }
 
   for done, node in @order[reached_count..] {
-    invariant @is_reached.size == old @is_reached.size
     invariant every each in 0..@is_reached.size {
       @is_reached[each]
         == ((old @is_reached)[each]

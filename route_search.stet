@@ -66,7 +66,6 @@ fn Search.explore(edit self, layout: Layout, branch: Branch) {
   var costs = copy layout.weights, avoided = List<Size>(), paid: Cost = 0
   decisions = @branches.decisions(branch)
   for done, decision in decisions {
-    invariant walks.are_costs(layout, costs)
     invariant every walk: Walk {
       if fits(layout, decisions[..done], walk.arcs) {
         keeps_to(layout, costs, avoided, paid, walk.arcs)
@@ -80,7 +79,6 @@ fn Search.explore(edit self, layout: Layout, branch: Branch) {
     }
   }
 
-  proof walks.shows_a_way(layout, avoided)
   estimate = sweeps.sweep(layout, costs, avoided) else return
   @offer(layout, estimate.path)
   var parent = branch

@@ -14,14 +14,8 @@ pub fn Rows.new(row_count: Size, pairs: [(Size, Size)]) -> Rows {
   }
 
   var starts = List<Size>.filled(row_count + 1, 0)
-  for done, (row, _) in pairs {
-    invariant starts.size == row_count + 1
-    invariant every each in 0..starts.size { starts[each] == count_in(pairs[..done], each) }
+  for (row, _) in pairs { starts[row] += 1 }
 
-    starts[row] += 1
-  }
-
-  proof rows_follow(pairs)
   for row in 0..row_count {
     invariant starts.size == row_count + 1
     invariant every each in 0..starts.size {

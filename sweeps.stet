@@ -42,12 +42,10 @@ pub fn sweep(layout: Layout, take costs: List<Cost>, avoided: [Size]) -> Estimat
     reached_by: List<Size>.filled(layout.node_count, 0),
   }
 
-  prove state.balances() == old costs
   state.reach(layout, layout.start)
   while not state.is_reached[layout.goal] {
     invariant state.is_sound(layout) and state.is_on_time(state.payoffs.items())
     invariant state.is_reached[layout.start] and state.covers_exits(layout, none)
-    invariant state.is_shut_by(layout, avoided)
     invariant is_paid_toward(layout, old costs, avoided, state.balances(), state.now)
 
     spec before = state
@@ -63,7 +61,6 @@ pub fn sweep(layout: Layout, take costs: List<Cost>, avoided: [Size]) -> Estimat
   path = layout.path_by(state.reached_by)
   proof {
     walks.traces_a_path(layout, path, state.is_reached, state.reached_by, avoided)
-    walks.can_follow(layout, path, layout.start, layout.goal, avoided)
     prove every walk: Walk { cost_of(layout, state.balances(), walk.arcs) >= 0 } by {
       walks.costs_something(layout, state.balances(), walk.arcs)
     }
@@ -120,7 +117,6 @@ fn Sweep.reach(edit self, layout: Layout, node: Size) {
   @is_reached[node] = true
   for arc in layout.arcs_into.row(node) {
     invariant @is_sound(layout) and @is_on_time(@payoffs.items()) and @owes_as_much_as(old self)
-    invariant @has_lists_of(old self)
     invariant every each, wait in @waits {
       layout.head_of(each) == node or wait == (old @waits)[each]
     }
@@ -238,7 +234,6 @@ fn Sweep.pay_off(edit self, layout: Layout, payoff: Payoff) {
   var waiter = replace(edit @accounts[payoff.cause], Account {}).last_waiter
   while waiter is some(arc) {
     invariant 0 <= done <= waiters.size and waiter == waiters.get(done)
-    invariant @ready.items() == (old @ready).items() + waiters[..done]
     invariant is_cleared(old @waits, @waits, waiters[..done])
 
     waiter = replace(edit @waits[arc], Wait {}).earlier_waiter

@@ -58,9 +58,6 @@ pub spec fn is_cut(layout: Layout, failed: [Int], cause: Int) -> Bool {
 pub proof fn can_follow(layout: Layout, arcs: [Int], from: Int, to: Int, failed: [Int]) {
   require leads(layout, arcs, from, to) and avoids(layout, arcs, failed)
   claim can_go(layout, from, to, failed)
-
-  walk = Walk { arcs }
-  prove leads(layout, walk.arcs, from, to) and avoids(layout, walk.arcs, failed)
 }
 
 pub proof fn shows_a_way(layout: Layout, failed: [Int]) {
@@ -87,18 +84,9 @@ pub proof fn can_go_on(layout: Layout, from: Int, middle: Int, to: Int, failed: 
   }
 }
 
-pub proof fn can_go_with_fewer(layout: Layout, from: Int, to: Int, failed: [Int], fewer: [Int]) {
-  require can_go(layout, from, to, failed) and every cause in fewer { failed.has(cause) }
-  claim can_go(layout, from, to, fewer)
-}
-
 pub proof fn meets_cut(layout: Layout, arcs: [Int], failed: [Int], cause: Int) {
   require is_walk(layout, arcs, failed) and is_cut(layout, failed, cause)
   claim meets(layout, arcs, cause)
-
-  if not meets(layout, arcs, cause) {
-    can_follow(layout, arcs, layout.start, layout.goal, failed + [cause])
-  }
 }
 
 pub proof fn meets_every_cut(layout: Layout, failed: [Int]) {
@@ -108,8 +96,6 @@ pub proof fn meets_every_cut(layout: Layout, failed: [Int]) {
         meets(layout, walk.arcs, cause)
       }
     }
-  } by {
-    meets_cut(layout, walk.arcs, failed, cause)
   }
 }
 
@@ -210,31 +196,10 @@ pub proof fn traces_a_path(
     layout.is_arc(arc)
       and is_open(layout, arc, failed)
       and layout.head_of(arc) == node_before(layout, arcs, i + 1)
-  } by {
-    prove is_in(region, node_before(layout, arcs, arcs.size - (arcs.size - i - 1)))
-  }
-
-  prove every i in 0..arcs.size + 1 {
-    node_after(layout, arcs, layout.start, i) == node_before(layout, arcs, i)
   }
 
   prove every j in 0..arcs.size + 1 {
     every i in 0..j { node_before(layout, arcs, i) != node_before(layout, arcs, j) }
-  } by {
-    never_returns(layout, arcs, reached_by, i, j)
-  }
-}
-
-proof fn never_returns(layout: Layout, arcs: [Int], reached_by: [Int], i: Int, j: Int) {
-  require is_traced(layout, arcs, reached_by) and 0 <= i < j <= arcs.size
-  decreases i
-  claim node_before(layout, arcs, i) != node_before(layout, arcs, j)
-
-  prove arcs[j - 1] == reached_by[node_before(layout, arcs, j)]
-
-  if i > 0 {
-    never_returns(layout, arcs, reached_by, i - 1, j - 1)
-    prove arcs[i - 1] == reached_by[node_before(layout, arcs, i)]
   }
 }
 
@@ -259,9 +224,7 @@ pub proof fn saves(layout: Layout, before: [Int], after: [Int], arcs: [Int], cau
   require 0 <= cause < before.size and meets(layout, arcs, cause)
   claim cost_of(layout, after, arcs) + before[cause] - after[cause] <= cost_of(layout, before, arcs)
 
-  between = before.with_item_at(cause, after[cause])
   changes_one_cost(layout, before, arcs, cause, after[cause])
-  prove cost_of(layout, after, arcs) <= cost_of(layout, between, arcs)
 }
 
 pub proof fn changes_one_cost(layout: Layout, costs: [Int], arcs: [Int], cause: Int, cost: Int) {

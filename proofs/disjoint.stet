@@ -15,7 +15,6 @@ proof fn has_no_other_path(layout: Layout, path: [Int], bridges: [Int]) {
   edges = path.map(arc => layout.group_count + arc / 2)
   prove every cause in bridges { edges.has(cause) } by { walks.meets_cut(layout, path, [], cause) }
   pigeonhole(bridges, cause => cause, edges)
-  prove every cause in edges { walks.is_cut(layout, [], cause) }
   prove every walk: Walk {
     if walks.is_path(layout, walk.arcs) { walk.arcs == path }
   } by {

@@ -65,8 +65,6 @@ proof fn overlaps_are_fair(layout: Layout) {
     every other: Walk {
       0 <= overlap(layout, one.arcs, other.arcs) <= overlap(layout, other.arcs, one.arcs)
     }
-  } by {
-    shares_no_more(layout, one.arcs, other.arcs, other.arcs, one.arcs)
   }
 }
 
@@ -95,18 +93,6 @@ proof fn splits_overlap(layout: Layout, one: [Int], other: [Int]) {
   }
 }
 
-proof fn orders_by_weight(
-  scale: Int,
-  weight: Int,
-  count: Int,
-  other_weight: Int,
-  other_count: Int,
-) {
-  require 0 <= count < scale and 0 <= other_count < scale
-  require scale * weight + count <= scale * other_weight + other_count
-  claim (weight, count) <= (other_weight, other_count)
-}
-
 proof fn cheapest_shares_least(layout: Layout, main: [Int], backup: [Int]) {
   require every one: Walk {
     every other: Walk {
@@ -128,8 +114,6 @@ proof fn cheapest_shares_least(layout: Layout, main: [Int], backup: [Int]) {
     }
   } by {
     splits_overlap(layout, one.arcs, other.arcs)
-    rank = walks.rank_of(layout, one.arcs, other.arcs)
-    orders_by_weight(layout.weights.size + 1, best.0, best.1, rank.0, rank.1)
   }
 }
 
@@ -191,8 +175,6 @@ proof fn still_waits(layout: Layout, before: Branches<Decision>, after: Branches
       if is_waiting(layout, before, one, other) { is_waiting(layout, after, one, other) }
     }
   }
-
-  prove every branch in before.waiting() { after.trail(branch) == before.trail(branch) }
 }
 
 // One branch has been taken out and explored.
@@ -225,7 +207,6 @@ proof fn stays_covered(
     prove is_waiting(layout, rest, one, other)
       or is_under(layout, rest, branch, one, other)
       or is_under(layout, rest, branch, other, one)
-    prove if after.covers(layout, other, one) { after.covers(layout, one, other) }
   }
 }
 
@@ -290,17 +271,6 @@ spec fn Terms.needs_all(self, layout: Layout, needed: [BitSet; 2]) -> Bool {
   @needs(layout, 0, needed[0]) and @needs(layout, 1, needed[1])
 }
 
-proof fn still_needs(before: Terms, after: Terms, layout: Layout, needed: [BitSet; 2]) {
-  require before.needs_all(layout, needed) and every each: Decision {
-    if before.has(each) { after.has(each) }
-  }
-
-  claim after.needs_all(layout, needed)
-
-  prove every cause in before.avoided[0] { after.has(:avoid(0, cause)) }
-  prove every cause in before.avoided[1] { after.has(:avoid(1, cause)) }
-}
-
 proof fn fits_its_trail(terms: Terms, layout: Layout, tree: Branches<Decision>) {
   require terms.is_of(layout, tree)
 
@@ -332,9 +302,6 @@ proof fn pays_for(layout: Layout, before: BitSet, after: BitSet, cause: Size) {
       each => if before.has(each) { price_of(layout, each) } else { 0 },
       each => if after.has(each) { price_of(layout, each) } else { 0 },
     )
-  } else {
-    prove every each in 0..layout.weights.size { after.has(each) == before.has(each) }
-    prove price_of(layout, cause) == 0
   }
 }
 

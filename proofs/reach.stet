@@ -78,10 +78,6 @@ spec fn Flood.is_like(self, other: Flood) -> Bool {
 proof fn has_no_hits(layout: Layout, failed: [Int], arc: Int) {
   require layout.is_arc(arc)
   claim (all_hits(layout, failed, arc) == 0) == walks.is_open(layout, arc, failed)
-
-  prove every cause in failed {
-    (hits(layout, cause, arc) > 0) == layout.fails_with(arc, cause)
-  }
 }
 
 proof fn opens_what_has_not_failed(flood: Flood, layout: Layout, failed: [Int]) {
@@ -171,9 +167,7 @@ proof fn can_go_to_reached(flood: Flood, layout: Layout, failed: [Int], at: Int)
   decreases at
   claim can_go(layout, layout.start, flood.order[at], failed)
 
-  if at == 0 {
-    walks.can_follow(layout, [], layout.start, layout.start, failed)
-  } else {
+  if at > 0 {
     arc = flood.reached_by[flood.order[at]]
     has_no_hits(layout, failed, arc)
     prove every j in 0..at { can_go(layout, layout.start, flood.order[j], failed) } by {
@@ -198,8 +192,6 @@ proof fn clears_all(flood: Flood, layout: Layout, failed: [Int], suspects: [Susp
     broken = failed + causes_of(suspects)
     can_go_to_reached(flood, layout, broken, at)
     prove every i, suspect in suspects { not is_cut(layout, failed, suspect.cause) } by {
-      prove broken[failed.size + i] == suspect.cause
-      walks.can_go_with_fewer(layout, layout.start, node, broken, failed + [suspect.cause])
       walks.can_go_on(layout, layout.start, node, layout.goal, failed + [suspect.cause])
     }
   }

@@ -5,13 +5,6 @@ part of rows
 spec fn count_in(pairs: [(Size, Size)], row: Int) -> Int { pairs.count(pair => pair.0 == row) }
 spec fn start_of(pairs: [(Size, Size)], row: Int) -> Int { pairs.count(pair => pair.0 < row) }
 
-proof fn rows_follow(pairs: [(Size, Size)]) {
-  claim start_of(pairs, 0) == 0
-  claim every row: Size {
-    start_of(pairs, row + 1) == start_of(pairs, row) + count_in(pairs, row)
-  }
-}
-
 proof fn starts_rise(pairs: [(Size, Size)], low: Int, high: Int) {
   claim if low <= high { start_of(pairs, low) <= start_of(pairs, high) }
 }
@@ -45,7 +38,6 @@ proof fn fills_one_more(pairs: [(Size, Size)], at: Int, starts: [Int], items: [I
   claim 0 <= slot < items.size
   claim is_filled_from(pairs, at, starts.with_item_at(row, slot), items.with_item_at(slot, item))
 
-  prove pairs[at..] == [pairs[at]] + pairs[at + 1..]
   prove start_of(pairs, row) <= slot < start_of(pairs, row + 1)
   prove every each in 0..starts.size {
     is_row_filled(
@@ -57,8 +49,5 @@ proof fn fills_one_more(pairs: [(Size, Size)], at: Int, starts: [Int], items: [I
     )
   } by {
     starts_rise(pairs, each + 1, row)
-    starts_rise(pairs, row + 1, each)
-    prove is_row_filled(pairs, at + 1, each, starts[each], items)
-    cases each == row
   }
 }

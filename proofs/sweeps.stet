@@ -131,10 +131,6 @@ proof fn is_released(before: Sweep, after: Sweep, layout: Layout, cause: Size) {
     after.waits[arc].cause == if wait.cause == cause { none } else { wait.cause }
   }
 
-  prove every each in 0..after.accounts.size {
-    waiting_on(after.waits, each) == if each == cause { 0 } else { waiting_on(before.waits, each) }
-  }
-
   prove are_counted(after.accounts, after.waits)
   prove are_apart(after.accounts)
   prove are_linked(after.accounts, after.waits)
@@ -210,10 +206,7 @@ proof fn waits_on_each_walk(state: Sweep, layout: Layout, avoided: [Int], arcs: 
   walks.takes_an_exit(layout, state.is_reached, arcs)
   if arcs.first_where(arc => walks.is_exit(layout, state.is_reached, arc)) is some(arc) {
     prove state.is_covered(layout, arc)
-    if state.waits[arc].cause is some(cause) {
-      prove waiting_on(state.waits, cause) > 0
-      prove state.accounts[cause].waiter_count > 0 and walks.meets(layout, arcs, cause)
-    }
+    if state.waits[arc].cause is some(cause) { prove waiting_on(state.waits, cause) > 0 }
   }
 }
 
