@@ -5,13 +5,12 @@ pub module
 
 import ./layouts { Layout, edge_of }
 import ./networks
-import ./numbering
 import ./pair_search
+import ./proofs/numbering
 import ./reach
 import ./route_search
 import ./routes
 import ./rules
-import ./walks
 
 pub type Network = networks.Network
 pub type Edge = networks.Edge
@@ -134,17 +133,9 @@ pub fn least_shared_pair_until(
   other = route_along(network, from, to, found.paths[1])
   if one.edges == other.edges { panic("a route isn't its own backup") }
   proof numbering.shows_two_routes(network, from, to, one, other)
-  spec old_one = one
   pair = routes.measure_pair(network, one, other)
   proof if found.is_proven {
-    (first, second) = (found.paths[0], found.paths[1])
-    walks.ranks_either_way(layout, first, second)
-    if pair.main == old_one {
-      numbering.is_least_shared_alike(layout, network, from, to, first, second, pair)
-    } else {
-      numbering.is_least_shared_alike(layout, network, from, to, second, first, pair)
-    }
-
+    numbering.is_least_shared_alike(layout, network, from, to, found.paths[0], found.paths[1], pair)
     numbering.is_safe_if_any_is(network, pair, from, to)
   }
 

@@ -1,13 +1,13 @@
 // Why what's proved of a layout's walks is true of the ways through the user's network. Nothing
 // here is built.
 
-import ./layouts { Layout }
-import ./networks { Network }
-import ./riskpaths { Cause }
-import ./route_search
-import ./routes { Pair, Route, touches }
-import ./rules { Way, is_way }
-import ./walks { Walk, is_walk, meets, node_after }
+import ../layouts { Layout }
+import ../networks { Network }
+import ../riskpaths { Cause }
+import ../route_search
+import ../routes { Pair, Route, touches }
+import ../rules { Way, is_way }
+import ../walks { Walk, is_walk, meets, node_after }
 
 // The arcs are those edges, each in some direction.
 pub spec fn runs_along(layout: Layout, arcs: [Int], edges: [Size]) -> Bool {
@@ -277,21 +277,32 @@ proof fn has_its_rank(network: Network, pair: Pair, from: Str, to: Str) {
     == numbers.count(number => pair.main.edges.has(number) and pair.backup.edges.has(number))
 }
 
+pub spec fn runs_along_both(layout: Layout, main: [Int], backup: [Int], pair: Pair) -> Bool {
+  runs_along(layout, main, pair.main.edges) and runs_along(layout, backup, pair.backup.edges)
+}
+
 pub proof fn is_least_shared_alike(
   layout: Layout,
   network: Network,
   from: Str,
   to: Str,
-  main: [Int],
-  backup: [Int],
+  first: [Int],
+  second: [Int],
   pair: Pair,
 ) {
   require layout.stands_for(network, from, to) and routes.is_true_pair(network, pair, from, to)
-  require runs_along(layout, main, pair.main.edges)
-    and runs_along(layout, backup, pair.backup.edges)
-  require walks.shares_least(layout, main, backup)
+  require runs_along_both(layout, first, second, pair)
+    or runs_along_both(layout, second, first, pair)
+  require walks.shares_least(layout, first, second)
   claim rules.is_least_shared(network, pair, from, to)
 
+  (main, backup) = if runs_along_both(layout, first, second, pair) {
+    (first, second)
+  } else {
+    (second, first)
+  }
+
+  walks.ranks_either_way(layout, first, second)
   has_its_rank(network, pair, from, to)
   ranks_alike(layout, network, from, to, main, backup, pair.main.edges, pair.backup.edges)
   prove every one: Way {
