@@ -19,6 +19,7 @@
 5. When the budget ends early, I still get the best answer so far, marked as unproven. I'm only told
    that there's none if there is none.
 6. Each listed single cause disconnects the endpoints by itself, and no such cause is left out.
+7. A backup is a different route from its main one.
 
 ## Other rules
 - From a node to itself, the route has no edges and no exposure, there's no pair, and there are no

@@ -70,7 +70,8 @@ For a time limit, call `least_exposed_route_until` or `least_shared_pair_until` 
 as `() => Clock.monotonic() >= deadline` in place of the budget. It's asked between branches.
 
 These times are from bench/main.stet, on one core with a budget of 1,000. Groups that are scattered
-at random are much harder than those that cover one area.
+at random are much harder than those that cover one area. If a pair has to share one of several long
+chains of edges, proving it can take about as many branches as the square of a chain's length.
 
 | Network | Edges | Route | Pair | Single causes |
 |-|-:|-|-|-|
@@ -80,19 +81,40 @@ at random are much harder than those that cover one area.
 | A long chain of triangles | 1,000,000 | 0.5 s, proven | 3 s, proven | 0.4 s |
 
 ## What's proved
-These hold for every route and pair that's returned, whether it's marked proven or not:
+These hold for every network, and for any budget:
 - A route's groups are exactly those on its edges, and its exposure counts each of them once.
-- A pair's shared edges, groups and risk are exactly those of its two routes.
+- A pair's shared edges, groups and risk are exactly those of its two routes, and the main route is
+  no more exposed than the backup.
 - A pair is called independent exactly when its routes share no edge and no group.
+- No route is less exposed than a `:proven` one.
+- No pair shares less weight than a `:proven` one, or the same weight in fewer edges and groups. So
+  if any two routes can't fail together, a proven pair is independent.
+- The answer is `:impossible` only if there's no route, or for a pair if there aren't two.
+- `single_causes` lists every group and edge whose failure alone disconnects the endpoints, each once,
+  and nothing else. It's none exactly when there's no route.
+- A query fails only for an unknown node.
+- Nodes, weights, edges and tags are stored under exactly the names given, and a refused one changes
+  nothing.
 
-It's also proved that weights, edges and tags are stored as given, that a refused one changes
-nothing, and that a query only fails for an unknown node. The two `_until` calls are proved for a
-function that counts branches, and not for one of yours.
+The `_until` calls are proved for a function that may answer anything each time it's asked, as a
+deadline may (proved.stet). Their answer is `:unproven` exactly when it said to stop, and it isn't
+asked again after that. The other three queries can't read a clock or a random number.
+
+The claims are at the top of each call in riskpaths.stet. rules.stet and the end of routes.stet
+define their words, and proofs/ has the lemmas.
+
+**Where the proofs stop:** they're about calls that return. It isn't proved that a search ends, that
+it never panics, or how long it takes. They take the claims of Stet's own libraries as given.
 
 **Checked on every call:** a route leads from the start to the destination, never goes the wrong way
-on an edge, and never comes back to a node. A search that broke this would panic.
+on an edge, and never comes back to a node, and a backup differs from its main route. A search that
+broke one of these would panic.
 
-**Only tested:** that an answer marked `:proven` is the best, that `:impossible` is right, that a
-backup differs from its main route, that the budget is kept, and that the single causes are right and
-complete. The tests compare the answers with a list of every route on thousands of small networks,
-and with every set of groups on hundreds of larger ones.
+**Only tested:**
+- A budget of n allows n branches, and an ample one gives a proven answer.
+- An unproven answer is the best that was found, and a larger budget never gives a worse one.
+- Unproven answers, and a pair's own exposures, stay close to the best on a set of sample networks.
+- A question gets the same answer every time, and the single causes come in the order they were added.
+- The calls return. The tests compare the answers with a list of every route on thousands of small
+  networks, and with other plain models on hundreds of larger ones. test/large.stet runs networks of
+  up to 200,000 edges.
