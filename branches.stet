@@ -22,7 +22,7 @@ pub fn Branches.new() -> Branches<Decision> {
 }
 
 // Returns the branch that has one more decision. It's only explored if it's passed to `add`.
-pub fn Branches.narrow(edit self, branch: Branch, decision: Decision) -> Branch {
+internal fn Branches.narrow(edit self, branch: Branch, decision: Decision) -> Branch {
   proved require @has(branch)
   claim @extends(old self) and @has(result) and result.bound == branch.bound
   claim identical(@trail(result), [decision] + (old self).trail(branch))
@@ -31,7 +31,7 @@ pub fn Branches.narrow(edit self, branch: Branch, decision: Decision) -> Branch 
   Branch { ..branch, last_step: @steps.size - 1 }
 }
 
-pub fn Branches.add(edit self, branch: Branch) {
+internal fn Branches.add(edit self, branch: Branch) {
   proved require @has(branch)
   claim @extends(old self) and @waiting().has(branch)
 
@@ -52,7 +52,7 @@ pub fn Branches.next(edit self, best_cost: Cost) -> Branch? {
   if branch.bound < best_cost { branch } else { none }
 }
 
-pub fn Branches.decisions(self, branch: Branch) -> List<Decision> {
+internal fn Branches.decisions(self, branch: Branch) -> List<Decision> {
   proved require @has(branch)
   claim identical(result, @trail(branch))
 

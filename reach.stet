@@ -31,7 +31,7 @@ pub fn shortest_path(layout: Layout, failed: [Size]) -> List<Size>? {
 
 // Given one path that avoids the failed causes, returns the causes that every such path has. It
 // only looks at those that pass is_suspect, and returns them in the order that the path meets them.
-pub fn unavoidable(
+internal fn unavoidable(
   layout: Layout,
   failed: [Size],
   path: [Size],

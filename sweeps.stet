@@ -20,7 +20,7 @@ pub data Estimate {
 }
 
 // Returns none if no path avoids those causes. There's a cost for each cause, and none is negative.
-pub fn sweep(layout: Layout, take costs: List<Cost>, avoided: [Size]) -> Estimate? {
+internal fn sweep(layout: Layout, take costs: List<Cost>, avoided: [Size]) -> Estimate? {
   proved require walks.are_costs(layout, costs)
   claim (result is not none) == walks.is_joined(layout, avoided)
   claim if result is some(estimate) { is_walk(layout, estimate.path, avoided) }
