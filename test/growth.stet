@@ -1,0 +1,43 @@
+// Holds the queries to a time that's in proportion to the network. Each of these takes well under
+// a second, and would take far longer than the limit if its time grew with the square of the size.
+
+import riskpaths { Network }
+import tasks
+
+const cpu_limit = 10s
+
+fn main() { check_two_cables(150_000) }
+
+// The cables go through the same ducts all the way, and only meet at their ends.
+fn check_two_cables(duct_count: Size) {
+  var network = Network()
+  for duct in 0..duct_count {
+    network.add_group("{duct}", 1)
+    for cable in ["north", "south"] {
+      from = if duct == 0 { "from" } else { "{cable} {duct}" }
+      to = if duct == duct_count - 1 { "to" } else { "{cable} {duct + 1}" }
+      network.add_edge(from, to, ["{duct}"])
+    }
+  }
+
+  confirm_in_time("the two cables' causes", () => {
+    riskpaths.single_causes(network, "from", "to")?.size == duct_count
+  })
+
+  confirm_in_time("the two cables' pair", () => {
+    answer = riskpaths.least_shared_pair(network, "from", "to", 0)
+    answer is :proven(pair) and pair.shared_risk == duct_count and pair.shared_edges.is_empty()
+  })
+}
+
+fn confirm_in_time<E: Copy>(what: Str, is_right: fn() -> Bool fails E) {
+  limits = tasks.Limits { cpu: :total(cpu_limit) }
+  was_right = tasks.isolated(limits: limits, () => is_right()) catch tasks.StopReport(report) {
+    Log.line("stopped: {what}: {report}")
+    panic("a query took too long, or panicked")
+  }
+
+  if was_right { return }
+  Log.line("wrong: {what}")
+  panic("a large network got a wrong answer")
+}
