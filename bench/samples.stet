@@ -77,6 +77,44 @@ pub fn necklace(bead_count: Size) -> Network {
   network
 }
 
+// Cables that run side by side and seldom meet, so the way round an edge is long. At each span,
+// some or all of them are in one duct. A few edges anywhere are in groups such as a vendor's.
+pub fn corridor(span_count: Size, seed: Int) -> Network {
+  var rng = random.new(seed), network = Network()
+  (cable_count, is_one_way) = (2 + rng.below(3), rng.chance(0.5))
+  (in_duct, has_wear) = ([0.5, 0.9, 1.0][rng.below(3)], rng.chance(0.5))
+  for span in 0..span_count {
+    network.add_group("duct {span}", 1 + rng.below(9))
+    for cable in 0..cable_count {
+      (from, to) = (stop_name(cable, span, span_count), stop_name(cable, span + 1, span_count))
+      edge = network.add_edge(from, to, is_one_way: is_one_way)
+      if rng.chance(in_duct) { network.tag_edge(edge, "duct {span}") }
+      if has_wear {
+        network.add_group("wear {edge}", 1)
+        network.tag_edge(edge, "wear {edge}")
+      }
+    }
+  }
+
+  for vendor in 0..rng.below(4) {
+    network.add_group("vendor {vendor}", 50)
+    for _ in 0..5 {
+      network.tag_edge(rng.below(network.edges.size), "vendor {vendor}")
+    }
+  }
+
+  for _ in 0..rng.below(3) {
+    span = rng.below(span_count)
+    network.add_edge(stop_name(0, span, span_count), stop_name(1, span, span_count))
+  }
+
+  network
+}
+
+fn stop_name(cable: Int, span: Int, span_count: Size) -> Text {
+  if span == 0 { "from" } else if span == span_count { "to" } else { "{cable} at {span}" }
+}
+
 fn node_names(count: Size, from: Int, to: Int) -> List<Text> {
   List.filled_by(count, node => if node == from {
     "from"

@@ -1,12 +1,34 @@
-// Holds the queries to a time that's in proportion to the network. Each of these takes well under
-// a second, and would take far longer than the limit if its time grew with the square of the size.
+// Holds the queries to a time that's in proportion to the network. Each of these takes about a
+// second at most, and would pass the limit if its time grew with the square of the size.
 
 import riskpaths { Network }
 import tasks
+import ../bench/samples
 
 const cpu_limit = 10s
 
-fn main() { check_two_cables(150_000) }
+fn main() {
+  for seed in 0..8 {
+    check_queries("corridor {seed}", samples.corridor(50_000, seed))
+  }
+
+  check_two_cables(150_000)
+}
+
+// The network has at least two routes.
+fn check_queries(name: Str, network: Network) {
+  confirm_in_time("{name}'s causes", () => {
+    riskpaths.single_causes(network, "from", "to") is not none
+  })
+
+  confirm_in_time("{name}'s route", () => {
+    riskpaths.least_exposed_route(network, "from", "to", 0) is not :impossible
+  })
+
+  confirm_in_time("{name}'s pair", () => {
+    riskpaths.least_shared_pair(network, "from", "to", 0) is not :impossible
+  })
+}
 
 // The cables go through the same ducts all the way, and only meet at their ends.
 fn check_two_cables(duct_count: Size) {
