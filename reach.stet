@@ -12,10 +12,8 @@ pub fn shortest_path(layout: Layout, failed: [Size]) -> List<Size>? {
     is_walk(layout, path, failed) and walks.is_simple(layout, path)
   }
 
-  var milestones = List<Size>.filled(layout.node_count, 0)
-  milestones[layout.goal] = 1
-  var flood = Flood(layout, failed, milestones)
-  if not flood.spread(layout, 0, 1) {
+  var flood = Flood(layout, failed)
+  if not flood.spread(layout, 0, only_the_goal(layout)) {
     proof is_stopped(flood, layout, failed)
     return none
   }
@@ -44,44 +42,11 @@ internal fn unavoidable(
 
   claim result.all_distinct(cause => cause)
 
-  var milestones = List<Size>.filled(layout.node_count, 0), last_met = Map<Size, Size>()
-  for at, arc in path {
-    invariant marks(layout, milestones, path, at)
-    invariant every cause, past in last_met { is_suspect(cause) and 0 < past <= at }
-    invariant every cause: Size {
-      every i in 0..at {
-        if is_suspect(cause) and layout.fails_with(path[i], cause) {
-          i < (last_met.get(cause) else 0)
-        }
-      }
-    }
-
-    milestones[layout.heads[arc]] = at + 1
-    spec before = last_met
-    causes = layout.causes_of_arc(arc)
-    for done, cause in causes {
-      invariant every each: Size {
-        last_met.get(each)
-          == if is_suspect(each) and causes[..done].has(each) {
-            some(at + 1)
-          } else {
-            before.get(each)
-          }
-      }
-
-      if is_suspect(cause) { last_met[cause] = at + 1 }
-    }
-  }
-
-  suspects = last_met.map((cause, past) => Suspect { cause, past })
-  prove causes_of(suspects) == last_met.keys()
-  prove every suspect in suspects { is_passed(layout, failed, milestones, suspect) } by {
-    rest_is_clear(layout, failed, milestones, path, suspect)
-  }
-
-  var cuts = List<Size>()
-  var flood = Flood(layout, failed.list() + last_met.keys(), milestones)
-  flood.sift(layout, 0, suspects, edit cuts, proof_only(failed))
+  suspects = layout.causes_on(path).filter(cause => is_suspect(cause))
+  var flood = Flood(layout, failed.list() + suspects)
+  var leads_to_goal = only_the_goal(layout), cuts = List<Size>()
+  last_arcs = layout.arcs_into.row(layout.goal)
+  flood.sift(layout, 0, edit leads_to_goal, last_arcs, suspects, edit cuts, proof_only(failed))
   proof cuts_are_distinct(layout, failed, suspects)
   prove every cause: Size {
     if is_cut(layout, failed, cause) { walks.meets(layout, path, cause) }
@@ -92,8 +57,12 @@ internal fn unavoidable(
   cuts
 }
 
-// From the milestone `past`, the rest of the path is clear of this cause.
-type Suspect { cause: Size, past: Size }
+fn only_the_goal(layout: Layout) -> List<Bool> {
+  claim result.size == layout.node_count
+  claim every node, is_goal in result { is_goal == (node == layout.goal) }
+
+  List.filled_by(layout.node_count, node => node == layout.goal)
+}
 
 // A breadth-first search that can go on when causes are repaired.
 type Flood {
@@ -103,23 +72,16 @@ type Flood {
   reached_by: List<Size>,
   // The nodes in the order that they were reached.
   order: List<Size>,
-  // For each node, how far it is along a known path, or 0 if it's off that path.
-  milestones: List<Size>,
-  farthest: Size,
 }
 
-fn Flood.new(layout: Layout, failed: [Size], take milestones: List<Size>) -> Flood {
-  proved require milestones.size == layout.node_count
+fn Flood.new(layout: Layout, failed: [Size]) -> Flood {
   claim result.is_sound(layout) and result.has_failed(layout, failed)
-  claim result.milestones == old milestones
 
   var flood = Flood {
     failures: List<Size>.filled(layout.heads.size, 0),
     is_reached: List.filled(layout.node_count, false),
     reached_by: List<Size>.filled(layout.node_count, 0),
     order: [layout.start],
-    farthest: milestones[layout.start],
-    milestones,
   }
 
   flood.is_reached[layout.start] = true
@@ -152,19 +114,21 @@ fn Flood.repair_cause(edit self, layout: Layout, cause: Size) {
   }
 }
 
-// Goes on from the nodes in order[first_new..], and says whether it got as far as the milestone. It
-// stops there, and otherwise reaches all that it can.
-fn Flood.spread(edit self, layout: Layout, first_new: Size, milestone: Size) -> Bool {
+// Goes on from the nodes in order[first_new..], and says whether it came to a target. It stops
+// there, and otherwise reaches all that it can.
+fn Flood.spread(edit self, layout: Layout, first_new: Size, is_target: [Bool]) -> Bool {
   proved require @is_sound(layout) and @is_done_to(layout, first_new)
   claim @is_sound(layout) and @extends(old self) and @failures == old @failures
-  claim result == (@farthest >= milestone)
+  claim result == any i in first_new..@order.size { walks.is_in(is_target, @order[i]) }
   claim result or @is_done_to(layout, @order.size)
 
   var next = first_new
-  while next < @order.size and @farthest < milestone {
+  while next < @order.size {
     invariant @is_sound(layout) and @extends(old self) and @failures == old @failures
-    invariant @is_done_to(layout, next)
+    invariant @is_done_to(layout, next) and next >= first_new
+    invariant every i in first_new..next { not walks.is_in(is_target, @order[i]) }
 
+    if is_target[@order[next]] { return true }
     spec before = self
     arcs = layout.arcs_from.row(@order[next])
     for done, arc in arcs {
@@ -177,7 +141,7 @@ fn Flood.spread(edit self, layout: Layout, first_new: Size, milestone: Size) -> 
     next += 1
   }
 
-  @farthest >= milestone
+  false
 }
 
 fn Flood.cross(edit self, layout: Layout, arc: Size) {
@@ -190,45 +154,56 @@ fn Flood.cross(edit self, layout: Layout, arc: Size) {
   @is_reached[node] = true
   @reached_by[node] = arc
   @order.push(node)
-  @farthest = max(@farthest, @milestones[node])
 }
 
-// All of the suspects have failed. If the flood gets past them even so, that clears them all.
-// Otherwise each half is tried with the other half repaired, starting from what's already reached.
-// A whole search for each suspect would take quadratic time on a long route.
+// All of the suspects have failed. If the flood comes to a node that leads to the goal even so,
+// that clears them all. Otherwise each half is tried with the other half repaired.
+//
+// A whole search for each suspect would take quadratic time on a long route. So each half starts
+// from what's already known at both ends, and only searches the gap between them. `untried` has the
+// arcs that may add to leads_to_goal.
 fn Flood.sift(
   edit self,
   layout: Layout,
   first_new: Size,
-  suspects: [Suspect],
+  edit leads_to_goal: List<Bool>,
+  untried: [Size],
+  suspects: [Size],
   edit cuts: List<Size>,
   failed: ProofOnly<List<Size>>,
 ) {
   proved require @is_sound(layout) and @is_done_to(layout, first_new)
-  proved require @has_failed(layout, failed + causes_of(suspects))
-  proved require every suspect in suspects { is_passed(layout, failed, @milestones, suspect) }
+  proved require every i in 0..first_new { @order[i] != layout.goal }
+  proved require @has_failed(layout, failed + suspects)
+  proved require all_lead_to_goal(layout, leads_to_goal, failed + suspects)
+  proved require every arc in untried { layout.is_arc(arc) }
   decreases suspects.size
   claim @is_sound(layout) and @extends(old self) and @failures == old @failures
+  claim leads_to_goal == old leads_to_goal
   claim cuts == old cuts + cuts_among(layout, failed, suspects)
 
-  past_all = suspects.max_by(suspect => suspect.past)?.past else return
-  if @spread(layout, first_new, past_all) {
-    proof clears_all(self, layout, failed, suspects)
+  if suspects.is_empty() { return }
+  if @spread(layout, first_new, leads_to_goal) {
+    proof clears_all(self, layout, leads_to_goal, failed, suspects)
     return
   }
 
   if suspects is [only] {
-    proof is_stopped(self, layout, failed + [only.cause])
-    cuts.push(only.cause)
+    proof is_stopped(self, layout, failed + [only])
+    cuts.push(only)
     return
   }
 
+  proof opens_what_has_not_failed(self, layout, failed + suspects)
+  marked =
+    spread_back(layout, @failures, edit leads_to_goal, untried, proof_only(failed + suspects))
   (early, late) = (suspects[..suspects.size / 2], suspects[suspects.size / 2..])
-  (reached_count, farthest) = (@order.size, @farthest)
+  reached_count = @order.size
   spec stopped = self
+  spec known = leads_to_goal
   proof halves_add_up(layout, failed, suspects, suspects.size / 2)
   for half, (tried, repaired) in [(early, late), (late, early)] {
-    invariant @is_sound(layout) and @is_back_at(stopped)
+    invariant @is_sound(layout) and @is_back_at(stopped) and leads_to_goal == known
     invariant cuts
       == old cuts + cuts_among(
         layout,
@@ -237,48 +212,108 @@ fn Flood.sift(
       )
 
     @repair_all(layout, repaired)
-    @sift(layout, reached_count, tried, edit cuts, failed)
+    proof still_lead_to_goal(layout, known, failed + suspects, failed + tried)
+    @sift(
+      layout,
+      reached_count,
+      edit leads_to_goal,
+      arcs_of(layout, repaired),
+      tried,
+      edit cuts,
+      failed,
+    )
     prove @extends(stopped)
     @break_all(layout, repaired)
     prove @extends(stopped) and @failures == stopped.failures
-    @go_back(reached_count, farthest)
+    @go_back(reached_count)
     proof is_restored(self, stopped, layout)
   }
+
+  unmark(edit leads_to_goal, marked)
 }
 
-fn Flood.repair_all(edit self, layout: Layout, suspects: [Suspect]) {
+// Follows open arcs backward from the nodes that lead to the goal, beginning with the untried arcs.
+// Marks each node that it finds, and returns them.
+fn spread_back(
+  layout: Layout,
+  failures: [Size],
+  edit leads_to_goal: List<Bool>,
+  untried: [Size],
+  failed: ProofOnly<List<Size>>,
+) -> List<Size> {
+  proved require all_lead_to_goal(layout, leads_to_goal, failed)
+  proved require every arc in untried { layout.is_arc(arc) }
+  proved require every arc, count in failures {
+    if layout.is_arc(arc) and count == 0 { walks.is_open(layout, arc, failed) }
+  }
+
+  claim all_lead_to_goal(layout, leads_to_goal, failed)
+  claim has_marked(old leads_to_goal, leads_to_goal, result)
+
+  var arcs = untried.list(), marked = List<Size>()
+  while arcs.pop() is some(arc) {
+    invariant all_lead_to_goal(layout, leads_to_goal, failed)
+    invariant has_marked(old leads_to_goal, leads_to_goal, marked)
+    invariant every each in arcs { layout.is_arc(each) }
+
+    node = layout.tail(arc)
+    if failures[arc] > 0 or not leads_to_goal[layout.heads[arc]] or leads_to_goal[node] { continue }
+    proof steps_back(layout, arc, failed)
+    leads_to_goal[node] = true
+    marked.push(node)
+    arcs.extend(layout.arcs_into.row(node))
+  }
+
+  marked
+}
+
+fn unmark(edit marks: List<Bool>, nodes: [Size]) {
+  claim marks.size == old marks.size
+  claim every node, is_marked in marks { is_marked == ((old marks)[node] and not nodes.has(node)) }
+
+  for node in nodes { marks[node] = false }
+}
+
+fn arcs_of(layout: Layout, causes: [Size]) -> List<Size> {
+  claim every arc in result { layout.is_arc(arc) }
+
+  var arcs = List<Size>()
+  for cause in causes { arcs.extend(layout.arcs_of_cause.row(cause)) }
+  arcs
+}
+
+fn Flood.repair_all(edit self, layout: Layout, causes: [Size]) {
   proved require @is_sound(layout)
   claim @is_sound(layout) and @extends(old self) and @keeps_tried(layout, old self)
   claim every arc, count in @failures {
-    count == (old @failures)[arc] - all_hits(layout, causes_of(suspects), arc)
+    count == (old @failures)[arc] - all_hits(layout, causes, arc)
   }
 
-  for suspect in suspects {
+  for cause in causes {
     invariant @is_sound(layout) and @extends(old self) and @keeps_tried(layout, old self)
 
-    @repair_cause(layout, suspect.cause)
+    @repair_cause(layout, cause)
   }
 }
 
-fn Flood.break_all(edit self, layout: Layout, suspects: [Suspect]) {
+fn Flood.break_all(edit self, layout: Layout, causes: [Size]) {
   claim @is_like(old self) and @failures.size == old @failures.size
   claim every arc, count in @failures {
-    count == (old @failures)[arc] + all_hits(layout, causes_of(suspects), arc)
+    count == (old @failures)[arc] + all_hits(layout, causes, arc)
   }
 
-  for suspect in suspects {
+  for cause in causes {
     invariant @is_like(old self) and @failures.size == old @failures.size
 
-    @break_cause(layout, suspect.cause)
+    @break_cause(layout, cause)
   }
 }
 
 // Forgets all but the first nodes that were reached.
-fn Flood.go_back(edit self, reached_count: Size, farthest: Size) {
+fn Flood.go_back(edit self, reached_count: Size) {
   proved require @lists_the_reached()
   claim @lists_the_reached() and @is_reached.size == old @is_reached.size
-  claim self
-    == Flood { ..old self, is_reached: @is_reached, order: (old @order)[..reached_count], farthest }
+  claim self == Flood { ..old self, is_reached: @is_reached, order: (old @order)[..reached_count] }
 
   for done, node in @order[reached_count..] {
     invariant every each in 0..@is_reached.size {
@@ -291,5 +326,4 @@ fn Flood.go_back(edit self, reached_count: Size, farthest: Size) {
   }
 
   @order.truncate(reached_count)
-  @farthest = farthest
 }

@@ -20,12 +20,9 @@ spec fn Flood.is_sound(self, layout: Layout) -> Bool {
   @failures.size == layout.heads.size
     and @is_reached.size == layout.node_count
     and @reached_by.size == layout.node_count
-    and @milestones.size == layout.node_count
     and @order.size > 0
     and @order[0] == layout.start
     and @lists_the_reached()
-    and (every node in @order { @milestones[node] <= @farthest })
-    and (any node in @order { @milestones[node] == @farthest })
     and every i in 1..@order.size {
       arc = @reached_by[@order[i]]
       layout.is_arc(arc)
@@ -57,7 +54,6 @@ spec fn Flood.is_done_to(self, layout: Layout, count: Int) -> Bool {
 spec fn Flood.extends(self, earlier: Flood) -> Bool {
   earlier.order.size <= @order.size
     and (every i, node in earlier.order { @order[i] == node })
-    and @milestones == earlier.milestones
     and @reached_by.size == earlier.reached_by.size
     and @is_reached.size == earlier.is_reached.size
     and (every node in 0..@is_reached.size { @is_reached[node] or not earlier.is_reached[node] })
@@ -68,11 +64,7 @@ spec fn Flood.extends(self, earlier: Flood) -> Bool {
 
 // They differ only in their failures.
 spec fn Flood.is_like(self, other: Flood) -> Bool {
-  @order == other.order
-    and @is_reached == other.is_reached
-    and @reached_by == other.reached_by
-    and @milestones == other.milestones
-    and @farthest == other.farthest
+  @order == other.order and @is_reached == other.is_reached and @reached_by == other.reached_by
 }
 
 proof fn has_no_hits(layout: Layout, failed: [Int], arc: Int) {
@@ -91,8 +83,7 @@ proof fn opens_what_has_not_failed(flood: Flood, layout: Layout, failed: [Int]) 
 
 proof fn is_stopped(flood: Flood, layout: Layout, failed: [Int]) {
   require flood.is_sound(layout) and flood.has_failed(layout, failed)
-  require flood.is_done_to(layout, flood.order.size)
-    and flood.farthest < flood.milestones[layout.goal]
+  require flood.is_done_to(layout, flood.order.size) and not flood.order.has(layout.goal)
   claim not is_joined(layout, failed)
 
   opens_what_has_not_failed(flood, layout, failed)
@@ -115,50 +106,43 @@ spec fn Flood.is_back_at(self, earlier: Flood) -> Bool {
     and @order == earlier.order
     and @is_reached == earlier.is_reached
     and @failures == earlier.failures
-    and @farthest == earlier.farthest
 }
 
-spec fn causes_of(suspects: [Suspect]) -> [Int] { suspects.map(suspect => Int(suspect.cause)) }
-
-spec fn cuts_among(layout: Layout, failed: [Int], suspects: [Suspect]) -> [Int] {
-  causes_of(suspects).filter(cause => is_cut(layout, failed, cause))
+spec fn cuts_among(layout: Layout, failed: [Int], suspects: [Int]) -> [Int] {
+  suspects.filter(cause => is_cut(layout, failed, cause))
 }
 
-// The milestones are those of the path's first arcs.
-spec fn marks(layout: Layout, milestones: [Int], path: [Int], done: Int) -> Bool {
-  0 <= done <= path.size
-    and milestones.size == layout.node_count
-    and milestones[walks.node_after(layout, path, layout.start, done)] == done
-    and every node, milestone in milestones {
-      milestone == 0 or (0 < milestone <= done and layout.head_of(path[milestone - 1]) == node)
-    }
+// The goal can be reached from each marked node, and is marked itself.
+spec fn all_lead_to_goal(layout: Layout, marks: [Bool], failed: [Int]) -> Bool {
+  marks.size == layout.node_count and marks[layout.goal] and every node, is_marked in marks {
+    if is_marked { can_go(layout, node, layout.goal, failed) }
+  }
 }
 
-// From a node that's past the suspect, the goal can be reached without it. The goal is such a node.
-spec fn is_passed(layout: Layout, failed: [Int], milestones: [Int], suspect: Suspect) -> Bool {
-  milestones.size == layout.node_count
-    and suspect.past <= milestones[layout.goal]
-    and every node, milestone in milestones {
-      if milestone >= suspect.past { can_go(layout, node, layout.goal, failed + [suspect.cause]) }
-    }
+// Just these nodes have gained a mark.
+spec fn has_marked(before: [Bool], after: [Bool], nodes: [Int]) -> Bool {
+  before.size == after.size and every node, is_marked in after {
+    if nodes.has(node) { is_marked and not before[node] } else { is_marked == before[node] }
+  }
 }
 
-proof fn rest_is_clear(
-  layout: Layout,
-  failed: [Int],
-  milestones: [Int],
-  path: [Int],
-  suspect: Suspect,
-) {
-  require is_walk(layout, path, failed) and marks(layout, milestones, path, path.size)
-  require 0 < suspect.past <= path.size
-  require every i in suspect.past..path.size { not layout.fails_with(path[i], suspect.cause) }
-  claim is_passed(layout, failed, milestones, suspect)
+proof fn steps_back(layout: Layout, arc: Int, failed: [Int]) {
+  require layout.is_arc(arc) and walks.is_open(layout, arc, failed)
+  require can_go(layout, layout.head_of(arc), layout.goal, failed)
+  claim can_go(layout, layout.tail_of(arc), layout.goal, failed)
 
-  prove every node, milestone in milestones {
-    if milestone >= suspect.past { can_go(layout, node, layout.goal, failed + [suspect.cause]) }
+  walks.can_follow(layout, [arc], layout.tail_of(arc), layout.head_of(arc), failed)
+  walks.can_go_on(layout, layout.tail_of(arc), layout.head_of(arc), layout.goal, failed)
+}
+
+proof fn still_lead_to_goal(layout: Layout, marks: [Bool], failed: [Int], fewer: [Int]) {
+  require all_lead_to_goal(layout, marks, failed) and every cause in fewer { failed.has(cause) }
+  claim all_lead_to_goal(layout, marks, fewer)
+
+  prove every node, is_marked in marks {
+    if is_marked { can_go(layout, node, layout.goal, fewer) }
   } by {
-    walks.can_follow(layout, path[milestone..], node, layout.goal, failed + [suspect.cause])
+    walks.can_still_go(layout, node, layout.goal, failed, fewer)
   }
 }
 
@@ -179,38 +163,37 @@ proof fn can_go_to_reached(flood: Flood, layout: Layout, failed: [Int], at: Int)
   }
 }
 
-proof fn clears_all(flood: Flood, layout: Layout, failed: [Int], suspects: [Suspect]) {
-  require flood.is_sound(layout) and flood.has_failed(layout, failed + causes_of(suspects))
-  require every suspect in suspects {
-    is_passed(layout, failed, flood.milestones, suspect) and suspect.past <= flood.farthest
-  }
+proof fn clears_all(flood: Flood, layout: Layout, marks: [Bool], failed: [Int], suspects: [Int]) {
+  broken = failed + suspects
+
+  require flood.is_sound(layout) and flood.has_failed(layout, broken)
+  require all_lead_to_goal(layout, marks, broken)
+  require any node in flood.order { walks.is_in(marks, node) }
 
   claim cuts_among(layout, failed, suspects) == []
 
-  if flood.order.find_where(node => flood.milestones[node] == flood.farthest) is some(at) {
-    node = flood.order[at]
-    broken = failed + causes_of(suspects)
+  if flood.order.find_where(node => walks.is_in(marks, node)) is some(at) {
     can_go_to_reached(flood, layout, broken, at)
-    prove every i, suspect in suspects { not is_cut(layout, failed, suspect.cause) } by {
-      walks.can_go_on(layout, layout.start, node, layout.goal, failed + [suspect.cause])
+    walks.can_go_on(layout, layout.start, flood.order[at], layout.goal, broken)
+    prove every cause in suspects { not is_cut(layout, failed, cause) } by {
+      walks.can_still_go(layout, layout.start, layout.goal, broken, failed + [cause])
     }
   }
 }
 
-proof fn halves_add_up(layout: Layout, failed: [Int], suspects: [Suspect], middle: Int) {
+proof fn halves_add_up(layout: Layout, failed: [Int], suspects: [Int], middle: Int) {
   require 0 <= middle <= suspects.size
 
   (early, late) = (suspects[..middle], suspects[middle..])
   claim cuts_among(layout, failed, suspects)
     == cuts_among(layout, failed, early) + cuts_among(layout, failed, late)
   claim every arc in 0..layout.heads.size {
-    all = all_hits(layout, failed + causes_of(suspects), arc)
-    all == all_hits(layout, failed + causes_of(early), arc) + all_hits(layout, causes_of(late), arc)
-      and all
-        == all_hits(layout, failed + causes_of(late), arc) + all_hits(layout, causes_of(early), arc)
+    all = all_hits(layout, failed + suspects, arc)
+    all == all_hits(layout, failed + early, arc) + all_hits(layout, late, arc)
+      and all == all_hits(layout, failed + late, arc) + all_hits(layout, early, arc)
   }
 
-  prove causes_of(suspects) == causes_of(early) + causes_of(late)
+  prove suspects == early + late
 }
 
 proof fn is_restored(flood: Flood, earlier: Flood, layout: Layout) {
@@ -219,7 +202,7 @@ proof fn is_restored(flood: Flood, earlier: Flood, layout: Layout) {
   claim flood.is_reached == earlier.is_reached
 }
 
-proof fn cuts_are_distinct(layout: Layout, failed: [Int], suspects: [Suspect]) {
-  require causes_of(suspects).all_distinct(cause => cause)
+proof fn cuts_are_distinct(layout: Layout, failed: [Int], suspects: [Int]) {
+  require suspects.all_distinct(cause => cause)
   claim cuts_among(layout, failed, suspects).all_distinct(cause => cause)
 }

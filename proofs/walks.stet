@@ -31,6 +31,19 @@ pub proof fn can_go_on(layout: Layout, from: Int, middle: Int, to: Int, failed: 
   }
 }
 
+pub proof fn can_still_go(layout: Layout, from: Int, to: Int, failed: [Int], fewer: [Int]) {
+  require can_go(layout, from, to, failed) and every cause in fewer { failed.has(cause) }
+  claim can_go(layout, from, to, fewer)
+
+  prove every walk: Walk {
+    if leads(layout, walk.arcs, from, to) and avoids(layout, walk.arcs, failed) {
+      can_go(layout, from, to, fewer)
+    }
+  } by {
+    can_follow(layout, walk.arcs, from, to, fewer)
+  }
+}
+
 pub proof fn meets_cut(layout: Layout, arcs: [Int], failed: [Int], cause: Int) {
   require is_walk(layout, arcs, failed) and is_cut(layout, failed, cause)
   claim meets(layout, arcs, cause)
