@@ -13,6 +13,7 @@ fn main() {
   }
 
   check_two_cables(150_000)
+  check_hub(250_000)
 }
 
 // The network has at least two routes.
@@ -49,6 +50,24 @@ fn check_two_cables(duct_count: Size) {
   confirm_in_time("the two cables' pair", () => {
     answer = riskpaths.least_shared_pair(network, "from", "to", 0)
     answer is :proven(pair) and pair.shared_risk == duct_count and pair.shared_edges.is_empty()
+  })
+}
+
+// A trunk in very many groups leads to a hub with as many customers. The goal is the dearest.
+fn check_hub(count: Size) {
+  var network = Network()
+  trunk = network.add_edge("from", "hub")
+  for i in 0..count {
+    network.add_group("{i}", 1)
+    network.tag_edge(trunk, "{i}")
+    network.add_edge("hub", "customer {i}")
+  }
+
+  network.add_group("last mile", 5)
+  for _ in 0..2 { network.add_edge("hub", "to", ["last mile"]) }
+  confirm_in_time("the hub's pair", () => {
+    answer = riskpaths.least_shared_pair(network, "from", "to", 0)
+    answer is :proven(pair) and pair.shared_risk == count + 5 and pair.shared_edges == [trunk]
   })
 }
 
