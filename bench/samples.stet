@@ -111,6 +111,34 @@ pub fn corridor(span_count: Size, seed: Int) -> Network {
   network
 }
 
+// A few hubs in a row, with two trunks between each and the next. It's lopsided: a hub has very
+// many customers, and a trunk may be in very many groups.
+pub fn hubs(size: Size, seed: Int) -> Network {
+  var rng = random.new(seed), network = Network()
+  span_count = 2 + rng.below(3)
+  names = node_names(span_count + 1, 0, span_count)
+  for span in 0..span_count {
+    trunks = List.filled_by(2, _ => network.add_edge(names[span], names[span + 1]))
+    for i in 0..size / span_count {
+      group = "hazard {i} of {span}"
+      network.add_group(group, 1 + rng.below(9))
+      for trunk in trunks {
+        if rng.chance(0.7) { network.tag_edge(trunk, group) }
+      }
+    }
+  }
+
+  // A customer hangs from a hub, or from another customer.
+  var sites = copy names
+  for customer in 0..size {
+    uplink = sites[rng.below(if rng.chance(0.5) { names.size } else { sites.size })]
+    network.add_edge(uplink, "customer {customer}", is_one_way: rng.chance(0.5))
+    sites.push("customer {customer}")
+  }
+
+  network
+}
+
 fn stop_name(cable: Int, span: Int, span_count: Size) -> Text {
   if span == 0 { "from" } else if span == span_count { "to" } else { "{cable} at {span}" }
 }

@@ -12,6 +12,7 @@ fn main() {
     check_queries("corridor {seed}", samples.corridor(50_000, seed))
   }
 
+  for seed in 0..4 { check_queries("hubs {seed}", samples.hubs(200_000, seed)) }
   check_two_cables(150_000)
   check_hub(250_000)
 }
