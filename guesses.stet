@@ -8,6 +8,9 @@ import ./walks
 // quadratic time on a long route. Forgetting one can only make the guess worse.
 const memory = 32
 
+// About how many causes can be marked in the time that it takes to look one up.
+const marks_per_lookup = 8
+
 type Visit { cost: Cost, node: Size }
 
 // Dijkstra's algorithm, in which an arc is only charged for the causes that the way to it hasn't
@@ -45,13 +48,7 @@ pub fn guess_path(layout: Layout, costs: [Cost], avoided: [Size]) -> List<Size>?
 
     if cheapest[node] != cost { continue }
 
-    var earlier = node
-    for _ in 0..memory {
-      if earlier == layout.start { break }
-      for cause in layout.causes_of_arc(reached_by[earlier]) { paid_at[cause] = node }
-      earlier = layout.tail(reached_by[earlier])
-    }
-
+    mark_paid(layout, edit paid_at, reached_by, node)
     for arc in layout.arcs_from.row(node) {
       invariant has_ways_in(layout, cheapest, reached_by, avoided) and is_known(cheapest, node)
 
@@ -67,6 +64,30 @@ pub fn guess_path(layout: Layout, costs: [Cost], avoided: [Size]) -> List<Size>?
       reached_by[next] = arc
       visits.push(Visit { cost: total, node: next }, is_cheaper)
     }
+  }
+}
+
+// Marks the causes just ahead of a node that the last arcs on the way to it have paid for.
+fn mark_paid(layout: Layout, edit paid_at: [Int], reached_by: [Size], node: Size) {
+  arcs_ahead = layout.arcs_from.row(node)
+  causes_ahead = arcs_ahead.sum(arc => layout.causes_of_arc(arc).size)
+  var earlier = node
+  for _ in 0..memory {
+    if earlier == layout.start { break }
+    paid = layout.causes_of_arc(reached_by[earlier])
+
+    // Going through a long list again for each node behind its edge would take quadratic time.
+    if paid.size <= causes_ahead * marks_per_lookup {
+      for cause in paid { paid_at[cause] = node }
+    } else {
+      for arc in arcs_ahead {
+        for cause in layout.causes_of_arc(arc) {
+          if paid.get(paid.partition_point(each => each < cause)) == cause { paid_at[cause] = node }
+        }
+      }
+    }
+
+    earlier = layout.tail(reached_by[earlier])
   }
 }
 

@@ -26,3 +26,19 @@ test "a group that's forgotten and charged again can't overflow the cost" {
   layout = Layout(network, "0", "200")
   expect guess_path(layout, layout.weights, [])?.size == 200
 }
+
+test "a guess pays once for a group that's on an earlier edge, however many groups that's in" {
+  group_count = each(3, 500)
+  shared = each(0, group_count / 2, group_count - 1)
+  var network = Network()
+  network.add_group("bridge", 1)
+  for group in 0..group_count { network.add_group("{group}", 2) }
+  network.add_group("tunnel", 0)
+  trunk = network.add_edge("a", "b")
+  for group in reverse 0..group_count { network.tag_edge(trunk, "{group}") }
+  network.add_edge("b", "c", ["tunnel"])
+  network.add_edge("c", "d", ["bridge"])
+  network.add_edge("c", "d", ["{shared}"])
+  layout = Layout(network, "a", "d")
+  expect guess_path(layout, layout.weights, []) == [0, 2, 6]
+}

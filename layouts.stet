@@ -26,7 +26,7 @@ pub type Layout {
   // For each node. The back arc of a one-way edge is in no row.
   pub readonly arcs_from: Rows,
   pub readonly arcs_into: Rows,
-  // For each edge, its groups and then itself. None is listed twice.
+  // For each edge, its groups and then itself, in ascending order. None is listed twice.
   pub readonly causes_of_edge: Rows,
   // For each cause, the arcs that fail with it.
   pub readonly arcs_of_cause: Rows,
