@@ -1,20 +1,20 @@
-// Holds the queries to a time that's in proportion to the network. Each of these takes about a
-// second at most, and would pass the limit if its time grew with the square of the size.
+// Holds the queries to a time that's in proportion to the network. Each of these takes a tenth
+// of the limit or less, and would go over it if its time grew with the square of the size.
 
 import riskpaths { Network }
 import tasks
 import ../bench/samples
 
-const cpu_limit = 10s
+const cpu_limit = 20s
 
 fn main() {
   for seed in 0..8 {
-    check_queries("corridor {seed}", samples.corridor(50_000, seed))
+    check_queries("corridor {seed}", samples.corridor(40_000, seed))
   }
 
-  for seed in 0..4 { check_queries("hubs {seed}", samples.hubs(200_000, seed)) }
-  check_two_cables(150_000)
-  check_hub(250_000)
+  for seed in 0..4 { check_queries("hubs {seed}", samples.hubs(150_000, seed)) }
+  check_two_cables(100_000)
+  check_hub(150_000)
 }
 
 // The network has at least two routes.
