@@ -11,6 +11,7 @@ pub port Caller {
 }
 
 pub fn route_for_any_caller(network: Network, from: Str, to: Str) -> Answer<Route> fails Problem {
+  claim succeeds == (network.nodes.has(from) and network.nodes.has(to))
   claim if succeeds and result is :proven(route) | :unproven(route) {
     routes.is_true_route(network, route, from, to)
   }
@@ -33,6 +34,7 @@ pub fn route_for_any_caller(network: Network, from: Str, to: Str) -> Answer<Rout
 }
 
 pub fn pair_for_any_caller(network: Network, from: Str, to: Str) -> Answer<Pair> fails Problem {
+  claim succeeds == (network.nodes.has(from) and network.nodes.has(to))
   claim if succeeds and result is :proven(pair) | :unproven(pair) {
     routes.is_true_pair(network, pair, from, to)
   }
