@@ -9,6 +9,9 @@
   node isn't one. To let a node fail, tag all of its edges with a group.
 - **What does the budget count?** Branches of the search, so that a question gets the same answer on
   every machine.
+- **Among the pairs that share the least, does it have to be the least exposed?** The spec only asks
+  for the least shared risk, so it doesn't. In about 1 of 200 small random networks, another pair
+  that shares as little has a less exposed main route. Proving that too would take more branches.
 
 ## Rules that must always hold
 1. A route that I'm given is real. It leads from my start to my destination over my edges, never

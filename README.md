@@ -56,7 +56,8 @@ An unknown node, group or edge, a group that's declared twice, or a bad weight f
 
 A pair has the least shared weight, and then the fewest shared edges and groups. So if a proven pair
 isn't independent, no pair is. The main route is the less exposed of the two. The search tries to
-keep both exposures low, but only what they share is minimized.
+keep both exposures low, but only what they share is minimized. So even for a proven pair, another
+that shares just as little may be less exposed.
 
 ## Budgets
 Both searches are NP-hard, and use branch and bound. They always find a first answer, even with a
@@ -67,11 +68,11 @@ budget of 0, and then explore at most `budget` branches. A branch takes a few pa
 - `:impossible`: there's no route, or for a pair there aren't two. That doesn't depend on the budget.
 
 For a time limit, call `least_exposed_route_until` or `least_shared_pair_until` with a function such
-as `() => Clock.monotonic() >= deadline` in place of the budget. It's asked between branches.
+as `() => Clock.monotonic() >= deadline` in place of the budget. It's asked between branches, so
+it can't cut short the work on the first answer. A search's memory grows with the branches explored.
 
 These times are from bench/main.stet, on one core with a budget of 1,000. Groups that are scattered
-at random are much harder than those that cover one area. If a pair has to share one of several long
-chains of edges, proving it can take about as many branches as the square of a chain's length.
+at random are much harder than those that cover one area.
 
 | Network | Edges | Route | Pair | Single causes |
 |-|-:|-|-|-|
@@ -79,6 +80,15 @@ chains of edges, proving it can take about as many branches as the square of a c
 | A grid with 60 scattered groups | 1,740 | 65 ms, unproven | 2 ms, proven | under 1 ms |
 | A ring with chords and 200 scattered groups | 400 | 25 ms, unproven | under 1 ms, proven | under 1 ms |
 | A long chain of triangles | 1,000,000 | 0.5 s, proven | 3 s, proven | 0.4 s |
+
+Two kinds of network are much slower than their size suggests:
+- **A pair that has to share one of several long chains of edges.** Proving it takes about as many
+  branches as the square of a chain's length, and far more where that happens in several places. With
+  chains of 20 edges, one such place takes 459 branches and two take 47,919. To avoid it, enter a run
+  of cable with no junctions as one edge that has all of its groups.
+- **Thousands of groups that each turn up in far-apart places along a long route.** `single_causes`,
+  and each branch of a pair, can then take a pass over the network for each group and edge of the
+  route. Two cables that cross the same 20,000 groups in unrelated orders take 2 s for their causes.
 
 ## What's proved
 These hold for every network, and for any budget:
@@ -117,4 +127,4 @@ broke one of these would panic.
 - A question gets the same answer every time, and the single causes come in the order they were added.
 - The calls return. The tests compare the answers with a list of every route on thousands of small
   networks, and with other plain models on hundreds of larger ones. test/large.stet runs networks of
-  up to 200,000 edges.
+  up to 200,000 edges, and test/growth.stet holds long and lopsided ones to a time limit.

@@ -2,7 +2,7 @@
 
 import ./layouts { Cost }
 
-// Branches share the decisions that they have in common, so each takes constant space.
+// Branches share the decisions that they have in common, so each decision is stored only once.
 pub type Branches<Decision: Plain> { steps: List<Step<Decision>> = [], open: Heap<Branch> = Heap() }
   claim every at, step in @steps { (step.previous else -1) < at }
   claim is_heap(@open.items(), is_more_promising)
