@@ -103,11 +103,8 @@ fn Flood.repair_cause(edit self, layout: Layout, cause: Size) {
   claim every arc, count in @failures { count == (old @failures)[arc] - hits(layout, cause, arc) }
 
   arcs = layout.arcs_of_cause.row(cause)
-  for done, arc in arcs {
+  for arc in arcs {
     invariant @is_sound(layout) and @extends(old self) and @keeps_tried(layout, old self)
-    invariant every each, count in @failures {
-      count == (old @failures)[each] - arcs[..done].count_of(each)
-    }
 
     @failures[arc] -= 1
     if @is_reached[layout.tail(arc)] { @cross(layout, arc) }
@@ -125,6 +122,8 @@ fn Flood.spread(edit self, layout: Layout, first_new: Size, is_target: [Bool]) -
   var next = first_new
   while next < @order.size {
     invariant @is_sound(layout) and @extends(old self) and @failures == old @failures
+
+    // The nodes before `next` are done with, and none of the new ones is a target.
     invariant @is_done_to(layout, next) and next >= first_new
     invariant every i in first_new..next { not walks.is_in(is_target, @order[i]) }
 
@@ -289,11 +288,7 @@ fn Flood.repair_all(edit self, layout: Layout, causes: [Size]) {
     count == (old @failures)[arc] - all_hits(layout, causes, arc)
   }
 
-  for cause in causes {
-    invariant @is_sound(layout) and @extends(old self) and @keeps_tried(layout, old self)
-
-    @repair_cause(layout, cause)
-  }
+  for cause in causes { @repair_cause(layout, cause) }
 }
 
 fn Flood.break_all(edit self, layout: Layout, causes: [Size]) {
@@ -302,11 +297,7 @@ fn Flood.break_all(edit self, layout: Layout, causes: [Size]) {
     count == (old @failures)[arc] + all_hits(layout, causes, arc)
   }
 
-  for cause in causes {
-    invariant @is_like(old self) and @failures.size == old @failures.size
-
-    @break_cause(layout, cause)
-  }
+  for cause in causes { @break_cause(layout, cause) }
 }
 
 // Forgets all but the first nodes that were reached.

@@ -5,10 +5,6 @@ part of rows
 spec fn count_in(pairs: [(Size, Size)], row: Int) -> Int { pairs.count(pair => pair.0 == row) }
 spec fn start_of(pairs: [(Size, Size)], row: Int) -> Int { pairs.count(pair => pair.0 < row) }
 
-proof fn starts_rise(pairs: [(Size, Size)], low: Int, high: Int) {
-  claim if low <= high { start_of(pairs, low) <= start_of(pairs, high) }
-}
-
 // The pairs from `left` on are in place, at the ends of their rows.
 spec fn is_filled_from(pairs: [(Size, Size)], left: Int, starts: [Int], items: [Int]) -> Bool {
   0 <= left <= pairs.size
@@ -47,7 +43,5 @@ proof fn fills_one_more(pairs: [(Size, Size)], at: Int, starts: [Int], items: [I
       if each == row { slot } else { starts[each] },
       items.with_item_at(slot, item),
     )
-  } by {
-    starts_rise(pairs, each + 1, row)
   }
 }

@@ -34,14 +34,6 @@ pub proof fn can_go_on(layout: Layout, from: Int, middle: Int, to: Int, failed: 
 pub proof fn can_still_go(layout: Layout, from: Int, to: Int, failed: [Int], fewer: [Int]) {
   require can_go(layout, from, to, failed) and every cause in fewer { failed.has(cause) }
   claim can_go(layout, from, to, fewer)
-
-  prove every walk: Walk {
-    if leads(layout, walk.arcs, from, to) and avoids(layout, walk.arcs, failed) {
-      can_go(layout, from, to, fewer)
-    }
-  } by {
-    can_follow(layout, walk.arcs, from, to, fewer)
-  }
 }
 
 pub proof fn meets_cut(layout: Layout, arcs: [Int], failed: [Int], cause: Int) {
@@ -95,12 +87,6 @@ pub proof fn traces_a_path(
 
   prove every back in 0..arcs.size + 1 {
     is_in(region, node_before(layout, arcs, arcs.size - back))
-  }
-
-  prove every i, arc in arcs {
-    layout.is_arc(arc)
-      and is_open(layout, arc, failed)
-      and layout.head_of(arc) == node_before(layout, arcs, i + 1)
   }
 
   prove every j in 0..arcs.size + 1 {
