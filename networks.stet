@@ -9,6 +9,10 @@ pub type Network {
   pub readonly nodes: Set<Text>,
   pub readonly edges: List<Edge>,
   pub readonly weights: Map<Text, Int>,
+  // A node fails when any of its groups does. One that's in no group has no entry.
+  pub readonly node_groups: Map<Text, Set<Text>>,
+  // The nodes that can also fail by themselves.
+  pub readonly marked_nodes: Set<Text>,
   // This is kept so that a weight can be refused before any sum of weights could overflow.
   total_weight: Int,
 }
@@ -17,6 +21,10 @@ pub type Network {
     every group in edge.groups { @weights.has(group) }
   }
   claim every edge in @edges { @nodes.has(edge.from) and @nodes.has(edge.to) }
+  claim every node, groups in @node_groups {
+    @nodes.has(node) and every group in groups { @weights.has(group) }
+  }
+  claim every node in @marked_nodes { @nodes.has(node) }
   claim @total_weight == @weights.values().sum()
 
 pub type Problem =
@@ -42,8 +50,16 @@ Problem is Shown {
 
 pub fn Network.new() -> Network {
   claim result.nodes.is_empty() and result.edges.is_empty() and result.weights.is_empty()
+  claim result.node_groups.is_empty() and result.marked_nodes.is_empty()
 
-  Network { nodes: Set(), edges: [], weights: Map(), total_weight: 0 }
+  Network {
+    nodes: Set(),
+    edges: [],
+    weights: Map(),
+    node_groups: Map(),
+    marked_nodes: Set(),
+    total_weight: 0,
+  }
 }
 
 // Declares a risk group. A route that touches it pays its weight once.
@@ -54,7 +70,7 @@ pub fn Network.add_group(edit self, name: Str, weight: Int) fails Problem {
     other == name or @weights.get(other) == (old @weights).get(other)
   }
 
-  claim identical(@nodes, old @nodes) and @edges == old @edges
+  claim identical(self, Network { ..old self, weights: @weights, total_weight: @total_weight })
 
   if @weights.has(name) { fail :duplicate_group(name) }
   if weight < 0 { fail :negative_weight(name) }
@@ -81,7 +97,7 @@ pub fn Network.add_edge(
 ) -> ignorable Size fails Problem {
   claim fails == groups.any(group => not (old @weights).has(group))
   claim if fails { identical(self, old self) }
-  claim identical(@weights, old @weights)
+  claim identical(self, Network { ..old self, nodes: @nodes, edges: @edges })
   claim if succeeds {
     every node: Text {
       @nodes.has(node) == (node == from or node == to or (old @nodes).has(node))
@@ -117,7 +133,7 @@ pub fn Network.add_edge(
 pub fn Network.tag_edge(edit self, edge: Int, group: Str) fails Problem {
   claim succeeds == (0 <= edge < old @edges.size and (old @weights).has(group))
   claim if fails { identical(self, old self) }
-  claim identical(@nodes, old @nodes) and identical(@weights, old @weights)
+  claim identical(self, Network { ..old self, edges: @edges })
   claim @edges.size == old @edges.size
   claim every other, before in old @edges {
     after = @edges[other]
@@ -129,4 +145,42 @@ pub fn Network.tag_edge(edit self, edge: Int, group: Str) fails Problem {
   if not 0 <= edge < @edges.size { fail :unknown_edge(edge) }
   if not @weights.has(group) { fail :unknown_group(group) }
   @edges[edge].groups.push(group)
+}
+
+// Puts an existing node in one more group. That doesn't mark it.
+pub fn Network.tag_node(edit self, name: Str, group: Str) fails Problem {
+  claim succeeds == ((old @nodes).has(name) and (old @weights).has(group))
+  claim if fails { identical(self, old self) }
+  claim identical(self, Network { ..old self, node_groups: @node_groups })
+  claim if succeeds {
+    every node: Text {
+      every each: Text {
+        @is_in_group(node, each)
+          == ((node == name and each == group) or (old self).is_in_group(node, each))
+      }
+    }
+  }
+
+  if not @nodes.has(name) { fail :unknown_node(name) }
+  if not @weights.has(group) { fail :unknown_group(group) }
+  @node_groups.get_or_insert(name, Set()).add(group)
+}
+
+// Lets an existing node fail by itself, as every edge can.
+pub fn Network.mark_node(edit self, name: Str) fails Problem {
+  claim succeeds == (old @nodes).has(name)
+  claim if fails { identical(self, old self) }
+  claim identical(self, Network { ..old self, marked_nodes: @marked_nodes })
+  claim if succeeds {
+    every node: Text {
+      @marked_nodes.has(node) == (node == name or (old @marked_nodes).has(node))
+    }
+  }
+
+  if not @nodes.has(name) { fail :unknown_node(name) }
+  @marked_nodes.add(name)
+}
+
+pub spec fn Network.is_in_group(self, node: Str, group: Str) -> Bool {
+  @node_groups.get(node) is some(groups) and groups.has(group)
 }

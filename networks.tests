@@ -34,4 +34,29 @@ test "a group is declared once, with a weight that can be added to the others" {
   expect network.weights.keys() == ["flood", "rumor"]
 }
 
+test "a node starts unmarked and in no group, and gains each separately and once" {
+  var network = Network()
+  for group in ["flood", "power"] { network.add_group(group, 1) }
+  network.add_edge("a", "b")
+  expect network.node_groups.is_empty() and network.marked_nodes.is_empty()
+
+  for group in ["power", "flood", "power"] { network.tag_node("a", group) }
+  for _ in 0..2 { network.mark_node("b") }
+  network.add_node("a")
+  network.add_edge("b", "a")
+  expect network.node_groups.keys() == ["a"] and network.marked_nodes.keys() == ["b"]
+  expect network.node_groups["a"].keys() == ["power", "flood"]
+}
+
+test "an unknown node can't be marked or tagged, nor a node put in an unknown group" {
+  var network = Network()
+  network.add_group("trench", 2)
+  network.add_node("K")
+  before = copy network
+  expect network.mark_node("X") fails :unknown_node("X")
+  expect network.tag_node("X", each("trench", "fire")) fails :unknown_node("X")
+  expect network.tag_node("K", "fire") fails :unknown_group("fire")
+  expect network == before
+}
+
 expect "{Problem.unknown_group("trnech")}" == "there's no risk group called \"trnech\""
