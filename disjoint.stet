@@ -4,7 +4,7 @@
 part proofs/disjoint
 
 import graph
-import ./layouts { Layout }
+import ./layouts { Layout, link_of }
 import ./reach
 import ./walks { Walk, is_simple, is_walk, node_after }
 
@@ -15,15 +15,17 @@ pub fn paths(layout: Layout) -> (List<Size>, List<Size>)? {
 
   any_path = try reach.shortest_path(layout, [])
   bridges = reach.unavoidable(layout, [], any_path, cause => cause >= layout.group_count)
-  if bridges.size == any_path.size {
+  if bridges.size == layout.edges_on(any_path).size {
     proof has_no_other_path(layout, any_path, bridges)
     return none
   }
 
-  // By Menger's theorem, two units can flow if only the bridges carry both.
+  // By Menger's theorem, two units can flow if only the bridges and the sites carry both.
   var room = List.filled(layout.heads.size, u32(0))
   for node in 0..layout.node_count {
-    for arc in layout.arcs_from.row(node) { room[arc] = 1 }
+    for arc in layout.arcs_from.row(node) {
+      room[arc] = if link_of(arc) < layout.edge_count { 1 } else { 2 }
+    }
   }
 
   for bridge in bridges {

@@ -1,4 +1,3 @@
-import ./layouts { edge_of }
 import ./networks { Network }
 import ./tests/model
 
@@ -8,18 +7,21 @@ test "the shortest path is given up if it blocks every other" {
     network.add_edge(link[..1], link[1..])
   }
 
-  (one, other) = paths(Layout(network, "s", "t")) else panic("there are several paths")
-  expect [one.map(edge_of), other.map(edge_of)].sorted() == [[0, 6, 7, 8], [3, 4, 5, 2]]
+  layout = Layout(network, "s", "t")
+  (one, other) = paths(layout) else panic("there are several paths")
+  expect [layout.edges_on(one), layout.edges_on(other)].sorted() == [[0, 6, 7, 8], [3, 4, 5, 2]]
 }
 
 test "two routes share only the edges that all routes do" {
+  do_nodes_fail = each(false, true)
   for seed in 0..2000 {
-    network = model.small_network(seed)
+    network = model.small_network_with(do_nodes_fail, seed)
     routes = model.all_routes(network, "0", "end")
-    found = paths(Layout(network, "0", "end"))
+    layout = Layout(network, "0", "end")
+    found = paths(layout)
     expect (found is none) == (routes.size < 2)
     (one_path, other_path) = found else continue
-    (one, other) = (one_path.map(edge_of), other_path.map(edge_of))
+    (one, other) = (layout.edges_on(one_path), layout.edges_on(other_path))
     expect routes.has(one) and routes.has(other)
     expect one.all(edge => other.has(edge) == routes.all(route => route.has(edge)))
   }

@@ -1,8 +1,15 @@
 // A network and two endpoints, with numbers in place of names, for the searches to work on.
 //
-// A cause is anything that can fail. The groups are causes 0 to group_count - 1, and each edge is a
-// cause after those. An arc is an edge in one direction: edge e is arc 2e forward and 2e + 1 back.
-// A path is a list of arcs from the start to the goal.
+// A site is a node that can fail. It's split in two: edges arrive at its own number, and leave from
+// its exit, which is numbered after the network's nodes. A one-way link between the two has its
+// causes. Copying them onto its edges instead would be quadratic for a hub in many groups.
+//
+// The links are the edges and then the sites. An arc is a link in one direction: link n is arc 2n
+// forward and 2n + 1 back. A path is a list of arcs from the start to the goal, which is the
+// destination's exit, so it goes through both ends' links.
+//
+// A cause is anything that can fail. The groups are causes 0 to group_count - 1, and each link has
+// a number after those.
 
 part proofs/layouts
 
@@ -19,20 +26,26 @@ pub type Layout {
   pub readonly node_count: Size,
   pub readonly edge_count: Size,
   pub readonly group_count: Size,
-  // For each cause. An edge weighs nothing.
+  // In the order of the network's nodes.
+  pub readonly sites: Set<Text>,
+  // For each cause. A link weighs nothing.
   pub readonly weights: List<Cost>,
-  // The node that each arc leads to.
+  // The node that each arc leads to, and the one that it leaves.
   pub readonly heads: List<Size>,
-  // For each node. The back arc of a one-way edge is in no row.
+  pub readonly tails: List<Size>,
+  // For each node. The back arc of a one-way link is in no row.
   pub readonly arcs_from: Rows,
   pub readonly arcs_into: Rows,
-  // For each edge, its groups and then itself, in ascending order. None is listed twice.
-  pub readonly causes_of_edge: Rows,
+  // For each link, its groups and then itself if it can fail alone, in ascending order. None is
+  // listed twice.
+  pub readonly causes_of_link: Rows,
   // For each cause, the arcs that fail with it.
   pub readonly arcs_of_cause: Rows,
 }
-  claim @heads.size == 2 * @edge_count and @weights.size == @group_count + @edge_count
+  claim @heads.size == 2 * (@edge_count + @sites.size) and @tails.size == @heads.size
+  claim @weights.size == @group_count + @edge_count + @sites.size
   claim @start < @node_count and @goal < @node_count and every node in @heads { node < @node_count }
+  claim every node in @tails { node < @node_count }
   claim every cause, weight in @weights { weight >= 0 and (cause < @group_count or weight == 0) }
   claim @has_true_arcs() and @has_true_causes()
   claim every node in 0..@node_count { @arcs_from.at(node).all_distinct(arc => arc) }
@@ -42,31 +55,36 @@ pub fn Layout.new(network: Network, from: Str, to: Str) -> Layout fails Problem 
   claim if succeeds { result.stands_for(network, from, to) }
 
   start = network.nodes.position(from) else fail :unknown_node(from)
-  goal = network.nodes.position(to) else fail :unknown_node(to)
-  group_count = network.weights.size
-  var heads = List<Size>(), node_arcs = List<(Size, Size)>(), causes = List<Size>()
-  var edge_causes = List<(Size, Size)>(), cause_arcs = List<(Size, Size)>()
-  for number, edge in network.edges {
-    invariant heads.size == 2 * number
-      and every arc, node in heads { node == head_in(network, arc) }
-    invariant lists_edge_causes(network, edge_causes, number, [])
-    invariant lists_node_arcs(network, node_arcs, 2 * number)
-    invariant lists_cause_arcs(network, cause_arcs, 2 * number, [])
+  destination = network.nodes.position(to) else fail :unknown_node(to)
+  sites = network.nodes.filter(name => network.node_groups.has(name))
+  (group_count, edge_count) = (network.weights.size, network.edges.size)
+  (node_count, link_count) = (network.nodes.size + sites.size, edge_count + sites.size)
+  exits = List.filled_by(network.nodes.size, node => exit_of(network, sites, node))
+  heads = list_heads(network, sites)
+  tails = List.filled_by(heads.size, arc => {
+    if arc < 2 * edge_count { exits[heads[opposite(arc)]] } else { heads[opposite(arc)] }
+  })
 
-    heads.push(network.nodes.position(edge.to) else panic("an edge brings its nodes with it"))
-    heads.push(network.nodes.position(edge.from) else panic("an edge brings its nodes with it"))
-    list_causes(network, number, edit causes)
+  var node_arcs = List<(Size, Size)>(), causes = List<Size>()
+  var link_causes = List<(Size, Size)>(), cause_arcs = List<(Size, Size)>()
+  for link in 0..link_count {
+    invariant lists_edge_causes(network, link_causes, link, [])
+    invariant lists_node_arcs(network, node_arcs, 2 * link)
+    invariant lists_cause_arcs(network, cause_arcs, 2 * link, [])
+
+    list_causes(network, sites, link, edit causes)
     for at, cause in causes {
-      invariant lists_edge_causes(network, edge_causes, number, causes[..at])
+      invariant lists_edge_causes(network, link_causes, link, causes[..at])
 
-      edge_causes.push((number, cause))
+      link_causes.push((link, cause))
     }
 
-    for arc in 2 * number..2 * number + if edge.is_one_way { 1 } else { 2 } {
+    is_one_way = link >= edge_count or network.edges[link].is_one_way
+    for arc in 2 * link..2 * link + if is_one_way { 1 } else { 2 } {
       invariant lists_node_arcs(network, node_arcs, arc)
         and lists_cause_arcs(network, cause_arcs, arc, [])
 
-      node_arcs.push((heads[opposite(arc)], arc))
+      node_arcs.push((tails[arc], arc))
       for at, cause in causes {
         invariant lists_cause_arcs(network, cause_arcs, arc, causes[..at])
 
@@ -75,21 +93,21 @@ pub fn Layout.new(network: Network, from: Str, to: Str) -> Layout fails Problem 
     }
   }
 
-  arcs_from = Rows(network.nodes.size, node_arcs)
-  arcs_into = Rows(network.nodes.size, node_arcs.map(((_, arc)) => (heads[arc], arc)))
-  causes_of_edge = Rows(network.edges.size, edge_causes)
-  arcs_of_cause = Rows(group_count + network.edges.size, cause_arcs)
-  prove every node in heads { node < network.nodes.size }
-  prove every node in 0..network.nodes.size { arcs_from.at(node).all_distinct(arc => arc) }
+  arcs_from = Rows(node_count, node_arcs)
+  arcs_into = Rows(node_count, node_arcs.map(((_, arc)) => (heads[arc], arc)))
+  causes_of_link = Rows(link_count, link_causes)
+  arcs_of_cause = Rows(group_count + link_count, cause_arcs)
+  prove every node in heads { node < node_count }
+  prove every node in 0..node_count { arcs_from.at(node).all_distinct(arc => arc) }
   prove every node: Size {
     every arc: Size {
-      arcs_from.at(node).has(arc) == (is_arc_in(network, arc) and node == heads[other_arc(arc)])
+      arcs_from.at(node).has(arc) == (is_arc_in(network, arc) and node == tails[arc])
     }
   }
 
   prove every (_, arc) in node_arcs { is_arc_in(network, arc) }
   prove every arc: Size {
-    if is_arc_in(network, arc) { node_arcs.has((heads[other_arc(arc)], arc)) }
+    if is_arc_in(network, arc) { node_arcs.has((tails[arc], arc)) }
   }
 
   prove every node: Size {
@@ -98,9 +116,9 @@ pub fn Layout.new(network: Network, from: Str, to: Str) -> Layout fails Problem 
     }
   }
 
-  prove every edge: Size {
+  prove every link: Size {
     every cause: Size {
-      causes_of_edge.at(edge).has(cause) == is_cause_in(network, edge, cause)
+      causes_of_link.at(link).has(cause) == is_cause_in(network, link, cause)
     }
   }
 
@@ -113,37 +131,70 @@ pub fn Layout.new(network: Network, from: Str, to: Str) -> Layout fails Problem 
 
   Layout {
     start,
-    goal,
-    node_count: network.nodes.size,
-    edge_count: network.edges.size,
+    goal: exits[destination],
+    node_count,
+    edge_count,
     group_count,
-    weights: network.weights.map((_, weight) => Cost(weight))
-      + List.filled(network.edges.size, Cost(0)),
+    sites,
+    weights: network.weights.map((_, weight) => Cost(weight)) + List.filled(link_count, Cost(0)),
     heads,
+    tails,
     arcs_from,
     arcs_into,
-    causes_of_edge,
+    causes_of_link,
     arcs_of_cause,
   }
 }
 
-// Replaces the list with an edge's causes.
-fn list_causes(network: Network, edge: Size, edit causes: List<Size>) {
-  claim every cause: Size { causes.has(cause) == is_cause_in(network, edge, cause) }
+// Where edges leave a node from.
+fn exit_of(network: Network, sites: Set<Text>, node: Size) -> Size {
+  site = sites.position(network.nodes.key_at(node)) else return node
+  network.nodes.size + site
+}
+
+fn list_heads(network: Network, sites: Set<Text>) -> List<Size> {
+  var heads = List<Size>()
+  for edge in network.edges {
+    heads.push(network.nodes.position(edge.to) else panic("an edge brings its nodes with it"))
+    heads.push(network.nodes.position(edge.from) else panic("an edge brings its nodes with it"))
+  }
+
+  for site in 0..sites.size {
+    heads.push(network.nodes.size + site)
+    heads.push(network.nodes.position(sites.key_at(site)) else panic("a site is a node"))
+  }
+
+  heads
+}
+
+// Replaces the list with a link's causes.
+fn list_causes(network: Network, sites: Set<Text>, link: Size, edit causes: List<Size>) {
+  claim every cause: Size { causes.has(cause) == is_cause_in(network, link, cause) }
 
   causes.clear()
-  for group in network.edges[edge].groups {
-    causes.push(network.weights.position(group) else panic("an edge's groups are declared"))
+  if link < network.edges.size {
+    for group in network.edges[link].groups { causes.push(group_number(network, group)) }
+    causes.push(network.weights.size + link)
+  } else if network.node_groups.get(sites.key_at(link - network.edges.size)) is some(groups) {
+    for group in groups { causes.push(group_number(network, group)) }
   }
 
   causes.sort()
   causes.dedup()
-  causes.push(network.weights.size + edge)
 }
 
-pub fn edge_of(arc: Size) -> Size { arc / 2 }
+fn group_number(network: Network, group: Str) -> Size {
+  network.weights.position(group) else panic("a group is declared before it's used")
+}
 
-pub fn opposite(arc: Size) -> Size {
+pub fn link_of(arc: Size) -> Size { arc / 2 }
+
+// The network's edges that a path takes, in order.
+pub fn Layout.edges_on(self, path: [Size]) -> List<Size> {
+  path.map(link_of).filter(link => link < @edge_count)
+}
+
+fn opposite(arc: Size) -> Size {
   claim result == other_arc(arc)
 
   arc ^ 1
@@ -152,11 +203,11 @@ pub fn opposite(arc: Size) -> Size {
 pub fn Layout.tail(self, arc: Size) -> Size {
   claim result == @tail_of(arc)
 
-  @heads[opposite(arc)]
+  @tails[arc]
 }
 
-pub fn Layout.cause_count(self) -> Size { @group_count + @edge_count }
-pub fn Layout.causes_of_arc(self, arc: Size) -> [Size] { @causes_of_edge.row(edge_of(arc)) }
+pub fn Layout.cause_count(self) -> Size { @weights.size }
+pub fn Layout.causes_of_arc(self, arc: Size) -> [Size] { @causes_of_link.row(link_of(arc)) }
 
 // Says for each arc whether it fails with any of these causes.
 pub fn Layout.closed_arcs(self, causes: [Size]) -> List<Bool> {
@@ -238,15 +289,17 @@ pub spec fn Layout.head_of(self, arc: Int) -> Int {
   if 0 <= arc < @heads.size { @heads[arc] } else { 0 }
 }
 
-pub spec fn Layout.tail_of(self, arc: Int) -> Int { @head_of(other_arc(arc)) }
+pub spec fn Layout.tail_of(self, arc: Int) -> Int {
+  if 0 <= arc < @tails.size { @tails[arc] } else { 0 }
+}
 
-// False for the back arc of a one-way edge.
+// False for the back arc of a one-way link.
 pub spec fn Layout.is_arc(self, arc: Int) -> Bool {
   0 <= arc < @heads.size and @arcs_from.at(@tail_of(arc)).has(arc)
 }
 
 pub spec fn Layout.fails_with(self, arc: Int, cause: Int) -> Bool {
-  @causes_of_edge.at(arc / 2).has(cause)
+  @causes_of_link.at(arc / 2).has(cause)
 }
 
 spec fn Layout.has_true_arcs(self) -> Bool {
@@ -280,7 +333,7 @@ pub spec fn Layout.stands_for(self, network: Network, from: Str, to: Str) -> Boo
     and (every arc in 0..@heads.size { @is_arc(arc) == is_arc_in(network, arc) })
     and every edge in 0..@edge_count {
       every cause: Size {
-        @causes_of_edge.at(edge).has(cause) == is_cause_in(network, edge, cause)
+        @causes_of_link.at(edge).has(cause) == is_cause_in(network, edge, cause)
       }
     }
 }

@@ -3,7 +3,7 @@
 
 pub module
 
-import ./layouts { Layout, edge_of }
+import ./layouts { Layout }
 import ./networks
 import ./pair_search
 import ./proofs/numbering
@@ -71,7 +71,7 @@ pub fn least_exposed_route_until(
   layout = Layout(network, from, to)
   proof numbering.is_connected_alike(layout, network, from, to)
   found = route_search.search(layout, should_stop) else return :impossible
-  route = route_along(network, from, to, found.path)
+  route = route_along(network, from, to, layout.edges_on(found.path))
   proof if found.is_proven {
     numbering.is_least_exposed_alike(layout, network, from, to, found.path, route)
   }
@@ -129,8 +129,8 @@ pub fn least_shared_pair_until(
   layout = Layout(network, from, to)
   proof numbering.has_no_two_routes(layout, network, from, to)
   found = pair_search.search(layout, should_stop) else return :impossible
-  one = route_along(network, from, to, found.paths[0])
-  other = route_along(network, from, to, found.paths[1])
+  one = route_along(network, from, to, layout.edges_on(found.paths[0]))
+  other = route_along(network, from, to, layout.edges_on(found.paths[1]))
   if one.edges == other.edges { panic("a route isn't its own backup") }
   proof numbering.shows_two_routes(network, from, to, one, other)
   pair = routes.measure_pair(network, one, other)
@@ -142,11 +142,11 @@ pub fn least_shared_pair_until(
   if found.is_proven { :proven(pair) } else { :unproven(pair) }
 }
 
-fn route_along(network: Network, from: Str, to: Str, path: [Size]) -> Route {
+fn route_along(network: Network, from: Str, to: Str, edges: [Size]) -> Route {
   claim routes.is_true_route(network, result, from, to)
-  claim result.edges.size == path.size and every i, arc in path { result.edges[i] == arc / 2 }
+  claim result.edges == edges
 
-  routes.measure_route(network, from, to, path.map(edge_of)) else panic("a search returns routes")
+  routes.measure_route(network, from, to, edges) else panic("a search returns routes")
 }
 
 // Lists each group and each edge whose failure alone would leave no route. The groups come first,

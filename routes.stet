@@ -7,7 +7,7 @@ pub data Route {
   // From the start to the destination. Edge i joins node i to node i + 1.
   nodes: List<Text>,
   edges: List<Size>,
-  // Each group that the route touches, once, in the order that the groups were declared.
+  // Each group of its edges and nodes, once, in the order that the groups were declared.
   groups: List<Text>,
   // The total weight of those groups.
   exposure: Int,
@@ -34,7 +34,7 @@ pub fn measure_route(network: Network, from: Str, to: Str, edges: [Size]) -> Rou
 
   nodes = try nodes_along(network, from, edges)
   if nodes[edges.size] != to { return none }
-  (groups, exposure) = weigh(network, groups_touched(network, edges))
+  (groups, exposure) = weigh(network, groups_touched(network, nodes, edges))
   Route { nodes, edges: copy edges, groups, exposure }
 }
 
@@ -51,7 +51,8 @@ pub fn measure_pair(network: Network, take one: Route, take other: Route) -> Pai
   (main, backup) = if other.exposure < one.exposure { (other, one) } else { (one, other) }
   backup_edges = Set.of(backup.edges)
   shared_edges = main.edges.filter(number => backup_edges.has(number))
-  in_both = groups_touched(network, main.edges).intersection(groups_touched(network, backup.edges))
+  in_both = groups_touched(network, main.nodes, main.edges)
+    .intersection(groups_touched(network, backup.nodes, backup.edges))
   (shared_groups, shared_risk) = weigh(network, in_both)
   Pair { main, backup, shared_edges, shared_groups, shared_risk }
 }
@@ -78,12 +79,16 @@ fn far_end(edge: Edge, from: Str) -> Text? {
   if edge.to == from and not edge.is_one_way { edge.from } else { none }
 }
 
-fn groups_touched(network: Network, edges: [Size]) -> Set<Text> {
+fn groups_touched(network: Network, nodes: [Text], edges: [Size]) -> Set<Text> {
   require every number in edges { number < network.edges.size }
   claim every group: Text { result.has(group) == touches(network, edges, group) }
 
   var touched = Set<Text>()
   for number in edges { touched.extend(network.edges[number].groups) }
+  for node in nodes {
+    if network.node_groups.get(node) is some(groups) { touched.add_all(groups) }
+  }
+
   touched
 }
 

@@ -2,8 +2,9 @@ import riskpaths
 import ./model
 
 test "a budget of n allows n branches, and the search never goes on after it's told to stop" {
+  do_nodes_fail = each(false, true)
   for seed in 0..300 {
-    network = model.small_network(seed)
+    network = model.small_network_with(do_nodes_fail, seed)
     for budget in 0..4 {
       var asked = 0
       route = riskpaths.least_exposed_route_until(network, "0", "end", () => {

@@ -33,9 +33,10 @@ test "endpoints that are apart, the same or unknown" {
 }
 
 test "more budget never gives a worse route, and a proven one is the best of all" {
+  do_nodes_fail = each(false, true)
   var unproven_count = 0, improved_count = 0
   for seed in 0..3000 {
-    network = model.small_network(seed)
+    network = model.small_network_with(do_nodes_fail, seed)
     routes = model.all_routes(network, "0", "end")
     least = routes.map(route => model.exposure(network, route)).min()
     var previous: Int? = none

@@ -105,9 +105,12 @@ test "a route isn't its own backup" {
 }
 
 test "more budget never gives a worse pair, and a proven one is the best of all" {
+  do_nodes_fail = each(false, true)
   var unproven_count = 0, improved_count = 0
-  for seed in 0..3000 {
-    network = model.small_network(seed)
+
+  // More is unavoidable where nodes fail, so it takes more networks to find as many hard ones.
+  for seed in 0..if do_nodes_fail { 5000 } else { 3000 } {
+    network = model.small_network_with(do_nodes_fail, seed)
     routes = model.all_routes(network, "0", "end")
     least = model.least_overlap(network, routes)
     var previous: (Int, Int)? = none

@@ -22,8 +22,18 @@ fn routes_avoiding(network: Network, from: Str, to: Str, visited: List<Text>) ->
   found
 }
 
+// Each node of a route that has edges is at an end of one of them.
+fn visits(network: Network, route: [Size], node: Str) -> Bool {
+  route.any(edge => network.edges[edge].from == node or network.edges[edge].to == node)
+}
+
+pub fn is_in_group(network: Network, node: Str, group: Str) -> Bool {
+  network.node_groups.get(node) is some(groups) and groups.has(group)
+}
+
 pub fn touches(network: Network, route: [Size], group: Str) -> Bool {
   route.any(edge => network.edges[edge].groups.has(group))
+    or network.node_groups.any((node, groups) => groups.has(group) and visits(network, route, node))
 }
 
 pub fn exposure(network: Network, route: [Size]) -> Int {
@@ -78,7 +88,7 @@ pub fn causes_by_failing(network: Network, from: Str, to: Str) -> List<Cause>? {
   if not is_joined(network, from, to, _ => true) { return none }
   var causes = List<Cause>()
   for group, _ in network.weights {
-    survives = is_joined(network, from, to, edge => not network.edges[edge].groups.has(group))
+    survives = is_joined(network, from, to, edge => not touches(network, [edge], group))
     if not survives { causes.push(:group(group)) }
   }
 
@@ -144,4 +154,20 @@ pub fn small_network(seed: Int) -> Network {
   }
 
   network
+}
+
+// The same network, with a few, some or most of its nodes in its groups.
+pub fn with_failing_nodes(take network: Network, seed: Int) -> Network {
+  var rng = random.stream(seed, 3)
+  (groups, in_group) = (network.weights.keys(), [0.1, 0.3, 0.6][rng.below(3)])
+  for node in network.nodes.keys() {
+    while rng.chance(in_group) { network.tag_node(node, groups[rng.below(groups.size)]) }
+  }
+
+  network
+}
+
+// This is for a test that runs both with and without nodes that fail.
+pub fn small_network_with(do_nodes_fail: Bool, seed: Int) -> Network {
+  if do_nodes_fail { with_failing_nodes(small_network(seed), seed) } else { small_network(seed) }
 }

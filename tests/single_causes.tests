@@ -34,8 +34,9 @@ test "endpoints that are already apart aren't reported as safe" {
 }
 
 test "the single causes are those that every route touches" {
+  do_nodes_fail = each(false, true)
   for seed in 0..2000 {
-    network = model.small_network(seed)
+    network = model.small_network_with(do_nodes_fail, seed)
     expect (seed, single_causes(network, "0", "end"))
       == (seed, model.single_causes(network, "0", "end"))
   }
@@ -43,10 +44,12 @@ test "the single causes are those that every route touches" {
 
 test "on long networks, the single causes are those whose failure leaves no way through" {
   set_time_limit(120s)
+  do_nodes_fail = each(false, true)
   var group_cuts = 0, edge_cuts = 0, apart = 0
   for seed in 0..300 {
     goal = 20 + seed % 60
-    network = model.strip(seed, goal + 1, 3 + seed % 23)
+    var network = model.strip(seed, goal + 1, 3 + seed % 23)
+    if do_nodes_fail { network = model.with_failing_nodes(network, seed) }
     causes = single_causes(network, "0", "{goal}")
     expect (seed, causes) == (seed, model.causes_by_failing(network, "0", "{goal}"))
     apart += Int(causes is none)
