@@ -1,10 +1,10 @@
-// Two paths that share as few edges as possible, whatever their groups. Choosing one path and then
-// the other can miss them, since the first may cut off every second one.
+// Two paths that share as few edges and marked nodes as possible, whatever their groups. Choosing
+// one path and then the other can miss them, since the first may cut off every second one.
 
 part proofs/disjoint
 
 import graph
-import ./layouts { Layout, link_of }
+import ./layouts { Layout }
 import ./reach
 import ./walks { Walk, is_simple, is_walk, node_after }
 
@@ -14,17 +14,21 @@ pub fn paths(layout: Layout) -> (List<Size>, List<Size>)? {
   claim if result is none { walks.has_one_path_at_most(layout) }
 
   any_path = try reach.shortest_path(layout, [])
+
+  // A bridge is an edge or a marked node that's on every path.
   bridges = reach.unavoidable(layout, [], any_path, cause => cause >= layout.group_count)
-  if bridges.size == layout.edges_on(any_path).size {
+  if bridges.count(cause => cause < layout.group_count + layout.edge_count)
+      == layout.edges_on(any_path).size {
     proof has_no_other_path(layout, any_path, bridges)
     return none
   }
 
-  // By Menger's theorem, two units can flow if only the bridges and the sites carry both.
+  // By Menger's theorem, two units can flow if both only go through the bridges, and the sites that
+  // can't fail alone.
   var room = List.filled(layout.heads.size, u32(0))
   for node in 0..layout.node_count {
     for arc in layout.arcs_from.row(node) {
-      room[arc] = if link_of(arc) < layout.edge_count { 1 } else { 2 }
+      room[arc] = if layout.can_fail_alone(arc) { 1 } else { 2 }
     }
   }
 

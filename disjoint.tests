@@ -12,7 +12,7 @@ test "the shortest path is given up if it blocks every other" {
   expect [layout.edges_on(one), layout.edges_on(other)].sorted() == [[0, 6, 7, 8], [3, 4, 5, 2]]
 }
 
-test "two routes share only the edges that all routes do" {
+test "two routes share only the edges and marked nodes that all routes do" {
   do_nodes_fail = each(false, true)
   for seed in 0..2000 {
     network = model.small_network_with(do_nodes_fail, seed)
@@ -24,5 +24,7 @@ test "two routes share only the edges that all routes do" {
     (one, other) = (layout.edges_on(one_path), layout.edges_on(other_path))
     expect routes.has(one) and routes.has(other)
     expect one.all(edge => other.has(edge) == routes.all(route => route.has(edge)))
+    expect model.shared_nodes(network, [one, other])
+      == model.shared_nodes(network, routes.map(route => route[..]))
   }
 }

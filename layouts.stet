@@ -56,7 +56,8 @@ pub fn Layout.new(network: Network, from: Str, to: Str) -> Layout fails Problem 
 
   start = network.nodes.position(from) else fail :unknown_node(from)
   destination = network.nodes.position(to) else fail :unknown_node(to)
-  sites = network.nodes.filter(name => network.node_groups.has(name))
+  sites =
+    network.nodes.filter(name => network.node_groups.has(name) or network.marked_nodes.has(name))
   (group_count, edge_count) = (network.weights.size, network.edges.size)
   (node_count, link_count) = (network.nodes.size + sites.size, edge_count + sites.size)
   exits = List.filled_by(network.nodes.size, node => exit_of(network, sites, node))
@@ -72,7 +73,7 @@ pub fn Layout.new(network: Network, from: Str, to: Str) -> Layout fails Problem 
     invariant lists_node_arcs(network, node_arcs, 2 * link)
     invariant lists_cause_arcs(network, cause_arcs, 2 * link, [])
 
-    list_causes(network, sites, link, edit causes)
+    list_causes(network, from, to, sites, link, edit causes)
     for at, cause in causes {
       invariant lists_edge_causes(network, link_causes, link, causes[..at])
 
@@ -168,15 +169,27 @@ fn list_heads(network: Network, sites: Set<Text>) -> List<Size> {
 }
 
 // Replaces the list with a link's causes.
-fn list_causes(network: Network, sites: Set<Text>, link: Size, edit causes: List<Size>) {
+fn list_causes(
+  network: Network,
+  from: Str,
+  to: Str,
+  sites: Set<Text>,
+  link: Size,
+  edit causes: List<Size>,
+) {
   claim every cause: Size { causes.has(cause) == is_cause_in(network, link, cause) }
 
   causes.clear()
   if link < network.edges.size {
     for group in network.edges[link].groups { causes.push(group_number(network, group)) }
     causes.push(network.weights.size + link)
-  } else if network.node_groups.get(sites.key_at(link - network.edges.size)) is some(groups) {
-    for group in groups { causes.push(group_number(network, group)) }
+  } else {
+    node = sites.key_at(link - network.edges.size)
+    if network.node_groups.get(node) is some(groups) {
+      for group in groups { causes.push(group_number(network, group)) }
+    }
+
+    if network.is_node_cause(node, from, to) { causes.push(network.weights.size + link) }
   }
 
   causes.sort()
@@ -187,7 +200,7 @@ fn group_number(network: Network, group: Str) -> Size {
   network.weights.position(group) else panic("a group is declared before it's used")
 }
 
-pub fn link_of(arc: Size) -> Size { arc / 2 }
+fn link_of(arc: Size) -> Size { arc / 2 }
 
 // The network's edges that a path takes, in order.
 pub fn Layout.edges_on(self, path: [Size]) -> List<Size> {
@@ -208,6 +221,10 @@ pub fn Layout.tail(self, arc: Size) -> Size {
 
 pub fn Layout.cause_count(self) -> Size { @weights.size }
 pub fn Layout.causes_of_arc(self, arc: Size) -> [Size] { @causes_of_link.row(link_of(arc)) }
+
+pub fn Layout.can_fail_alone(self, arc: Size) -> Bool {
+  @causes_of_arc(arc).last() == @group_count + link_of(arc)
+}
 
 // Says for each arc whether it fails with any of these causes.
 pub fn Layout.closed_arcs(self, causes: [Size]) -> List<Bool> {

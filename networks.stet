@@ -181,6 +181,11 @@ pub fn Network.mark_node(edit self, name: Str) fails Problem {
   @marked_nodes.add(name)
 }
 
+// Nothing can route around a question's own ends, so their marks don't count.
+internal fn Network.is_node_cause(self, node: Str, from: Str, to: Str) -> Bool {
+  @marked_nodes.has(node) and node != from and node != to
+}
+
 pub spec fn Network.is_in_group(self, node: Str, group: Str) -> Bool {
   @node_groups.get(node) is some(groups) and groups.has(group)
 }

@@ -1,5 +1,5 @@
-// Finds routes that touch the least total risk when many edges can fail from one cause, and pairs
-// of routes with no cause in common.
+// Finds routes that touch the least total risk when many edges and nodes can fail from one
+// cause, and pairs of routes with no cause in common.
 
 pub module
 
@@ -18,7 +18,7 @@ pub type Problem = networks.Problem
 pub type Route = routes.Route
 pub type Pair = routes.Pair
 
-pub type Cause = group(Text) | edge(Size)
+pub type Cause = group(Text) | edge(Size) | node(Text)
 
 // A search's answer is proven if there's no better one. It's unproven if the budget ended first,
 // and is then the best that was found. `impossible` is certain, whatever the budget.
@@ -80,8 +80,8 @@ pub fn least_exposed_route_until(
 }
 
 // Finds two different routes whose shared groups have the least total weight. Among those, it finds
-// the pair that shares the fewest edges and groups, so a proven pair is independent if any pair is.
-// It's impossible if there are fewer than two routes.
+// the pair that shares the fewest groups, edges and nodes, so a proven pair is independent if any
+// pair is. It's impossible if there are fewer than two routes.
 pub fn least_shared_pair(network: Network, from: Str, to: Str, budget: Size) -> Answer<Pair>
     fails Problem uses nothing {
   claim succeeds == (network.nodes.has(from) and network.nodes.has(to))
@@ -133,7 +133,7 @@ pub fn least_shared_pair_until(
   other = route_along(network, from, to, layout.edges_on(found.paths[1]))
   if one.edges == other.edges { panic("a route isn't its own backup") }
   proof numbering.shows_two_routes(network, from, to, one, other)
-  pair = routes.measure_pair(network, one, other)
+  pair = routes.measure_pair(network, from, to, one, other)
   proof if found.is_proven {
     numbering.is_least_shared_alike(layout, network, from, to, found.paths[0], found.paths[1], pair)
     numbering.is_safe_if_any_is(network, pair, from, to)
@@ -149,8 +149,9 @@ fn route_along(network: Network, from: Str, to: Str, edges: [Size]) -> Route {
   routes.measure_route(network, from, to, edges) else panic("a search returns routes")
 }
 
-// Lists each group and each edge whose failure alone would leave no route. The groups come first,
-// and both are in the order that they were added. Returns none if there's no route to begin with.
+// Lists each group, edge and marked node whose failure alone would leave no route, other than the
+// two ends themselves. It has groups, then edges, then nodes, each in the order that they were
+// added. Returns none if there's no route to begin with.
 pub fn single_causes(network: Network, from: Str, to: Str) -> List<Cause>? fails Problem
     uses nothing {
   claim succeeds == (network.nodes.has(from) and network.nodes.has(to))
@@ -173,7 +174,7 @@ pub fn single_causes(network: Network, from: Str, to: Str) -> List<Cause>? fails
   path = try reach.shortest_path(layout, [])
   cuts = reach.unavoidable(layout, [], path, _ => true)
   proof numbering.only_causes_cut(layout, path)
-  causes = causes_numbered(network, cuts)
+  causes = causes_numbered(network, layout, cuts)
   prove every cause: Cause {
     causes.has(cause) == rules.disconnects(network, cause, from, to)
   } by {
@@ -183,7 +184,7 @@ pub fn single_causes(network: Network, from: Str, to: Str) -> List<Cause>? fails
   causes
 }
 
-fn causes_numbered(network: Network, numbers: [Size]) -> List<Cause> {
+fn causes_numbered(network: Network, layout: Layout, numbers: [Size]) -> List<Cause> {
   proved require every number in numbers { number < network.weights.size + network.edges.size }
   proved require numbers.all_distinct(number => number)
   claim every cause: Cause {
@@ -192,19 +193,21 @@ fn causes_numbered(network: Network, numbers: [Size]) -> List<Cause> {
 
   claim result.all_distinct(cause => cause)
 
-  numbers.sorted().map(number => cause_numbered(network, number))
+  numbers.sorted().map(number => cause_numbered(network, layout, number))
 }
 
-fn cause_numbered(network: Network, number: Size) -> Cause {
+fn cause_numbered(network: Network, layout: Layout, number: Size) -> Cause {
   claim if number < network.weights.size + network.edges.size {
     every cause: Cause {
       (cause == result) == (numbering.number_of(network, cause) == number)
     }
   }
 
-  if number < network.weights.size {
-    :group(network.weights.key_at(number))
+  if number < layout.group_count { return :group(network.weights.key_at(number)) }
+  link = number - layout.group_count
+  if link < layout.edge_count {
+    :edge(link)
   } else {
-    :edge(number - network.weights.size)
+    :node(layout.sites.key_at(link - layout.edge_count))
   }
 }

@@ -19,13 +19,17 @@ pub data Pair {
   backup: Route,
   // In the order that the main route takes them.
   shared_edges: List<Size>,
+  // The marked nodes that both pass through, other than the two ends, in the main route's order.
+  shared_nodes: List<Text>,
   // In the order that they were declared.
   shared_groups: List<Text>,
   // The total weight of the shared groups. It can be 0 for a pair that isn't independent.
   shared_risk: Int,
 }
 
-pub fn Pair.is_independent(self) -> Bool { @shared_edges.is_empty() and @shared_groups.is_empty() }
+pub fn Pair.is_independent(self) -> Bool {
+  @shared_edges.is_empty() and @shared_nodes.is_empty() and @shared_groups.is_empty()
+}
 
 // Returns none unless the edges lead from one node to the other without coming back to a node.
 pub fn measure_route(network: Network, from: Str, to: Str, edges: [Size]) -> Route? {
@@ -38,7 +42,13 @@ pub fn measure_route(network: Network, from: Str, to: Str, edges: [Size]) -> Rou
   Route { nodes, edges: copy edges, groups, exposure }
 }
 
-pub fn measure_pair(network: Network, take one: Route, take other: Route) -> Pair {
+pub fn measure_pair(
+  network: Network,
+  from: Str,
+  to: Str,
+  take one: Route,
+  take other: Route,
+) -> Pair {
   require every number in one.edges { number < network.edges.size }
   require every number in other.edges { number < network.edges.size }
   claim (result.main, result.backup) == (old one, old other)
@@ -51,10 +61,12 @@ pub fn measure_pair(network: Network, take one: Route, take other: Route) -> Pai
   (main, backup) = if other.exposure < one.exposure { (other, one) } else { (one, other) }
   backup_edges = Set.of(backup.edges)
   shared_edges = main.edges.filter(number => backup_edges.has(number))
+  backup_nodes = Set.of(backup.nodes.filter(node => network.is_node_cause(node, from, to)))
+  shared_nodes = main.nodes.filter(node => backup_nodes.has(node))
   in_both = groups_touched(network, main.nodes, main.edges)
     .intersection(groups_touched(network, backup.nodes, backup.edges))
   (shared_groups, shared_risk) = weigh(network, in_both)
-  Pair { main, backup, shared_edges, shared_groups, shared_risk }
+  Pair { main, backup, shared_edges, shared_nodes, shared_groups, shared_risk }
 }
 
 fn nodes_along(network: Network, from: Str, edges: [Size]) -> List<Text>? {

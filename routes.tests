@@ -37,6 +37,8 @@ test "edges that aren't a route are refused" {
 fn pair_of(network: Network, to: Str, one: [Size], other: [Size]) -> Pair {
   measure_pair(
     network,
+    "a",
+    to,
     measure_route(network, "a", to, one) else panic("it's a route"),
     measure_route(network, "a", to, other) else panic("it's a route"),
   )

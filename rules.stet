@@ -83,6 +83,7 @@ pub spec fn is_broken_by(network: Network, way: Way, cause: Cause) -> Bool {
   match cause {
     :group(name) => touches(network, way.edges, name)
     :edge(number) => way.edges.has(number)
+    :node(name) => network.marked_nodes.has(name) and way.nodes.has(name)
   }
 }
 

@@ -32,6 +32,7 @@ fn report(network: Network, from: Str, to: Str) {
   for cause in riskpaths.single_causes(network, from, to) else [] {
     match cause {
       :group(name) => Console.print("  Single cause: {name}")
+      :node(name) => Console.print("  Single cause: the site at {name}")
       :edge(number) => {
         edge = network.edges[number]
         Console.print("  Single cause: the cable from {edge.from} to {edge.to}")

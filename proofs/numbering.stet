@@ -356,6 +356,7 @@ pub spec fn number_of(network: Network, cause: Cause) -> Int {
   match cause {
     :group(name) => network.weights.position(name) else -1
     :edge(number) => if number < network.edges.size { network.weights.size + number } else { -1 }
+    :node(_) => -1
   }
 }
 

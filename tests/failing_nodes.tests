@@ -1,4 +1,5 @@
 import riskpaths { Network, Pair, Route, least_shared_pair, single_causes }
+import ./model
 
 // Each edge is its two nodes' letters, and then its groups, as in "AB flood".
 fn network_of(groups: [(Str, Int)], edges: [Str]) -> Network {
@@ -46,7 +47,7 @@ test "no route avoids a group that an end is in" {
   expect route.edges is [0] | [1] and route.exposure == 5
   pair = proven_pair(network)
   expect pair.shared_groups == ["flood"] and pair.shared_edges.is_empty() and pair.shared_risk == 5
-  expect not pair.is_independent()
+  expect pair.shared_nodes.is_empty() and not pair.is_independent()
   expect single_causes(network, "A", "Z") == [:group("flood")]
 }
 
@@ -62,7 +63,7 @@ test "routes through different nodes share a group that both nodes are in" {
   var network = network_of([("grid", 4)], ["AP", "PZ", "AQ", "QZ"])
   for node in ["P", "Q"] { network.tag_node(node, "grid") }
   pair = proven_pair(network)
-  expect pair.shared_groups == ["grid"] and pair.shared_risk == 4
+  expect pair.shared_groups == ["grid"] and pair.shared_nodes.is_empty() and pair.shared_risk == 4
   expect single_causes(network, "A", "Z") == [:group("grid")]
 
   network.tag_node("Z", "grid")
@@ -73,4 +74,85 @@ test "an end's groups aren't single causes if there's no route" {
   var network = flooded_start()
   network.add_node("island")
   expect single_causes(network, "A", "island") is none
+}
+
+fn marked_hub() -> Network {
+  var network = network_of([], ["AH", "AH", "HZ", "HZ"])
+  for node in ["A", "H", "Z"] { network.mark_node(node) }
+  network
+}
+
+test "a node that both routes pass through only counts once it's marked" {
+  unmarked = network_of([], ["AH", "AH", "HZ", "HZ"])
+  expect proven_pair(unmarked).is_independent() and single_causes(unmarked, "A", "Z") == []
+
+  pair = proven_pair(marked_hub())
+  expect pair.shared_nodes == ["H"]
+    and pair.shared_edges.is_empty()
+    and pair.shared_groups.is_empty()
+  expect pair.shared_risk == 0 and not pair.is_independent()
+  expect single_causes(marked_hub(), "A", "Z") == [:node("H")]
+}
+
+test "the marks on a question's own ends don't count" {
+  network = marked_hub()
+  expect proven_pair(network, "A", "H").is_independent()
+  expect single_causes(network, "A", each("A", "H")) == []
+}
+
+test "a backup takes a risk of its own to get round a marked node" {
+  var network = marked_hub()
+  network.add_group("ridge", 9)
+  network.add_edge("A", "Z", ["ridge"])
+  pair = proven_pair(network)
+  expect pair.is_independent() and pair.main.nodes == ["A", "H", "Z"] and pair.main.exposure == 0
+  expect pair.backup.edges == [4] and pair.backup.exposure == 9
+  expect single_causes(network, "A", "Z") == []
+}
+
+test "a marked node is shared before a group that has weight, unless it's in a heavier one" {
+  var network = network_of(
+    [("east", 1), ("west", 1), ("hall", 3)],
+    ["AH east", "AH west", "HZ", "HZ", "AZ east west"],
+  )
+  network.mark_node("H")
+  by_hub = proven_pair(network)
+  expect by_hub.shared_nodes == ["H"] and by_hub.shared_risk == 0
+  expect by_hub.shared_edges.is_empty() and by_hub.shared_groups.is_empty()
+
+  network.tag_node("H", "hall")
+  apart = proven_pair(network)
+  expect apart.main.edges == [4] and apart.main.exposure == 2
+  expect apart.backup.nodes == ["A", "H", "Z"] and apart.backup.exposure == 4
+  expect apart.shared_groups is ["east"] | ["west"] and apart.shared_nodes.is_empty()
+  expect apart.shared_risk == 1
+}
+
+test "single causes are in the network's order, and shared nodes in the main route's" {
+  var network = network_of([("trench", 2)], ["MZ", "MZ"])
+  network.add_edge("A", "K", is_one_way: true)
+  for _ in 0..2 { network.add_edge("K", "M", ["trench"]) }
+  for node in ["K", "M"] { network.mark_node(node) }
+  expect single_causes(network, "A", "Z") == [:group("trench"), :edge(2), :node("M"), :node("K")]
+  pair = proven_pair(network)
+  expect pair.shared_groups == ["trench"] and pair.shared_edges == [2]
+  expect pair.shared_nodes == ["K", "M"]
+  expect riskpaths.least_exposed_route(network, "Z", "A", 1000) is :impossible
+  expect single_causes(network, "Z", "A") is none
+}
+
+test "a lone route has no backup, whichever of its nodes can fail" {
+  var network = network_of([("flood", 1)], ["AB", "BZ", "BB"])
+  network.mark_node(each("A", "B", "Z"))
+  network.tag_node(each("A", "B", "Z"), "flood")
+  expect least_shared_pair(network, "A", "Z", 0) is :impossible
+}
+
+test "marks never change the least exposure" {
+  for seed in 0..500 {
+    var network = model.small_network(seed)
+    :proven(before) = riskpaths.least_exposed_route(network, "0", "end", 1000) else continue
+    for node in network.nodes.keys() { network.mark_node(node) }
+    expect (seed, proven_route(network, "0", "end").exposure) == (seed, before.exposure)
+  }
 }

@@ -122,6 +122,8 @@ test "more budget never gives a worse pair, and a proven one is the best of all"
       expect pair.main.edges != pair.backup.edges
       overlap = model.overlap(network, pair.main.edges, pair.backup.edges)
       expect pair.shared_risk == overlap.0 and pair.is_independent() == (overlap.1 == 0)
+      nodes = model.shared_nodes(network, [pair.main.edges, pair.backup.edges])
+      expect pair.shared_nodes == pair.main.nodes.filter(node => nodes.has(node))
       if answer is :proven(_) {
         expect (seed, some(overlap)) == (seed, least)
       } else {

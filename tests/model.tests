@@ -23,8 +23,8 @@ fn routes_avoiding(network: Network, from: Str, to: Str, visited: List<Text>) ->
 }
 
 // Each node of a route that has edges is at an end of one of them.
-fn visits(network: Network, route: [Size], node: Str) -> Bool {
-  route.any(edge => network.edges[edge].from == node or network.edges[edge].to == node)
+fn edges_at(network: Network, route: [Size], node: Str) -> Int {
+  route.count(edge => network.edges[edge].from == node or network.edges[edge].to == node)
 }
 
 pub fn is_in_group(network: Network, node: Str, group: Str) -> Bool {
@@ -33,7 +33,9 @@ pub fn is_in_group(network: Network, node: Str, group: Str) -> Bool {
 
 pub fn touches(network: Network, route: [Size], group: Str) -> Bool {
   route.any(edge => network.edges[edge].groups.has(group))
-    or network.node_groups.any((node, groups) => groups.has(group) and visits(network, route, node))
+    or network.node_groups.any(
+      (node, groups) => groups.has(group) and edges_at(network, route, node) > 0
+    )
 }
 
 pub fn exposure(network: Network, route: [Size]) -> Int {
@@ -45,9 +47,18 @@ pub fn exposure(network: Network, route: [Size]) -> Int {
   total
 }
 
-// The weight of the groups that both routes touch, and how many groups and edges they share.
+// The marked nodes that are on every one of these routes, other than their ends. A route has two
+// edges at each node that it passes through, and only one at an end.
+pub fn shared_nodes(network: Network, routes: [[Size]]) -> List<Text> {
+  network.nodes.keys().filter(node => {
+    network.marked_nodes.has(node) and routes.all(route => edges_at(network, route, node) == 2)
+  })
+}
+
+// The weight of the groups that both routes touch, and how many groups, edges and nodes they share.
 pub fn overlap(network: Network, one: [Size], other: [Size]) -> (Int, Int) {
-  var risk = 0, count = one.count(edge => other.has(edge))
+  var risk = 0
+  var count = one.count(edge => other.has(edge)) + shared_nodes(network, [one, other]).size
   for group, weight in network.weights {
     if touches(network, one, group) and touches(network, other, group) {
       risk += weight
@@ -79,6 +90,7 @@ pub fn single_causes(network: Network, from: Str, to: Str) -> List<Cause>? {
     if routes.all(route => route.has(edge)) { causes.push(:edge(edge)) }
   }
 
+  for node in shared_nodes(network, routes.map(route => route[..])) { causes.push(:node(node)) }
   causes
 }
 
@@ -94,6 +106,12 @@ pub fn causes_by_failing(network: Network, from: Str, to: Str) -> List<Cause>? {
 
   for failed in 0..network.edges.size {
     if not is_joined(network, from, to, edge => edge != failed) { causes.push(:edge(failed)) }
+  }
+
+  for node in network.nodes {
+    if not network.marked_nodes.has(node) or node == from or node == to { continue }
+    survives = is_joined(network, from, to, edge => edges_at(network, [edge], node) == 0)
+    if not survives { causes.push(:node(node)) }
   }
 
   causes
@@ -156,12 +174,18 @@ pub fn small_network(seed: Int) -> Network {
   network
 }
 
-// The same network, with a few, some or most of its nodes in its groups.
+// The same network, with a few, some or most of its nodes in its groups, and some or all marked.
+// The marks come in a different order from the nodes.
 pub fn with_failing_nodes(take network: Network, seed: Int) -> Network {
   var rng = random.stream(seed, 3)
   (groups, in_group) = (network.weights.keys(), [0.1, 0.3, 0.6][rng.below(3)])
   for node in network.nodes.keys() {
     while rng.chance(in_group) { network.tag_node(node, groups[rng.below(groups.size)]) }
+  }
+
+  is_marked = [0.3, 0.7, 1.0][rng.below(3)]
+  for node in network.nodes.keys().reversed() {
+    if rng.chance(is_marked) { network.mark_node(node) }
   }
 
   network

@@ -45,7 +45,7 @@ test "the single causes are those that every route touches" {
 test "on long networks, the single causes are those whose failure leaves no way through" {
   set_time_limit(120s)
   do_nodes_fail = each(false, true)
-  var group_cuts = 0, edge_cuts = 0, apart = 0
+  var group_cuts = 0, edge_cuts = 0, node_cuts = 0, apart = 0
   for seed in 0..300 {
     goal = 20 + seed % 60
     var network = model.strip(seed, goal + 1, 3 + seed % 23)
@@ -54,9 +54,14 @@ test "on long networks, the single causes are those whose failure leaves no way 
     expect (seed, causes) == (seed, model.causes_by_failing(network, "0", "{goal}"))
     apart += Int(causes is none)
     for cause in causes else [] {
-      if cause is :group(_) { group_cuts += 1 } else { edge_cuts += 1 }
+      match cause {
+        :group(_) => group_cuts += 1
+        :edge(_) => edge_cuts += 1
+        :node(_) => node_cuts += 1
+      }
     }
   }
 
   expect group_cuts >= 200 and edge_cuts >= 50 and apart >= 1
+  expect node_cuts >= 200 or not do_nodes_fail
 }
