@@ -80,8 +80,8 @@ pub fn least_exposed_route_until(
 }
 
 // Finds two different routes whose shared groups have the least total weight. Among those, it finds
-// the pair that shares the fewest groups, edges and nodes, so a proven pair is independent if any
-// pair is. It's impossible if there are fewer than two routes.
+// the pair that shares the fewest groups, edges and nodes, so a proven pair is independent, or
+// independent but for its ends, if any pair is. It's impossible if there are fewer than two routes.
 pub fn least_shared_pair(network: Network, from: Str, to: Str, budget: Size) -> Answer<Pair>
     fails Problem uses nothing {
   claim succeeds == (network.nodes.has(from) and network.nodes.has(to))

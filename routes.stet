@@ -25,10 +25,17 @@ pub data Pair {
   shared_groups: List<Text>,
   // The total weight of the shared groups. It can be 0 for a pair that isn't independent.
   shared_risk: Int,
+  // The shared groups that the start or the destination is in, which no route can avoid.
+  end_groups: List<Text>,
 }
 
 pub fn Pair.is_independent(self) -> Bool {
   @shared_edges.is_empty() and @shared_nodes.is_empty() and @shared_groups.is_empty()
+}
+
+// It shares nothing but the groups of its two ends. That's so of every independent pair too.
+pub fn Pair.is_independent_but_for_ends(self) -> Bool {
+  @shared_edges.is_empty() and @shared_nodes.is_empty() and @shared_groups == @end_groups
 }
 
 // Returns none unless the edges lead from one node to the other without coming back to a node.
@@ -66,7 +73,8 @@ pub fn measure_pair(
   in_both = groups_touched(network, main.nodes, main.edges)
     .intersection(groups_touched(network, backup.nodes, backup.edges))
   (shared_groups, shared_risk) = weigh(network, in_both)
-  Pair { main, backup, shared_edges, shared_nodes, shared_groups, shared_risk }
+  (end_groups, _) = weigh(network, groups_touched(network, [from, to], []))
+  Pair { main, backup, shared_edges, shared_nodes, shared_groups, shared_risk, end_groups }
 }
 
 fn nodes_along(network: Network, from: Str, edges: [Size]) -> List<Text>? {

@@ -48,6 +48,7 @@ test "no route avoids a group that an end is in" {
   pair = proven_pair(network)
   expect pair.shared_groups == ["flood"] and pair.shared_edges.is_empty() and pair.shared_risk == 5
   expect pair.shared_nodes.is_empty() and not pair.is_independent()
+  expect pair.is_independent_but_for_ends() and pair.end_groups == ["flood"]
   expect single_causes(network, "A", "Z") == [:group("flood")]
 }
 
@@ -64,10 +65,12 @@ test "routes through different nodes share a group that both nodes are in" {
   for node in ["P", "Q"] { network.tag_node(node, "grid") }
   pair = proven_pair(network)
   expect pair.shared_groups == ["grid"] and pair.shared_nodes.is_empty() and pair.shared_risk == 4
+  expect not pair.is_independent_but_for_ends()
   expect single_causes(network, "A", "Z") == [:group("grid")]
 
   network.tag_node("Z", "grid")
   expect proven_pair(network).shared_risk == 4
+    and proven_pair(network).is_independent_but_for_ends()
 }
 
 test "an end's groups aren't single causes if there's no route" {
@@ -91,6 +94,7 @@ test "a node that both routes pass through only counts once it's marked" {
     and pair.shared_edges.is_empty()
     and pair.shared_groups.is_empty()
   expect pair.shared_risk == 0 and not pair.is_independent()
+  expect not pair.is_independent_but_for_ends()
   expect single_causes(marked_hub(), "A", "Z") == [:node("H")]
 }
 
@@ -155,4 +159,36 @@ test "marks never change the least exposure" {
     for node in network.nodes.keys() { network.mark_node(node) }
     expect (seed, proven_route(network, "0", "end").exposure) == (seed, before.exposure)
   }
+}
+
+// Going by each failure in turn, only an end or one of its groups can take down both routes.
+fn is_safe_but_for_ends(network: Network, one: [Size], other: [Size]) -> Bool {
+  not one.any(edge => other.has(edge))
+    and model.shared_nodes(network, [one, other]).is_empty()
+    and network.weights.all((group, _) => {
+      model.is_in_group(network, "0", group)
+        or model.is_in_group(network, "end", group)
+        or not (model.touches(network, one, group) and model.touches(network, other, group))
+    })
+}
+
+test "a pair is independent but for its ends if nothing else can fail both, and a proven one if any is" {
+  var only_ends = 0, missed_at_first = 0
+  for seed in 0..3000 {
+    network = model.small_network_with(true, seed)
+    routes = model.all_routes(network, "0", "end")
+    is_possible = routes.any(one => routes.any(other => is_safe_but_for_ends(network, one, other)))
+    for budget in [0, 10_000] {
+      answer = least_shared_pair(network, "0", "end", budget)
+      :proven(pair) | :unproven(pair) = answer else continue
+      is_safe = is_safe_but_for_ends(network, pair.main.edges, pair.backup.edges)
+      expect (seed, pair.is_independent_but_for_ends()) == (seed, is_safe)
+      expect is_safe or not pair.is_independent()
+      if answer is :proven(_) { expect (seed, is_safe) == (seed, is_possible) }
+      only_ends += Int(is_safe and not pair.is_independent())
+      missed_at_first += Int(is_possible and not is_safe)
+    }
+  }
+
+  expect only_ends >= 300 and missed_at_first >= 1
 }
