@@ -18,6 +18,17 @@ fn main() -> u8 {
   report("wide mesh of 1,000", samples.mesh(1000, 1000, 40, 1), budget)
   report("ladder of 100,000", samples.ladder(100_000), budget)
   report("necklace of 250,000", samples.necklace(250_000), budget)
+  report("marked grid 100 x 100", samples.with_every_node_marked(samples.plain_grid(100)), budget)
+  report(
+    "hazard map 100 x 100 with sites",
+    samples.with_sites(samples.hazard_map(100, 150, 12, 1), 1),
+    budget,
+  )
+  report(
+    "marked necklace of 250,000",
+    samples.with_every_node_marked(samples.necklace(250_000)),
+    budget,
+  )
   0
 }
 

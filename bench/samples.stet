@@ -139,6 +139,36 @@ pub fn hubs(size: Size, seed: Int) -> Network {
   network
 }
 
+// A square grid with no groups, whose endpoints are opposite corners.
+pub fn plain_grid(side: Size) -> Network {
+  tagged_at_random(node_names(side * side, 0, side * side - 1), grid_links(side), 0, 0, 0)
+}
+
+pub fn with_every_node_marked(take network: Network) -> Network {
+  for node in network.nodes.keys() { network.mark_node(node) }
+  network
+}
+
+// About half of the nodes are marked. A third are in a building of their own, and the endpoints and
+// a few others are on one power grid.
+pub fn with_sites(take network: Network, seed: Int) -> Network {
+  var rng = random.stream(seed, 4)
+  network.add_group("power", 20)
+  for node in network.nodes.keys() {
+    if rng.chance(0.5) { network.mark_node(node) }
+    if node is "from" | "to" or rng.below(network.nodes.size) < 5 {
+      network.tag_node(node, "power")
+    }
+
+    if rng.below(3) == 0 {
+      network.add_group("building {node}", 1 + rng.below(9))
+      network.tag_node(node, "building {node}")
+    }
+  }
+
+  network
+}
+
 fn stop_name(cable: Int, span: Int, span_count: Size) -> Text {
   if span == 0 { "from" } else if span == span_count { "to" } else { "{cable} at {span}" }
 }

@@ -15,6 +15,15 @@ fn main() {
   for seed in 0..4 { check_queries("hubs {seed}", samples.hubs(150_000, seed)) }
   check_two_cables(100_000)
   check_hub(150_000)
+  for seed in 0..4 {
+    check_queries(
+      "corridor {seed} with sites",
+      samples.with_sites(samples.corridor(40_000, seed), seed),
+    )
+  }
+
+  check_queries("hubs with sites", samples.with_sites(samples.hubs(150_000, 0), 0))
+  for hub in ["from", "hub", "to"] { check_failing_hub(hub, 100_000) }
 }
 
 // The network has at least two routes.
@@ -69,6 +78,35 @@ fn check_hub(count: Size) {
   confirm_in_time("the hub's pair", () => {
     answer = riskpaths.least_shared_pair(network, "from", "to", 0)
     answer is :proven(pair) and pair.shared_risk == count + 5 and pair.shared_edges == [trunk]
+  })
+}
+
+// Very many ways lead to a hub and on from it. It, or an end, is marked and in as many groups.
+fn check_failing_hub(node: Str, count: Size) {
+  var network = Network()
+  for i in 0..count {
+    for (from, to) in [("from", "west {i}"), ("west {i}", "hub"), ("hub", "to")] {
+      network.add_edge(from, to)
+    }
+
+    network.add_group("{i}", 1)
+    network.tag_node(node, "{i}")
+  }
+
+  network.mark_node(node)
+  confirm_in_time("the route when {node} fails", () => {
+    riskpaths.least_exposed_route(network, "from", "to", 0) is :proven(route)
+      and route.exposure == count
+  })
+
+  confirm_in_time("the pair when {node} fails", () => {
+    riskpaths.least_shared_pair(network, "from", "to", 0) is :proven(pair)
+      and pair.shared_risk == count
+      and pair.is_independent_but_for_ends() == (node != "hub")
+  })
+
+  confirm_in_time("the causes when {node} fails", () => {
+    riskpaths.single_causes(network, "from", "to")?.size == count + Int(node == "hub")
   })
 }
 

@@ -7,6 +7,8 @@ import ../bench/samples
 fn main() {
   check_necklace(50_000)
   check_ladder(50_000)
+  check_marked_necklace(50_000)
+  check_marked_grid(100)
   check_hazard_map(200)
   check_many_tags(300_000)
 }
@@ -28,6 +30,28 @@ fn check_ladder(length: Size) {
   answer = riskpaths.least_shared_pair(network, "from", "to", 0)
   confirm(answer is :proven(pair) and pair.is_independent(), "the ladder's pair")
   confirm(riskpaths.single_causes(network, "from", "to")?.size == 0, "the ladder's causes")
+}
+
+// Every route goes through two of each triangle's nodes, and the first of those is the start.
+fn check_marked_necklace(bead_count: Size) {
+  network = samples.with_every_node_marked(samples.necklace(bead_count))
+  answer = riskpaths.least_shared_pair(network, "from", "to", 0)
+  confirm(
+    answer is :proven(pair) and pair.shared_nodes.size == 2 * bead_count - 1,
+    "the marked necklace's pair",
+  )
+  causes = riskpaths.single_causes(network, "from", "to")
+  confirm(causes?.size == 4 * bead_count - 1, "the marked necklace's causes")
+}
+
+fn check_marked_grid(side: Size) {
+  network = samples.with_every_node_marked(samples.plain_grid(side))
+  answer = riskpaths.least_shared_pair(network, "from", "to", 1000)
+  :proven(pair) = answer else panic("the marked grid's pair isn't proven")
+  confirm(pair.is_independent(), "the marked grid's independence")
+  meetings = pair.main.nodes.filter(node => pair.backup.nodes.has(node))
+  confirm(meetings == ["from", "to"], "where the marked grid's routes meet")
+  confirm(riskpaths.single_causes(network, "from", "to") == [], "the marked grid's causes")
 }
 
 // This one is too hard to prove in a few branches.
