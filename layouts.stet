@@ -37,7 +37,8 @@ pub type Layout {
   pub readonly arcs_from: Rows,
   pub readonly arcs_into: Rows,
   // For each link, its groups and then itself if it can fail alone, in ascending order. None is
-  // listed twice.
+  // listed twice. An end's groups are only on the ends' links. Every path has those anyway, and a
+  // search that saw the groups elsewhere would waste its budget on avoiding them.
   pub readonly causes_of_link: Rows,
   // For each cause, the arcs that fail with it.
   pub readonly arcs_of_cause: Rows,
@@ -181,12 +182,19 @@ fn list_causes(
 
   causes.clear()
   if link < network.edges.size {
-    for group in network.edges[link].groups { causes.push(group_number(network, group)) }
+    for group in network.edges[link].groups {
+      if not network.is_end_group(group, from, to) { causes.push(group_number(network, group)) }
+    }
+
     causes.push(network.weights.size + link)
   } else {
     node = sites.key_at(link - network.edges.size)
     if network.node_groups.get(node) is some(groups) {
-      for group in groups { causes.push(group_number(network, group)) }
+      for group in groups {
+        if node == from or node == to or not network.is_end_group(group, from, to) {
+          causes.push(group_number(network, group))
+        }
+      }
     }
 
     if network.is_node_cause(node, from, to) { causes.push(network.weights.size + link) }

@@ -186,6 +186,10 @@ internal fn Network.is_node_cause(self, node: Str, from: Str, to: Str) -> Bool {
   @marked_nodes.has(node) and node != from and node != to
 }
 
-pub spec fn Network.is_in_group(self, node: Str, group: Str) -> Bool {
+internal fn Network.is_end_group(self, group: Str, from: Str, to: Str) -> Bool {
+  @is_in_group(from, group) or @is_in_group(to, group)
+}
+
+pub fn Network.is_in_group(self, node: Str, group: Str) -> Bool {
   @node_groups.get(node) is some(groups) and groups.has(group)
 }

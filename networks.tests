@@ -46,6 +46,7 @@ test "a node starts unmarked and in no group, and gains each separately and once
   network.add_edge("b", "a")
   expect network.node_groups.keys() == ["a"] and network.marked_nodes.keys() == ["b"]
   expect network.node_groups["a"].keys() == ["power", "flood"]
+  expect network.is_in_group("a", "flood") and not network.is_in_group("b", "flood")
 }
 
 test "an unknown node can't be marked or tagged, nor a node put in an unknown group" {

@@ -46,3 +46,26 @@ test "a pair that's found with no budget is close to the best" {
   least = networks().sum(network => pair_after(network, 100_000).shared_risk)
   expect networks().sum(network => pair_after(network, 0).shared_risk) <= least * 117 / 100
 }
+
+test "an end's groups take no more budget for being on edges too" {
+  end = each("from", "to")
+  for plain in networks()[..30] {
+    end_groups = plain.weights.keys()[..5].list()
+    var everywhere = copy plain, only_at_end = Network()
+    for group, weight in plain.weights { only_at_end.add_group(group, weight) }
+    for edge in plain.edges {
+      number = only_at_end.add_edge(edge.from, edge.to)
+      for group in edge.groups {
+        if not end_groups.has(group) { only_at_end.tag_edge(number, group) }
+      }
+    }
+
+    for group in end_groups {
+      everywhere.tag_node(end, group)
+      only_at_end.tag_node(end, group)
+    }
+
+    expect exposure_after(everywhere, 0) == exposure_after(only_at_end, 0)
+    expect pair_after(everywhere, 0).shared_risk == pair_after(only_at_end, 0).shared_risk
+  }
+}
