@@ -4,8 +4,8 @@
 import ./layouts { Cost, Layout }
 import ./walks
 
-// How many arcs back a path remembers which causes it has paid for. Remembering them all would take
-// quadratic time on a long route. Forgetting one can only make the guess worse.
+// How many edges back a path remembers which causes it has paid for. Remembering them all would
+// take quadratic time on a long route. Forgetting one can only make the guess worse.
 const memory = 32
 
 // About how many causes can be marked in the time that it takes to look one up.
@@ -71,9 +71,8 @@ pub fn guess_path(layout: Layout, costs: [Cost], avoided: [Size]) -> List<Size>?
 fn mark_paid(layout: Layout, edit paid_at: [Int], reached_by: [Size], node: Size) {
   arcs_ahead = layout.arcs_from.row(node)
   causes_ahead = arcs_ahead.sum(arc => layout.causes_of_arc(arc).size)
-  var earlier = node
-  for _ in 0..memory {
-    if earlier == layout.start { break }
+  var earlier = node, edges_back = 0
+  while earlier != layout.start and edges_back < memory {
     paid = layout.causes_of_arc(reached_by[earlier])
 
     // Going through a long list again for each node behind its edge would take quadratic time.
@@ -87,6 +86,7 @@ fn mark_paid(layout: Layout, edit paid_at: [Int], reached_by: [Size], node: Size
       }
     }
 
+    if layout.is_on_edge(reached_by[earlier]) { edges_back += 1 }
     earlier = layout.tail(reached_by[earlier])
   }
 }

@@ -42,3 +42,17 @@ test "a guess pays once for a group that's on an earlier edge, however many grou
   layout = Layout(network, "a", "d")
   expect guess_path(layout, layout.weights, []) == [0, 2, 6]
 }
+
+test "a guess remembers as many edges back when the nodes between them are marked" {
+  var network = Network()
+  network.add_group("trench", 5)
+  network.add_group("bridge", 1)
+  for node in 0..memory { network.add_edge("{node}", "{node + 1}") }
+  network.tag_edge(0, "trench")
+  network.add_edge("{memory}", "end", ["bridge"])
+  in_trench = network.add_edge("{memory}", "end", ["trench"])
+  for node in network.nodes.keys() { network.mark_node(node) }
+  layout = Layout(network, "0", "end")
+  expect guess_path(layout, layout.weights, []) is some(path)
+    and layout.edges_on(path).last() == in_trench
+}

@@ -210,9 +210,12 @@ fn group_number(network: Network, group: Str) -> Size {
 
 fn link_of(arc: Size) -> Size { arc / 2 }
 
+// Otherwise it goes through a site.
+pub fn Layout.is_on_edge(self, arc: Size) -> Bool { link_of(arc) < @edge_count }
+
 // The network's edges that a path takes, in order.
 pub fn Layout.edges_on(self, path: [Size]) -> List<Size> {
-  path.map(link_of).filter(link => link < @edge_count)
+  path.filter(arc => @is_on_edge(arc)).map(link_of)
 }
 
 fn opposite(arc: Size) -> Size {
