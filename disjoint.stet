@@ -6,20 +6,21 @@ part proofs/disjoint
 import graph
 import ./layouts { Layout }
 import ./reach
-import ./walks { Walk, is_simple, is_walk, node_after }
+import ./walks { Walk, is_walk }
 
 // Returns none if there are fewer than two different paths.
 pub fn paths(layout: Layout) -> (List<Size>, List<Size>)? {
   claim if result is some((one, other)) { is_walk(layout, one, []) and is_walk(layout, other, []) }
-  claim if result is none { walks.has_one_path_at_most(layout) }
+  claim if result is none { walks.leaves_no_choice(layout) }
 
   any_path = try reach.shortest_path(layout, [])
 
   // A bridge is an edge or a marked node that's on every path.
   bridges = reach.unavoidable(layout, [], any_path, cause => cause >= layout.group_count)
-  if bridges.count(cause => cause < layout.group_count + layout.edge_count)
-      == layout.edges_on(any_path).size {
-    proof has_no_other_path(layout, any_path, bridges)
+  lone_edges = bridges.filter(cause => cause < layout.group_count + layout.edge_count)
+  edges = layout.edges_on(any_path)
+  if lone_edges.size == edges.size {
+    proof has_no_other_path(layout, any_path, edges, lone_edges)
     return none
   }
 

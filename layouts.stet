@@ -14,6 +14,7 @@
 part proofs/layouts
 
 import ./networks { Network, Problem }
+import ./routes
 import ./rows { Rows }
 import ./walks
 
@@ -57,38 +58,33 @@ pub fn Layout.new(network: Network, from: Str, to: Str) -> Layout fails Problem 
 
   start = network.nodes.position(from) else fail :unknown_node(from)
   destination = network.nodes.position(to) else fail :unknown_node(to)
-  sites =
-    network.nodes.filter(name => network.node_groups.has(name) or network.marked_nodes.has(name))
+  sites = list_sites(network)
   (group_count, edge_count) = (network.weights.size, network.edges.size)
   (node_count, link_count) = (network.nodes.size + sites.size, edge_count + sites.size)
-  exits = List.filled_by(network.nodes.size, node => exit_of(network, sites, node))
   heads = list_heads(network, sites)
-  tails = List.filled_by(heads.size, arc => {
-    if arc < 2 * edge_count { exits[heads[opposite(arc)]] } else { heads[opposite(arc)] }
-  })
-
+  tails = list_tails(network, sites, heads)
   var node_arcs = List<(Size, Size)>(), causes = List<Size>()
   var link_causes = List<(Size, Size)>(), cause_arcs = List<(Size, Size)>()
   for link in 0..link_count {
-    invariant lists_edge_causes(network, link_causes, link, [])
-    invariant lists_node_arcs(network, node_arcs, 2 * link)
-    invariant lists_cause_arcs(network, cause_arcs, 2 * link, [])
+    invariant lists_link_causes(network, from, to, sites, link_causes, link, [])
+    invariant lists_node_arcs(network, sites, node_arcs, 2 * link)
+    invariant lists_cause_arcs(network, from, to, sites, cause_arcs, 2 * link, [])
 
     list_causes(network, from, to, sites, link, edit causes)
     for at, cause in causes {
-      invariant lists_edge_causes(network, link_causes, link, causes[..at])
+      invariant lists_link_causes(network, from, to, sites, link_causes, link, causes[..at])
 
       link_causes.push((link, cause))
     }
 
     is_one_way = link >= edge_count or network.edges[link].is_one_way
     for arc in 2 * link..2 * link + if is_one_way { 1 } else { 2 } {
-      invariant lists_node_arcs(network, node_arcs, arc)
-        and lists_cause_arcs(network, cause_arcs, arc, [])
+      invariant lists_node_arcs(network, sites, node_arcs, arc)
+        and lists_cause_arcs(network, from, to, sites, cause_arcs, arc, [])
 
       node_arcs.push((tails[arc], arc))
       for at, cause in causes {
-        invariant lists_cause_arcs(network, cause_arcs, arc, causes[..at])
+        invariant lists_cause_arcs(network, from, to, sites, cause_arcs, arc, causes[..at])
 
         cause_arcs.push((cause, arc))
       }
@@ -103,37 +99,38 @@ pub fn Layout.new(network: Network, from: Str, to: Str) -> Layout fails Problem 
   prove every node in 0..node_count { arcs_from.at(node).all_distinct(arc => arc) }
   prove every node: Size {
     every arc: Size {
-      arcs_from.at(node).has(arc) == (is_arc_in(network, arc) and node == tails[arc])
+      arcs_from.at(node).has(arc) == (is_arc_in(network, sites, arc) and node == tails[arc])
     }
   }
 
-  prove every (_, arc) in node_arcs { is_arc_in(network, arc) }
+  prove every (_, arc) in node_arcs { is_arc_in(network, sites, arc) }
   prove every arc: Size {
-    if is_arc_in(network, arc) { node_arcs.has((tails[arc], arc)) }
+    if is_arc_in(network, sites, arc) { node_arcs.has((tails[arc], arc)) }
   }
 
   prove every node: Size {
     every arc: Size {
-      arcs_into.at(node).has(arc) == (is_arc_in(network, arc) and node == heads[arc])
+      arcs_into.at(node).has(arc) == (is_arc_in(network, sites, arc) and node == heads[arc])
     }
   }
 
   prove every link: Size {
     every cause: Size {
-      causes_of_link.at(link).has(cause) == is_cause_in(network, link, cause)
+      causes_of_link.at(link).has(cause) == is_cause_in(network, from, to, sites, link, cause)
     }
   }
 
   prove every cause: Size {
     every arc: Size {
       arcs_of_cause.at(cause).has(arc)
-        == (is_arc_in(network, arc) and is_cause_in(network, arc / 2, cause))
+        == (is_arc_in(network, sites, arc)
+          and is_cause_in(network, from, to, sites, arc / 2, cause))
     }
   }
 
   Layout {
     start,
-    goal: exits[destination],
+    goal: exit_of(network, sites, destination),
     node_count,
     edge_count,
     group_count,
@@ -148,25 +145,57 @@ pub fn Layout.new(network: Network, from: Str, to: Str) -> Layout fails Problem 
   }
 }
 
+fn list_sites(network: Network) -> Set<Text> {
+  claim every node: Text {
+    result.has(node) == (network.node_groups.has(node) or network.marked_nodes.has(node))
+  }
+
+  network.nodes.filter(node => network.node_groups.has(node) or network.marked_nodes.has(node))
+}
+
 // Where edges leave a node from.
 fn exit_of(network: Network, sites: Set<Text>, node: Size) -> Size {
+  claim node < network.nodes.size and result == exit_in(network, sites, network.nodes.key_at(node))
+
   site = sites.position(network.nodes.key_at(node)) else return node
   network.nodes.size + site
 }
 
 fn list_heads(network: Network, sites: Set<Text>) -> List<Size> {
+  claim result.size == 2 * (network.edges.size + sites.size)
+  claim every arc, node in result { node == head_in(network, sites, arc) }
+
   var heads = List<Size>()
-  for edge in network.edges {
+  for number, edge in network.edges {
+    invariant heads.size == 2 * number
+      and every arc, node in heads { node == head_in(network, sites, arc) }
+
     heads.push(network.nodes.position(edge.to) else panic("an edge brings its nodes with it"))
     heads.push(network.nodes.position(edge.from) else panic("an edge brings its nodes with it"))
   }
 
   for site in 0..sites.size {
+    invariant heads.size == 2 * (network.edges.size + site)
+    invariant every arc, node in heads { node == head_in(network, sites, arc) }
+
     heads.push(network.nodes.size + site)
     heads.push(network.nodes.position(sites.key_at(site)) else panic("a site is a node"))
   }
 
   heads
+}
+
+fn list_tails(network: Network, sites: Set<Text>, heads: [Size]) -> List<Size> {
+  proved require heads.size == 2 * (network.edges.size + sites.size)
+  proved require every arc, node in heads { node == head_in(network, sites, arc) }
+  claim result.size == heads.size
+  claim every arc, node in result { node == tail_in(network, sites, arc) }
+
+  exits = List.filled_by(network.nodes.size, node => exit_of(network, sites, node))
+  List.filled_by(heads.size, arc => {
+    node = heads[opposite(arc)]
+    if link_of(arc) < network.edges.size { exits[node] } else { node }
+  })
 }
 
 // Replaces the list with a link's causes.
@@ -178,19 +207,38 @@ fn list_causes(
   link: Size,
   edit causes: List<Size>,
 ) {
-  claim every cause: Size { causes.has(cause) == is_cause_in(network, link, cause) }
+  claim every cause: Size {
+    causes.has(cause) == is_cause_in(network, from, to, sites, link, cause)
+  }
 
   causes.clear()
   if link < network.edges.size {
     for group in network.edges[link].groups {
+      invariant every cause in causes { is_cause_in(network, from, to, sites, link, cause) }
+
       if not network.is_end_group(group, from, to) { causes.push(group_number(network, group)) }
     }
 
+    prove every group in network.edges[link].groups {
+      routes.is_at_an_end(network, group, from, to)
+        or causes.has(network.weights.position(group) else 0)
+    }
+
     causes.push(network.weights.size + link)
+    prove every cause: Size {
+      causes.has(cause) == is_cause_in(network, from, to, sites, link, cause)
+    }
   } else {
     node = sites.key_at(link - network.edges.size)
     if network.node_groups.get(node) is some(groups) {
       for group in groups {
+        invariant every cause in causes { is_cause_in(network, from, to, sites, link, cause) }
+        invariant every cause in 0..network.weights.size {
+          if is_cause_in(network, from, to, sites, link, cause) {
+            causes.has(cause) or _rest.has(network.weights.entry_list()[cause].key)
+          }
+        }
+
         if node == from or node == to or not network.is_end_group(group, from, to) {
           causes.push(group_number(network, group))
         }
@@ -198,6 +246,9 @@ fn list_causes(
     }
 
     if network.is_node_cause(node, from, to) { causes.push(network.weights.size + link) }
+    prove every cause: Size {
+      causes.has(cause) == is_cause_in(network, from, to, sites, link, cause)
+    }
   }
 
   causes.sort()
@@ -205,6 +256,8 @@ fn list_causes(
 }
 
 fn group_number(network: Network, group: Str) -> Size {
+  claim result < network.weights.size and network.weights.entry_list()[result].key == group
+
   network.weights.position(group) else panic("a group is declared before it's used")
 }
 
@@ -215,6 +268,10 @@ pub fn Layout.is_on_edge(self, arc: Size) -> Bool { link_of(arc) < @edge_count }
 
 // The network's edges that a path takes, in order.
 pub fn Layout.edges_on(self, path: [Size]) -> List<Size> {
+  claim every edge: Size {
+    result.has(edge) == (edge < @edge_count and walks.takes(path, edge))
+  }
+
   path.filter(arc => @is_on_edge(arc)).map(link_of)
 }
 
@@ -344,7 +401,12 @@ spec fn Layout.has_true_causes(self) -> Bool {
     every arc: Size {
       @arcs_of_cause.at(cause).has(arc) == (@is_arc(arc) and @fails_with(arc, cause))
         and if arc < @heads.size and cause >= @group_count {
-          @fails_with(arc, cause) == (cause == @group_count + arc / 2)
+          is_its_own = cause == @group_count + arc / 2
+          if arc / 2 < @edge_count {
+            @fails_with(arc, cause) == is_its_own
+          } else {
+            is_its_own or not @fails_with(arc, cause)
+          }
         }
     }
   }
@@ -353,48 +415,98 @@ spec fn Layout.has_true_causes(self) -> Bool {
 // The layout is the user's network, with its nodes and groups numbered in order.
 pub spec fn Layout.stands_for(self, network: Network, from: Str, to: Str) -> Bool {
   network.nodes.position(from) == @start
-    and network.nodes.position(to) == @goal
+    and network.nodes.has(to)
+    and exit_in(network, @sites, to) == @goal
     and (@node_count, @edge_count, @group_count)
-      == (network.nodes.size, network.edges.size, network.weights.size)
+      == (network.nodes.size + @sites.size, network.edges.size, network.weights.size)
+    and (every node: Text {
+      @sites.has(node) == (network.node_groups.has(node) or network.marked_nodes.has(node))
+    })
     and (every group, entry in network.weights.entry_list() { @weights[group] == entry.value })
-    and (every arc, node in @heads { node == head_in(network, arc) })
-    and (every arc in 0..@heads.size { @is_arc(arc) == is_arc_in(network, arc) })
-    and every edge in 0..@edge_count {
+    and (every arc, node in @heads { node == head_in(network, @sites, arc) })
+    and (every arc, node in @tails { node == tail_in(network, @sites, arc) })
+    and (every arc in 0..@heads.size { @is_arc(arc) == is_arc_in(network, @sites, arc) })
+    and every link in 0..@edge_count + @sites.size {
       every cause: Size {
-        @causes_of_link.at(edge).has(cause) == is_cause_in(network, edge, cause)
+        @causes_of_link.at(link).has(cause) == is_cause_in(network, from, to, @sites, link, cause)
       }
     }
 }
 
-spec fn is_arc_in(network: Network, arc: Int) -> Bool {
-  0 <= arc < 2 * network.edges.size and (arc % 2 == 0 or not network.edges[arc / 2].is_one_way)
+// Where edges arrive at a node.
+pub spec fn entry_in(network: Network, node: Str) -> Int { network.nodes.position(node) else -1 }
+
+pub spec fn exit_in(network: Network, sites: Set<Text>, node: Str) -> Int {
+  if sites.position(node) is some(site) {
+    network.nodes.size + site
+  } else {
+    entry_in(network, node)
+  }
 }
 
-spec fn head_in(network: Network, arc: Int) -> Int {
+spec fn is_arc_in(network: Network, sites: Set<Text>, arc: Int) -> Bool {
+  0 <= arc < 2 * (network.edges.size + sites.size)
+    and (arc % 2 == 0 or (arc / 2 < network.edges.size and not network.edges[arc / 2].is_one_way))
+}
+
+spec fn head_in(network: Network, sites: Set<Text>, arc: Int) -> Int {
   opaque
 
+  claim result < network.nodes.size + sites.size
   claim if 0 <= arc < 2 * network.edges.size { 0 <= result < network.nodes.size }
 
-  if not 0 <= arc < 2 * network.edges.size { return -1 }
-  edge = network.edges[arc / 2]
-  network.nodes.position(if arc % 2 == 0 { edge.to } else { edge.from }) else -1
+  if not 0 <= arc < 2 * (network.edges.size + sites.size) { return -1 }
+  if network.edges.get(arc / 2) is some(edge) {
+    return entry_in(network, if arc % 2 == 0 { edge.to } else { edge.from })
+  }
+
+  site = arc / 2 - network.edges.size
+  if arc % 2 == 0 { network.nodes.size + site } else { entry_in(network, sites.key_at(site)) }
 }
 
-spec fn is_cause_in(network: Network, edge: Int, cause: Int) -> Bool {
+spec fn tail_in(network: Network, sites: Set<Text>, arc: Int) -> Int {
   opaque
 
+  claim result < network.nodes.size + sites.size
+
+  if arc >= 0 and network.edges.get(arc / 2) is some(edge) {
+    return exit_in(network, sites, if arc % 2 == 0 { edge.from } else { edge.to })
+  }
+
+  head_in(network, sites, other_arc(arc))
+}
+
+spec fn is_cause_in(
+  network: Network,
+  from: Str,
+  to: Str,
+  sites: Set<Text>,
+  link: Int,
+  cause: Int,
+) -> Bool {
+  opaque
+
+  spec link_count = network.edges.size + sites.size
   claim if result {
-    0 <= edge < network.edges.size and 0 <= cause < network.weights.size + network.edges.size
+    0 <= link < link_count and 0 <= cause < network.weights.size + link_count
   }
 
-  claim if 0 <= edge < network.edges.size and cause >= network.weights.size {
-    result == (cause == network.weights.size + edge)
+  claim if result and cause >= network.weights.size { cause == network.weights.size + link }
+  claim if 0 <= link < network.edges.size and cause == network.weights.size + link { result }
+
+  if not (0 <= link < network.edges.size + sites.size and 0 <= cause) { return false }
+  site = link - network.edges.size
+  if cause >= network.weights.size {
+    return cause == network.weights.size + link
+      and (site < 0 or routes.can_fail_between(network, sites.key_at(site), from, to))
   }
 
-  0 <= edge < network.edges.size
-    and if 0 <= cause < network.weights.size {
-      network.edges[edge].groups.has(network.weights.entry_list()[cause].key)
-    } else {
-      cause == network.weights.size + edge
-    }
+  group = network.weights.entry_list()[cause].key
+  is_at_an_end = routes.is_at_an_end(network, group, from, to)
+  if site < 0 {
+    return network.edges[link].groups.has(group) and not is_at_an_end
+  }
+
+  node = sites.key_at(site)
+  routes.is_in(network, node, group) and (node == from or node == to or not is_at_an_end)
 }

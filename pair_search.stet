@@ -22,7 +22,7 @@ pub data Found { paths: Paths, is_proven: Bool }
 // Returns none if there are fewer than two different paths. should_stop is asked before each branch
 // after the root.
 pub fn search(layout: Layout, should_stop: fn() -> Bool) -> Found? {
-  claim if result is none { walks.has_one_path_at_most(layout) }
+  claim if result is none { walks.leaves_no_choice(layout) }
   claim if result is some(found) {
     is_walk(layout, found.paths[0], []) and is_walk(layout, found.paths[1], [])
   }

@@ -161,7 +161,7 @@ pub fn single_causes(network: Network, from: Str, to: Str) -> List<Cause>? fails
 
   claim if succeeds and result is some(causes) {
     every cause: Cause {
-      causes.has(cause) == rules.disconnects(network, cause, from, to)
+      causes.has(cause) == rules.is_single_cause(network, cause, from, to)
     }
   }
 
@@ -176,7 +176,7 @@ pub fn single_causes(network: Network, from: Str, to: Str) -> List<Cause>? fails
   proof numbering.only_causes_cut(layout, path)
   causes = causes_numbered(network, layout, cuts)
   prove every cause: Cause {
-    causes.has(cause) == rules.disconnects(network, cause, from, to)
+    causes.has(cause) == rules.is_single_cause(network, cause, from, to)
   } by {
     numbering.disconnects_alike(layout, network, from, to, cause)
   }
@@ -185,10 +185,12 @@ pub fn single_causes(network: Network, from: Str, to: Str) -> List<Cause>? fails
 }
 
 fn causes_numbered(network: Network, layout: Layout, numbers: [Size]) -> List<Cause> {
-  proved require every number in numbers { number < network.weights.size + network.edges.size }
+  proved require numbering.has_its_sizes(layout, network)
+  proved require every number in numbers { number < layout.weights.size }
   proved require numbers.all_distinct(number => number)
   claim every cause: Cause {
-    result.has(cause) == any number in numbers { number == numbering.number_of(network, cause) }
+    result.has(cause)
+      == any number in numbers { number == numbering.number_of(network, layout, cause) }
   }
 
   claim result.all_distinct(cause => cause)
@@ -197,9 +199,9 @@ fn causes_numbered(network: Network, layout: Layout, numbers: [Size]) -> List<Ca
 }
 
 fn cause_numbered(network: Network, layout: Layout, number: Size) -> Cause {
-  claim if number < network.weights.size + network.edges.size {
+  claim if numbering.has_its_sizes(layout, network) and number < layout.weights.size {
     every cause: Cause {
-      (cause == result) == (numbering.number_of(network, cause) == number)
+      (cause == result) == (numbering.number_of(network, layout, cause) == number)
     }
   }
 

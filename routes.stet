@@ -61,20 +61,58 @@ pub fn measure_pair(
   claim (result.main, result.backup) == (old one, old other)
     or (result.main, result.backup) == (old other, old one)
   claim result.main.exposure <= result.backup.exposure
-  claim has_true_overlap(network, result)
+  claim has_true_overlap(network, result, from, to)
   claim result.is_independent()
-    == not can_fail_together(network, result.main.edges, result.backup.edges)
+    == not can_fail_together(network, way_of(result.main), way_of(result.backup), from, to)
 
   (main, backup) = if other.exposure < one.exposure { (other, one) } else { (one, other) }
   backup_edges = Set.of(backup.edges)
   shared_edges = main.edges.filter(number => backup_edges.has(number))
-  backup_nodes = Set.of(backup.nodes.filter(node => network.is_node_cause(node, from, to)))
-  shared_nodes = main.nodes.filter(node => backup_nodes.has(node))
-  in_both = groups_touched(network, main.nodes, main.edges)
-    .intersection(groups_touched(network, backup.nodes, backup.edges))
-  (shared_groups, shared_risk) = weigh(network, in_both)
+  shared_nodes = nodes_in_both(network, from, to, main, backup)
+  (shared_groups, shared_risk) = groups_in_both(network, main, backup)
+  prove every group: Text {
+    if touches(network, way_of(main), group) and touches(network, way_of(backup), group) {
+      shared_groups.size > 0
+    }
+  } by {
+    prove network.weights.has(group)
+    prove network.weights.entry_list().any(entry => entry.key == group)
+  }
+
   (end_groups, _) = weigh(network, groups_touched(network, [from, to], []))
   Pair { main, backup, shared_edges, shared_nodes, shared_groups, shared_risk, end_groups }
+}
+
+fn nodes_in_both(network: Network, from: Str, to: Str, main: Route, backup: Route) -> List<Text> {
+  claim result == main.nodes.filter(
+    node => can_fail_between(network, node, from, to) and backup.nodes.has(node)
+  )
+
+  on_backup = Set.of(backup.nodes.filter(node => network.is_node_cause(node, from, to)))
+  prove every node: Text {
+    on_backup.has(node) == (can_fail_between(network, node, from, to) and backup.nodes.has(node))
+  }
+
+  main.nodes.filter(node => on_backup.has(node))
+}
+
+fn groups_in_both(network: Network, main: Route, backup: Route) -> (List<Text>, Int) {
+  require every number in main.edges { number < network.edges.size }
+  require every number in backup.edges { number < network.edges.size }
+  spec shared = network.weights.entry_list().filter(
+    group => touches(network, way_of(main), group.key)
+      and touches(network, way_of(backup), group.key)
+  )
+  claim result.0 == shared.map(group => group.key) and result.1 == shared.sum(group => group.value)
+
+  on_main = groups_touched(network, main.nodes, main.edges)
+  in_both = on_main.intersection(groups_touched(network, backup.nodes, backup.edges))
+  prove every group: Text {
+    in_both.has(group)
+      == (touches(network, way_of(main), group) and touches(network, way_of(backup), group))
+  }
+
+  weigh(network, in_both)
 }
 
 fn nodes_along(network: Network, from: Str, edges: [Size]) -> List<Text>? {
@@ -101,7 +139,9 @@ fn far_end(edge: Edge, from: Str) -> Text? {
 
 fn groups_touched(network: Network, nodes: [Text], edges: [Size]) -> Set<Text> {
   require every number in edges { number < network.edges.size }
-  claim every group: Text { result.has(group) == touches(network, edges, group) }
+  claim every group: Text {
+    result.has(group) == touches(network, Way { nodes, edges }, group)
+  }
 
   var touched = Set<Text>()
   for number in edges { touched.extend(network.edges[number].groups) }
@@ -120,6 +160,11 @@ fn weigh(network: Network, chosen: Set<Text>) -> (List<Text>, Int) {
 
 // The claims are written in terms of these definitions.
 
+// Any way through a network, even one that comes back to a node. Every route is one.
+pub spec data Way { nodes: List<Text>, edges: List<Size> }
+
+pub spec fn way_of(route: Route) -> Way { Way { nodes: route.nodes, edges: route.edges } }
+
 pub spec fn is_true_route(network: Network, route: Route, from: Str, to: Str) -> Bool {
   is_real(network, route, from, to) and has_true_exposure(network, route)
 }
@@ -129,8 +174,9 @@ pub spec fn is_true_pair(network: Network, pair: Pair, from: Str, to: Str) -> Bo
     and is_true_route(network, pair.backup, from, to)
     and pair.main.edges != pair.backup.edges
     and pair.main.exposure <= pair.backup.exposure
-    and has_true_overlap(network, pair)
-    and pair.is_independent() == not can_fail_together(network, pair.main.edges, pair.backup.edges)
+    and has_true_overlap(network, pair, from, to)
+    and pair.is_independent()
+      == not can_fail_together(network, way_of(pair.main), way_of(pair.backup), from, to)
 }
 
 spec fn is_real(network: Network, route: Route, from: Str, to: Str) -> Bool {
@@ -154,35 +200,54 @@ pub spec fn leads(edge: Edge, from: Text, to: Text) -> Bool {
     or (not edge.is_one_way and edge.from == to and edge.to == from)
 }
 
-pub spec fn touches(network: Network, edges: [Size], group: Text) -> Bool {
-  any number in edges {
-    number < network.edges.size and network.edges[number].groups.has(group)
-  }
+pub spec fn is_in(network: Network, node: Str, group: Str) -> Bool {
+  network.node_groups.get(node) is some(groups) and groups.has(group)
 }
 
-// This goes through the network's groups and not the route's edges, so none can count twice.
+pub spec fn is_at_an_end(network: Network, group: Str, from: Str, to: Str) -> Bool {
+  is_in(network, from, group) or is_in(network, to, group)
+}
+
+// It's marked, and isn't one of the two ends.
+pub spec fn can_fail_between(network: Network, node: Str, from: Str, to: Str) -> Bool {
+  network.marked_nodes.has(node) and node != from and node != to
+}
+
+pub spec fn touches(network: Network, way: Way, group: Text) -> Bool {
+  (any number in way.edges {
+    number < network.edges.size and network.edges[number].groups.has(group)
+  }) or any node in way.nodes { is_in(network, node, group) }
+}
+
+// This goes through the network's groups and not along the route, so none can count twice.
 spec fn has_true_exposure(network: Network, route: Route) -> Bool {
-  touched = network.weights.entry_list().filter(group => touches(network, route.edges, group.key))
+  touched = network.weights.entry_list().filter(group => touches(network, way_of(route), group.key))
   route.groups == touched.map(group => group.key)
     and route.exposure == touched.sum(group => group.value)
 }
 
-spec fn has_true_overlap(network: Network, pair: Pair) -> Bool {
+spec fn has_true_overlap(network: Network, pair: Pair, from: Str, to: Str) -> Bool {
   shared = network.weights.entry_list().filter(group => {
-    touches(network, pair.main.edges, group.key) and touches(network, pair.backup.edges, group.key)
+    touches(network, way_of(pair.main), group.key)
+      and touches(network, way_of(pair.backup), group.key)
   })
 
   pair.shared_edges == pair.main.edges.filter(number => pair.backup.edges.has(number))
+    and pair.shared_nodes == pair.main.nodes.filter(
+      node => can_fail_between(network, node, from, to) and pair.backup.nodes.has(node)
+    )
     and pair.shared_groups == shared.map(group => group.key)
     and pair.shared_risk == shared.sum(group => group.value)
 }
 
-// The harm that a backup is for: one failure takes down an edge of each route. This looks only at
-// the edges, and not at any weight or at what a Route says about its groups.
-pub spec fn can_fail_together(network: Network, one: [Size], other: [Size]) -> Bool {
-  any number in one {
-    other.has(number)
-      or (number < network.edges.size
-        and any group in network.edges[number].groups { touches(network, other, group) })
-  }
+// The harm that a backup is for: one failure, other than of an end by itself, takes down both ways.
+// This doesn't look at any weight, or at what a Route says about its groups.
+pub spec fn can_fail_together(network: Network, one: Way, other: Way, from: Str, to: Str) -> Bool {
+  (any number in one.edges { other.edges.has(number) })
+    or (any node in one.nodes {
+      can_fail_between(network, node, from, to) and other.nodes.has(node)
+    })
+    or any group: Text {
+      touches(network, one, group) and touches(network, other, group)
+    }
 }

@@ -3,10 +3,7 @@
 
 import ./networks { Network }
 import ./riskpaths { Cause }
-import ./routes { Pair, Route, leads, touches }
-
-// Any way through a network, even one that comes back to a node. Every route is one.
-pub spec data Way { nodes: List<Text>, edges: List<Size> }
+import ./routes { Pair, Route, Way, leads, touches }
 
 pub spec fn is_way(network: Network, way: Way, from: Str, to: Str) -> Bool {
   way.nodes.size == way.edges.size + 1
@@ -36,33 +33,36 @@ pub spec fn has_two_routes(network: Network, from: Str, to: Str) -> Bool {
   }
 }
 
-pub spec fn exposure_of(network: Network, edges: [Size]) -> Int {
+pub spec fn exposure_of(network: Network, way: Way) -> Int {
   network.weights.entry_list()
-    .filter(group => touches(network, edges, group.key))
+    .filter(group => touches(network, way, group.key))
     .sum(group => group.value)
 }
 
 pub spec fn is_least_exposed(network: Network, route: Route, from: Str, to: Str) -> Bool {
   every way: Way {
-    if is_way(network, way, from, to) { route.exposure <= exposure_of(network, way.edges) }
+    if is_way(network, way, from, to) { route.exposure <= exposure_of(network, way) }
   }
 }
 
-// The weight of the groups that both touch, and then how many groups and edges they share.
-pub spec fn rank_of(network: Network, one: [Size], other: [Size]) -> (Int, Int) {
+// The weight of the groups that both touch, and then how many groups, edges and nodes they share.
+pub spec fn rank_of(network: Network, one: Way, other: Way, from: Str, to: Str) -> (Int, Int) {
   groups = network.weights.entry_list()
     .filter(group => touches(network, one, group.key) and touches(network, other, group.key))
-  edge_count =
-    range_list(0, network.edges.size).count(number => one.has(number) and other.has(number))
-  (groups.sum(group => group.value), groups.size + edge_count)
+  edge_count = range_list(0, network.edges.size)
+    .count(number => one.edges.has(number) and other.edges.has(number))
+  nodes = network.marked_nodes.keys()
+    .filter(node => node != from and node != to and one.nodes.has(node) and other.nodes.has(node))
+  (groups.sum(group => group.value), groups.size + edge_count + nodes.size)
 }
 
 pub spec fn is_least_shared(network: Network, pair: Pair, from: Str, to: Str) -> Bool {
-  rank = (pair.shared_risk, pair.shared_groups.size + pair.shared_edges.size)
+  rank =
+    (pair.shared_risk, pair.shared_groups.size + pair.shared_edges.size + pair.shared_nodes.size)
   every one: Way {
     every other: Way {
       if is_way(network, one, from, to) and is_way(network, other, from, to) {
-        rank <= rank_of(network, one.edges, other.edges)
+        rank <= rank_of(network, one, other, from, to)
       }
     }
   }
@@ -74,14 +74,14 @@ pub spec fn has_safe_pair(network: Network, from: Str, to: Str) -> Bool {
     any other: Way {
       is_way(network, one, from, to)
         and is_way(network, other, from, to)
-        and not routes.can_fail_together(network, one.edges, other.edges)
+        and not routes.can_fail_together(network, one, other, from, to)
     }
   }
 }
 
 pub spec fn is_broken_by(network: Network, way: Way, cause: Cause) -> Bool {
   match cause {
-    :group(name) => touches(network, way.edges, name)
+    :group(name) => touches(network, way, name)
     :edge(number) => way.edges.has(number)
     :node(name) => network.marked_nodes.has(name) and way.nodes.has(name)
   }
@@ -91,4 +91,12 @@ pub spec fn disconnects(network: Network, cause: Cause, from: Str, to: Str) -> B
   every way: Way {
     if is_way(network, way, from, to) { is_broken_by(network, way, cause) }
   }
+}
+
+pub spec fn is_an_end(cause: Cause, from: Str, to: Str) -> Bool {
+  cause is :node(name) and (name == from or name == to)
+}
+
+pub spec fn is_single_cause(network: Network, cause: Cause, from: Str, to: Str) -> Bool {
+  disconnects(network, cause, from, to) and not is_an_end(cause, from, to)
 }

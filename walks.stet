@@ -24,6 +24,10 @@ pub spec fn meets(layout: Layout, arcs: [Int], cause: Int) -> Bool {
   any arc in arcs { layout.fails_with(arc, cause) }
 }
 
+pub spec fn takes(arcs: [Int], link: Int) -> Bool {
+  any arc in arcs { arc / 2 == link }
+}
+
 pub spec fn both_meet(layout: Layout, one: [Int], other: [Int], cause: Int) -> Bool {
   meets(layout, one, cause) and meets(layout, other, cause)
 }
@@ -100,16 +104,16 @@ pub spec fn is_simple(layout: Layout, arcs: [Int]) -> Bool {
   }
 }
 
-pub spec fn has_one_path_at_most(layout: Layout) -> Bool {
-  every one: Walk {
-    every other: Walk {
-      if is_path(layout, one.arcs) and is_path(layout, other.arcs) { one.arcs == other.arcs }
-    }
-  }
+// There's no walk, or there's one whose edges are all on every other. Either way there aren't two
+// routes.
+pub spec fn leaves_no_choice(layout: Layout) -> Bool {
+  not is_joined(layout, []) or any walk: Walk { is_forced(layout, walk.arcs) }
 }
 
-pub spec fn is_path(layout: Layout, arcs: [Int]) -> Bool {
-  is_walk(layout, arcs, []) and is_simple(layout, arcs)
+pub spec fn is_forced(layout: Layout, arcs: [Int]) -> Bool {
+  is_walk(layout, arcs, []) and every edge in 0..layout.edge_count {
+    if takes(arcs, edge) { is_cut(layout, [], layout.group_count + edge) }
+  }
 }
 
 // What a walk costs if each cause that it meets is paid for once.

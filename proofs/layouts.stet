@@ -3,37 +3,50 @@
 
 part of layouts
 
-spec fn lists_edge_causes(
+spec fn lists_link_causes(
   network: Network,
+  from: Str,
+  to: Str,
+  sites: Set<Text>,
   pairs: [(Size, Size)],
   done: Int,
   begun: [Size],
 ) -> Bool {
-  every edge: Size {
+  every link: Size {
     every cause: Size {
-      pairs.has((edge, cause))
-        == if edge == done {
+      pairs.has((link, cause))
+        == if link == done {
           begun.has(cause)
         } else {
-          edge < done and is_cause_in(network, edge, cause)
+          link < done and is_cause_in(network, from, to, sites, link, cause)
         }
     }
   }
 }
 
-spec fn lists_node_arcs(network: Network, pairs: [(Size, Size)], done: Int) -> Bool {
+spec fn lists_node_arcs(
+  network: Network,
+  sites: Set<Text>,
+  pairs: [(Size, Size)],
+  done: Int,
+) -> Bool {
   pairs.all_distinct(pair => pair.1)
     and (every (_, arc) in pairs { arc < done })
     and every node: Size {
       every arc: Size {
         pairs.has((node, arc))
-          == (arc < done and is_arc_in(network, arc) and node == head_in(network, other_arc(arc)))
+          == (arc < done
+            and is_arc_in(network, sites, arc)
+            and node == tail_in(network, sites, arc))
       }
     }
 }
 
 spec fn lists_cause_arcs(
   network: Network,
+  from: Str,
+  to: Str,
+  sites: Set<Text>,
   pairs: [(Size, Size)],
   done: Int,
   begun: [Size],
@@ -44,7 +57,9 @@ spec fn lists_cause_arcs(
         == if arc == done {
           begun.has(cause)
         } else {
-          arc < done and is_arc_in(network, arc) and is_cause_in(network, arc / 2, cause)
+          arc < done
+            and is_arc_in(network, sites, arc)
+            and is_cause_in(network, from, to, sites, arc / 2, cause)
         }
     }
   }
