@@ -37,6 +37,7 @@ pub fn pair_for_any_caller(network: Network, from: Str, to: Str) -> Answer<Pair>
   claim succeeds == (network.nodes.has(from) and network.nodes.has(to))
   claim if succeeds and result is :proven(pair) | :unproven(pair) {
     routes.is_true_pair(network, pair, from, to)
+      and rules.is_true_about_ends(network, pair, from, to)
   }
 
   claim if succeeds {
@@ -46,6 +47,12 @@ pub fn pair_for_any_caller(network: Network, from: Str, to: Str) -> Answer<Pair>
   claim if succeeds and result is :proven(pair) { rules.is_least_shared(network, pair, from, to) }
   claim if succeeds and result is :proven(pair) and rules.has_safe_pair(network, from, to) {
     pair.is_independent()
+  }
+
+  claim if succeeds
+      and result is :proven(pair)
+      and rules.has_safe_pair_but_for_ends(network, from, to) {
+    pair.is_independent_but_for_ends()
   }
 
   claim if succeeds {

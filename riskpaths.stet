@@ -6,6 +6,7 @@ pub module
 import ./layouts { Layout }
 import ./networks
 import ./pair_search
+import ./proofs/ends
 import ./proofs/numbering
 import ./reach
 import ./route_search
@@ -87,6 +88,7 @@ pub fn least_shared_pair(network: Network, from: Str, to: Str, budget: Size) -> 
   claim succeeds == (network.nodes.has(from) and network.nodes.has(to))
   claim if succeeds and result is :proven(pair) | :unproven(pair) {
     routes.is_true_pair(network, pair, from, to)
+      and rules.is_true_about_ends(network, pair, from, to)
   }
 
   claim if succeeds {
@@ -96,6 +98,12 @@ pub fn least_shared_pair(network: Network, from: Str, to: Str, budget: Size) -> 
   claim if succeeds and result is :proven(pair) { rules.is_least_shared(network, pair, from, to) }
   claim if succeeds and result is :proven(pair) and rules.has_safe_pair(network, from, to) {
     pair.is_independent()
+  }
+
+  claim if succeeds
+      and result is :proven(pair)
+      and rules.has_safe_pair_but_for_ends(network, from, to) {
+    pair.is_independent_but_for_ends()
   }
 
   var explored = 0
@@ -115,6 +123,7 @@ pub fn least_shared_pair_until(
   claim succeeds == (network.nodes.has(from) and network.nodes.has(to))
   claim if succeeds and result is :proven(pair) | :unproven(pair) {
     routes.is_true_pair(network, pair, from, to)
+      and rules.is_true_about_ends(network, pair, from, to)
   }
 
   claim if succeeds {
@@ -126,6 +135,12 @@ pub fn least_shared_pair_until(
     pair.is_independent()
   }
 
+  claim if succeeds
+      and result is :proven(pair)
+      and rules.has_safe_pair_but_for_ends(network, from, to) {
+    pair.is_independent_but_for_ends()
+  }
+
   layout = Layout(network, from, to)
   proof numbering.has_no_two_routes(layout, network, from, to)
   found = pair_search.search(layout, should_stop) else return :impossible
@@ -134,9 +149,11 @@ pub fn least_shared_pair_until(
   if one.edges == other.edges { panic("a route isn't its own backup") }
   proof numbering.shows_two_routes(network, from, to, one, other)
   pair = routes.measure_pair(network, from, to, one, other)
+  proof ends.tells_the_truth(network, pair, from, to)
   proof if found.is_proven {
     numbering.is_least_shared_alike(layout, network, from, to, found.paths[0], found.paths[1], pair)
     numbering.is_safe_if_any_is(network, pair, from, to)
+    ends.is_safe_if_any_is(network, pair, from, to)
   }
 
   if found.is_proven { :proven(pair) } else { :unproven(pair) }

@@ -79,7 +79,7 @@ pub fn measure_pair(
     prove network.weights.entry_list().any(entry => entry.key == group)
   }
 
-  (end_groups, _) = weigh(network, groups_touched(network, [from, to], []))
+  end_groups = list_end_groups(network, from, to)
   Pair { main, backup, shared_edges, shared_nodes, shared_groups, shared_risk, end_groups }
 }
 
@@ -113,6 +113,14 @@ fn groups_in_both(network: Network, main: Route, backup: Route) -> (List<Text>, 
   }
 
   weigh(network, in_both)
+}
+
+fn list_end_groups(network: Network, from: Str, to: Str) -> List<Text> {
+  claim result == groups_at_ends(network, from, to)
+
+  network.weights.entry_list()
+    .filter(group => network.is_end_group(group.key, from, to))
+    .map(group => group.key)
 }
 
 fn nodes_along(network: Network, from: Str, edges: [Size]) -> List<Text>? {
@@ -238,6 +246,13 @@ spec fn has_true_overlap(network: Network, pair: Pair, from: Str, to: Str) -> Bo
     )
     and pair.shared_groups == shared.map(group => group.key)
     and pair.shared_risk == shared.sum(group => group.value)
+    and pair.end_groups == groups_at_ends(network, from, to)
+}
+
+spec fn groups_at_ends(network: Network, from: Str, to: Str) -> [Text] {
+  network.weights.entry_list()
+    .filter(group => is_at_an_end(network, group.key, from, to))
+    .map(group => group.key)
 }
 
 // The harm that a backup is for: one failure, other than of an end by itself, takes down both ways.

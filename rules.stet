@@ -100,3 +100,44 @@ pub spec fn is_an_end(cause: Cause, from: Str, to: Str) -> Bool {
 pub spec fn is_single_cause(network: Network, cause: Cause, from: Str, to: Str) -> Bool {
   disconnects(network, cause, from, to) and not is_an_end(cause, from, to)
 }
+
+// It's the failure of an end itself, or of a group that an end is in.
+spec fn is_from_an_end(network: Network, cause: Cause, from: Str, to: Str) -> Bool {
+  is_an_end(cause, from, to)
+    or (cause is :group(name) and routes.is_at_an_end(network, name, from, to))
+}
+
+// Any one failure that takes down both ways comes from an end. This doesn't look at any weight.
+pub spec fn is_safe_but_for_ends(
+  network: Network,
+  one: Way,
+  other: Way,
+  from: Str,
+  to: Str,
+) -> Bool {
+  every cause: Cause {
+    if is_broken_by(network, one, cause) and is_broken_by(network, other, cause) {
+      is_from_an_end(network, cause, from, to)
+    }
+  }
+}
+
+pub spec fn has_safe_pair_but_for_ends(network: Network, from: Str, to: Str) -> Bool {
+  any one: Way {
+    any other: Way {
+      is_way(network, one, from, to)
+        and is_way(network, other, from, to)
+        and is_safe_but_for_ends(network, one, other, from, to)
+    }
+  }
+}
+
+pub spec fn is_true_about_ends(network: Network, pair: Pair, from: Str, to: Str) -> Bool {
+  pair.is_independent_but_for_ends() == is_safe_but_for_ends(
+    network,
+    routes.way_of(pair.main),
+    routes.way_of(pair.backup),
+    from,
+    to,
+  ) and (pair.is_independent_but_for_ends() or not pair.is_independent())
+}
