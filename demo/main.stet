@@ -1,5 +1,6 @@
 // A carrier links London to Paris. Its two Channel cables land on different beaches, and look
-// independent on a map, but they leave London through the same trench.
+// independent on a map, but they leave London through the same trench. Later it goes on to Lyon,
+// and finds that its buildings can fail too.
 
 import riskpaths { Network, Route }
 
@@ -50,8 +51,11 @@ fn report(network: Network, from: Str, to: Str) {
   Console.print("  Backup: {describe(pair.backup)}")
   if pair.is_independent() {
     Console.print("  They're independent.")
+  } else if pair.is_independent_but_for_ends() {
+    Console.print("  They're independent but for their ends: {pair.end_groups.join(", ")}.")
   } else {
     Console.print("  They share a risk of {pair.shared_risk}.")
+    for node in pair.shared_nodes { Console.print("  Both go through {node}.") }
     if answer is :unproven(_) { Console.print("  A larger budget may find a better pair.") }
   }
 }
@@ -65,4 +69,16 @@ fn main() {
   network.add_edge("Ostend", "Paris")
   Console.print("With a cable through Ostend:")
   report(network, "London", "Paris")
+
+  network.add_edge("Paris", "Lyon")
+  network.add_edge("Paris", "Lyon")
+  network.mark_node("Paris")
+  network.add_group("Thames floods", 2)
+  network.tag_node("London", "Thames floods")
+  Console.print("On to Lyon, when Paris can fail and London can flood:")
+  report(network, "London", "Lyon")
+
+  network.add_edge("Ostend", "Lyon")
+  Console.print("With a cable that goes round Paris:")
+  report(network, "London", "Lyon")
 }
