@@ -66,9 +66,7 @@ pub fn Layout.new(network: Network, from: Str, to: Str) -> Layout fails Problem 
   var node_arcs = List<(Size, Size)>(), causes = List<Size>()
   var link_causes = List<(Size, Size)>(), cause_arcs = List<(Size, Size)>()
   for link in 0..link_count {
-    invariant lists_link_causes(network, from, to, sites, link_causes, link, [])
     invariant lists_node_arcs(network, sites, node_arcs, 2 * link)
-    invariant lists_cause_arcs(network, from, to, sites, cause_arcs, 2 * link, [])
 
     list_causes(network, from, to, sites, link, edit causes)
     for at, cause in causes {
@@ -95,13 +93,7 @@ pub fn Layout.new(network: Network, from: Str, to: Str) -> Layout fails Problem 
   arcs_into = Rows(node_count, node_arcs.map(((_, arc)) => (heads[arc], arc)))
   causes_of_link = Rows(link_count, link_causes)
   arcs_of_cause = Rows(group_count + link_count, cause_arcs)
-  prove every node in heads { node < node_count }
   prove every node in 0..node_count { arcs_from.at(node).all_distinct(arc => arc) }
-  prove every node: Size {
-    every arc: Size {
-      arcs_from.at(node).has(arc) == (is_arc_in(network, sites, arc) and node == tails[arc])
-    }
-  }
 
   prove every (_, arc) in node_arcs { is_arc_in(network, sites, arc) }
   prove every arc: Size {
@@ -111,12 +103,6 @@ pub fn Layout.new(network: Network, from: Str, to: Str) -> Layout fails Problem 
   prove every node: Size {
     every arc: Size {
       arcs_into.at(node).has(arc) == (is_arc_in(network, sites, arc) and node == heads[arc])
-    }
-  }
-
-  prove every link: Size {
-    every cause: Size {
-      causes_of_link.at(link).has(cause) == is_cause_in(network, from, to, sites, link, cause)
     }
   }
 
@@ -175,9 +161,6 @@ fn list_heads(network: Network, sites: Set<Text>) -> List<Size> {
   }
 
   for site in 0..sites.size {
-    invariant heads.size == 2 * (network.edges.size + site)
-    invariant every arc, node in heads { node == head_in(network, sites, arc) }
-
     heads.push(network.nodes.size + site)
     heads.push(network.nodes.position(sites.key_at(site)) else panic("a site is a node"))
   }

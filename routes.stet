@@ -76,7 +76,6 @@ pub fn measure_pair(
     }
   } by {
     prove network.weights.has(group)
-    prove network.weights.entry_list().any(entry => entry.key == group)
   }
 
   end_groups = list_end_groups(network, from, to)
@@ -129,7 +128,6 @@ fn nodes_along(network: Network, from: Str, edges: [Size]) -> List<Text>? {
   var nodes: List<Text> = [from], seen = Set<Text>()
   seen.add(from)
   for at, number in edges {
-    invariant is_path(network, nodes, edges[..at]) and nodes[0] == from
     invariant every node in nodes { seen.has(node) }
 
     next: Text = try far_end(try network.edges.get(number), nodes[at])

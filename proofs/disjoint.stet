@@ -20,10 +20,7 @@ proof fn has_no_other_path(layout: Layout, path: [Int], edges: [Size], bridges: 
   prove every cause in bridges { causes.has(cause) } by {
     walks.meets_cut(layout, path, [], cause)
     prove walks.takes(path, cause - layout.group_count)
-    prove edges.has(cause - layout.group_count)
   }
 
   pigeonhole(bridges, cause => cause, causes)
-  prove every edge in edges { bridges.has(layout.group_count + edge) }
-  prove walks.is_forced(layout, Walk { arcs: path }.arcs)
 }

@@ -29,22 +29,8 @@ proof fn shares_the_end_groups(network: Network, one: Way, other: Way, from: Str
   claim (at_ends.size == shared.size) == shares_only_end_groups(network, one, other, from, to)
   claim if at_ends.size == shared.size { identical(at_ends, shared) }
 
-  prove one.nodes.has(from) and one.nodes.has(to) and other.nodes.has(from) and other.nodes.has(to)
   prove every group in entries {
     if is_at_an_end(network, group.key, from, to) { both_touch(network, one, other, group.key) }
-  }
-
-  prove shared.size
-    == at_ends.size + entries.count(
-      group => both_touch(network, one, other, group.key)
-        and not is_at_an_end(network, group.key, from, to)
-    )
-  if shares_only_end_groups(network, one, other, from, to) {
-    filter_same(
-      entries,
-      group => both_touch(network, one, other, group.key),
-      group => is_at_an_end(network, group.key, from, to),
-    )
   }
 }
 
@@ -109,7 +95,6 @@ pub proof fn is_safe_if_any_is(network: Network, pair: Pair, from: Str, to: Str)
   } by {
     // Those two rank as low as any pair can, and the proven pair ranks no higher.
     goes_by_kinds(network, one, other, from, to)
-    shares_the_end_groups(network, one, other, from, to)
     filter_none(
       network.marked_nodes.keys(),
       node => node != from and node != to and one.nodes.has(node) and other.nodes.has(node),

@@ -70,8 +70,6 @@ proof fn leads_along(layout: Layout, network: Network, from: Str, to: Str, way: 
     and way.edges[i] < layout.edge_count
     and network.nodes.has(way.nodes[i + 1])
 
-  prove layout.is_arc(arc)
-  prove layout.tail_of(arc) == exit_in(network, layout.sites, way.nodes[i])
   prove layout.head_of(arc) == entry_in(network, way.nodes[i + 1])
 }
 
@@ -100,30 +98,9 @@ proof fn begins_a_walk(layout: Layout, network: Network, from: Str, to: Str, way
   if count == 0 {
     leads_through(layout, network, from, to, node)
   } else {
-    (before, arc) = (arcs_for(layout, network, way, count - 1), arc_for(network, way, count - 1))
     begins_a_walk(layout, network, from, to, way, count - 1)
     leads_along(layout, network, from, to, way, count - 1)
     leads_through(layout, network, from, to, node)
-    walks.leads_on(
-      layout,
-      before,
-      [arc],
-      layout.start,
-      exit_in(network, layout.sites, way.nodes[count - 1]),
-      entry_in(network, node),
-    )
-    walks.leads_on(
-      layout,
-      before + [arc],
-      through(layout, node),
-      layout.start,
-      entry_in(network, node),
-      exit_in(network, layout.sites, node),
-    )
-    prove arcs == before + [arc] + through(layout, node)
-    prove every edge in 0..layout.edge_count {
-      takes(arcs, edge) == (takes(before, edge) or edge == way.edges[count - 1])
-    }
   }
 }
 
@@ -204,10 +181,6 @@ proof fn begins_a_way(
   if count > 0 {
     begins_a_way(layout, network, from, to, arcs, count - 1)
     names_its_ends(layout, network, from, to, arcs[count - 1])
-    prove layout.tail_of(arcs[count - 1]) == node_after(layout, arcs, layout.start, count - 1)
-    prove every edge: Size {
-      takes(arcs[..count], edge) == (takes(arcs[..count - 1], edge) or edge == arcs[count - 1] / 2)
-    }
   }
 }
 
@@ -216,7 +189,6 @@ pub proof fn walk_is_a_way(layout: Layout, network: Network, from: Str, to: Str,
   claim are_alike(layout, network, from, to, arcs, way_for(layout, network, arcs, arcs.size))
 
   begins_a_way(layout, network, from, to, arcs, arcs.size)
-  prove name_of(layout, network, layout.goal) == to
 }
 
 // A walk that comes to a site goes through its link, which is the only way out of its entry and the
@@ -237,13 +209,10 @@ proof fn takes_its_link(
   claim takes(arcs, layout.edge_count + site)
 
   if node_after(layout, arcs, layout.start, i) < network.nodes.size {
-    prove i < arcs.size
     names_its_ends(layout, network, from, to, arcs[i])
-    prove arcs[i] / 2 == layout.edge_count + site
   } else {
-    prove i > 0
+    // It's at the exit, so it has just come through.
     names_its_ends(layout, network, from, to, arcs[i - 1])
-    prove arcs[i - 1] / 2 == layout.edge_count + site
   }
 }
 
@@ -378,9 +347,6 @@ pub proof fn meets_the_same(
     link = layout.edge_count + site
     prove layout.causes_of_link.at(link).has(layout.group_count + link)
       == routes.can_fail_between(network, node, from, to)
-    prove every arc in arcs {
-      if layout.fails_with(arc, layout.group_count + link) { arc / 2 == link }
-    }
   }
 }
 
@@ -452,7 +418,6 @@ proof fn begins_alike(network: Network, from: Str, to: Str, one: Way, other: Way
     if other.edges.find(one.edges[at]) is some(found) {
       prove (other.nodes[found] == one.nodes[at] and other.nodes[found + 1] == one.nodes[count])
         or (other.nodes[found + 1] == one.nodes[at] and other.nodes[found] == one.nodes[count])
-      prove found == at
     }
   }
 }
@@ -472,7 +437,6 @@ proof fn has_the_forced_edges(
   way = way_for(layout, network, arcs, arcs.size)
   walk_is_a_way(layout, network, from, to, arcs)
   way_is_a_walk(layout, network, from, to, route)
-  meets_the_same(layout, network, from, to, walk_for(layout, network, route).arcs, route)
   prove every edge in way.edges { route.edges.has(edge) } by {
     walks.meets_cut(layout, walk_for(layout, network, route).arcs, [], layout.group_count + edge)
   }
@@ -502,7 +466,6 @@ pub proof fn has_no_two_routes(layout: Layout, network: Network, from: Str, to: 
     has_the_forced_edges(layout, network, from, to, walk.arcs, one)
     has_the_forced_edges(layout, network, from, to, walk.arcs, other)
     begins_alike(network, from, to, one, other, one.edges.size)
-    prove other.edges.size == one.edges.size
   }
 }
 

@@ -13,18 +13,6 @@ pub proof fn shows_a_way(layout: Layout, failed: [Int]) {
   }
 }
 
-pub proof fn leads_on(
-  layout: Layout,
-  first: [Int],
-  second: [Int],
-  from: Int,
-  middle: Int,
-  to: Int,
-) {
-  require leads(layout, first, from, middle) and leads(layout, second, middle, to)
-  claim leads(layout, first + second, from, to)
-}
-
 pub proof fn can_go_on(layout: Layout, from: Int, middle: Int, to: Int, failed: [Int]) {
   require can_go(layout, from, middle, failed) and can_go(layout, middle, to, failed)
   claim can_go(layout, from, to, failed)
