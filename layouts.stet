@@ -249,6 +249,10 @@ fn link_of(arc: Size) -> Size { arc / 2 }
 // Otherwise it goes through a site.
 pub fn Layout.is_on_edge(self, arc: Size) -> Bool { link_of(arc) < @edge_count }
 
+pub fn Layout.is_through_an_end(self, arc: Size) -> Bool {
+  not @is_on_edge(arc) and (@tails[arc] == @start or @heads[arc] == @goal)
+}
+
 // The network's edges that a path takes, in order.
 pub fn Layout.edges_on(self, path: [Size]) -> List<Size> {
   claim every edge: Size {

@@ -89,8 +89,9 @@ fn Search.explore(edit self, layout: Layout, branch: Branch) {
     @offer(layout, guesses.guess_path(layout, costs, avoided) else panic("the sweep found a path"))
   }
 
-  // Settling a heavy group that's on many edges does the most for the bound.
-  group = layout.causes_on(estimate.path)
+  // Settling a heavy group that's on many edges does the most for the bound. The bound has all of
+  // an end's groups already.
+  group = layout.causes_on(estimate.path.filter(arc => not layout.is_through_an_end(arc)))
       .max_by(cause => costs[cause] * layout.arcs_of_cause.row(cause).size)
     else panic("a path that costs more than its bound has a cause")
 

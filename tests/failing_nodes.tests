@@ -192,3 +192,19 @@ test "a pair is independent but for its ends if nothing else can fail both, and 
 
   expect only_ends >= 300 and missed_at_first >= 1
 }
+
+test "no budget is spent on an end's groups, however many and heavy they are" {
+  var network = network_of(
+    [("cheap", 1), ("dear", 2), ("far", 2)],
+    ["AB cheap far", "AB dear", "BZ dear far", "BZ cheap"],
+  )
+  expect riskpaths.least_exposed_route(network, "A", "Z", 0) is :unproven(_)
+  end = each("A", "Z")
+  for group in 0..100 {
+    network.add_group("{group}", 10)
+    network.tag_node(end, "{group}")
+  }
+
+  expect riskpaths.least_exposed_route(network, "A", "Z", 10) is :proven(route)
+    and route.exposure == 1003
+}
