@@ -1,10 +1,11 @@
 # riskpaths
 
-A Stet package that finds routes that touch the least total risk when many edges can fail from one
-cause, and pairs of routes with no cause in common.
+A Stet package that finds routes that touch the least total risk when many edges and nodes can fail
+from one cause, and pairs of routes with no cause in common.
 
-Two cables that look independent may run through the same trench. You tag edges with any number of
-risk groups, and a route pays each group's weight once, however often it touches it.
+Two cables that look independent may run through the same trench, or the same building. You tag edges
+and nodes with any number of risk groups, and a route pays each group's weight once, however often it
+touches it.
 
 ## Using it
 Add it to your project with `stet add PATH/TO/THIS/FOLDER local/riskpaths`.
@@ -45,19 +46,60 @@ demo/main.stet is a longer example. Build it with `stet build demo/main.stet -o 
 | `add_edge(from, to, groups, is_one_way)` | Adds an edge and its nodes, and returns its number. By default it has no groups and goes both ways. Parallel edges are allowed. |
 | `tag_edge(number, group)` | Puts an edge in one more group. |
 | `add_node(name)` | Adds a node that has no edges. |
+| `tag_node(name, group)` | Puts a node in one more group. Read that back with `is_in_group(name, group)`, or from `node_groups`, which has a Set for each node that's in any. |
+| `mark_node(name)` | Lets a node fail by itself, as every edge can. The Set `marked_nodes` has them all. |
 
 | To ask about it | |
 |-|-|
 | `least_exposed_route(network, from, to, budget)` | A `Route`, with its `nodes`, `edges`, `groups` and `exposure`. |
-| `least_shared_pair(network, from, to, budget)` | A `Pair` of different routes, with `main`, `backup`, `shared_groups`, `shared_edges`, `shared_risk` and `is_independent()`. |
-| `single_causes(network, from, to)` | Each `:group(name)` and `:edge(number)` whose failure alone leaves no route. It's none if there's no route to begin with. |
+| `least_shared_pair(network, from, to, budget)` | A `Pair` of different routes, with `main`, `backup`, `shared_groups`, `shared_edges`, `shared_nodes`, `shared_risk`, `end_groups`, `is_independent()` and `is_independent_but_for_ends()`. |
+| `single_causes(network, from, to)` | Each `:group(name)`, then each `:edge(number)` and then each marked `:node(name)` whose failure alone leaves no route, other than the two ends. Each kind is in the order that they were added. It's none if there's no route to begin with. |
 
 An unknown node, group or edge, a group that's declared twice, or a bad weight fails with a `Problem`.
 
-A pair has the least shared weight, and then the fewest shared edges and groups. So if a proven pair
-isn't independent, no pair is. The main route is the less exposed of the two. The search tries to
-keep both exposures low, but only what they share is minimized. So even for a proven pair, another
-that shares just as little may be less exposed.
+A pair has the least shared weight, and then the fewest shared groups, edges and nodes, all counted
+together. So if a proven pair isn't independent, no pair is. The main route is the less exposed of the
+two. The search tries to keep both exposures low, but only what they share is minimized. So even for
+a proven pair, another that shares just as little may be less exposed.
+
+## Nodes that fail
+A node starts unmarked and in no group, and then it never fails.
+
+```stet
+import local/riskpaths { Network }
+
+fn main() {
+  var network = Network()
+  network.add_group("flood", 5)
+  for _ in 0..2 {
+    network.add_edge("A", "Hub")
+    network.add_edge("Hub", "Z")
+  }
+
+  network.mark_node("Hub")
+  network.tag_node("A", "flood")
+  Console.print("{riskpaths.single_causes(network, "A", "Z") else []}")
+
+  network.add_edge("A", "Z")
+  if riskpaths.least_shared_pair(network, "A", "Z", budget: 1000) is :proven(pair) {
+    Console.print("independent: {pair.is_independent()}")
+    Console.print("but for its ends: {pair.is_independent_but_for_ends()}")
+  }
+}
+```
+```text
+[group("flood"), node("Hub")]
+independent: false
+but for its ends: true
+```
+- **A node in a group** goes down with it. A route touches the groups of all its nodes, including its
+  two ends. That doesn't mark the node.
+- **A marked node** can fail by itself. A mark has no weight. A pair's `shared_nodes` are the marked
+  nodes that both routes pass through, in the main route's order. The two ends of a question are
+  never shared nodes or single causes.
+- **No route can avoid a group that one of its ends is in.** Those are a pair's `end_groups`. They
+  count in its shared groups and risk, and they're single causes. A pair that shares nothing else is
+  *independent but for its ends*, and so is every independent pair. If a proven pair isn't, none is.
 
 ## Budgets
 Both searches are NP-hard, and use branch and bound. They always find a first answer, even with a
@@ -80,31 +122,40 @@ at random are much harder than those that cover one area.
 | A grid with 60 scattered groups | 1,740 | 65 ms, unproven | 2 ms, proven | under 1 ms |
 | A ring with chords and 200 scattered groups | 400 | 25 ms, unproven | under 1 ms, proven | under 1 ms |
 | A long chain of triangles | 1,000,000 | 0.5 s, proven | 3 s, proven | 0.4 s |
+| A grid with no groups, and every node marked | 19,800 | 2 ms, proven | 30 ms, proven | 2 ms |
+
+A node that's marked or in a group costs about as much as one more edge. With every node marked, the
+chain of triangles takes two to three times as long.
 
 Two kinds of network are much slower than their size suggests:
 - **A pair that has to share one of several long chains of edges.** Proving it takes about as many
   branches as the square of a chain's length, and far more where that happens in several places. With
-  chains of 20 edges, one such place takes 459 branches and two take 47,919. To avoid it, enter a run
-  of cable with no junctions as one edge that has all of its groups.
+  chains of 20 edges, one such place takes 459 branches and two take 47,919. Marked nodes add to a
+  chain's length, so with all of them marked, one place takes 1,679. To avoid it, enter a run of cable
+  with no junctions as one edge that has all of its groups.
 - **Thousands of groups that each turn up in far-apart places along a long route.** `single_causes`,
   and each branch of a pair, can then take a pass over the network for each group and edge of the
   route. Two cables that cross the same 20,000 groups in unrelated orders take 2 s for their causes.
 
 ## What's proved
 These hold for every network, and for any budget:
-- A route's groups are exactly those on its edges, and its exposure counts each of them once.
-- A pair's shared edges, groups and risk are exactly those of its two routes, and the main route is
-  no more exposed than the backup.
-- A pair is called independent exactly when its routes share no edge and no group.
+- A route's groups are exactly those on its edges and nodes, and its exposure counts each of them once.
+- A pair's shared edges, nodes, groups and risk are exactly those of its two routes, and its
+  `end_groups` are those of its ends. The main route is no more exposed than the backup.
+- A pair is called independent exactly when its routes share no edge, no group, and no marked node
+  other than the two ends.
+- A pair is called independent but for its ends exactly when any one failure that takes down both
+  routes is of an end itself, or of a group that an end is in. Every independent pair is.
 - No route is less exposed than a `:proven` one.
-- No pair shares less weight than a `:proven` one, or the same weight in fewer edges and groups. So
-  if any two routes can't fail together, a proven pair is independent.
+- No pair shares less weight than a `:proven` one, or the same weight in fewer groups, edges and
+  nodes. So if any pair is independent, or independent but for its ends, a proven pair is too.
 - The answer is `:impossible` only if there's no route, or for a pair if there aren't two.
-- `single_causes` lists every group and edge whose failure alone disconnects the endpoints, each once,
-  and nothing else. It's none exactly when there's no route.
+- `single_causes` lists every group, edge and marked node whose failure alone disconnects the
+  endpoints, other than the endpoints themselves. It lists each once, and nothing else. It's none
+  exactly when there's no route.
 - A query fails only for an unknown node.
-- Nodes, weights, edges and tags are stored under exactly the names given, and a refused one changes
-  nothing.
+- Nodes, weights, edges, tags and marks are stored under exactly the names given, and a refused one
+  changes nothing.
 
 The `_until` calls are proved for a function that may answer anything each time it's asked, as a
 deadline may (proved.stet). Their answer is `:unproven` exactly when it said to stop, and it isn't
@@ -126,5 +177,6 @@ broke one of these would panic.
 - Unproven answers, and a pair's own exposures, stay close to the best on a set of sample networks.
 - A question gets the same answer every time, and the single causes come in the order they were added.
 - The calls return. The tests compare the answers with a list of every route on thousands of small
-  networks, and with other plain models on hundreds of larger ones. test/large.stet runs networks of
-  up to 200,000 edges, and test/growth.stet holds long and lopsided ones to a time limit.
+  networks, with and without nodes that fail, and with other plain models on hundreds of larger ones.
+  test/large.stet runs networks of up to 200,000 edges, and test/growth.stet holds long and lopsided
+  ones to a time limit.
