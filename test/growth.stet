@@ -1,5 +1,5 @@
-// Holds the queries to a time that's in proportion to the network. Each of these takes a tenth
-// of the limit or less, and would go over it if its time grew with the square of the size.
+// Holds the queries to a time that's in proportion to the network. The slowest takes about a tenth
+// of the limit, and each would go over it if its time grew with the square of the size.
 
 import riskpaths { Network }
 import tasks
