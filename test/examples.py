@@ -1,0 +1,47 @@
+#!/usr/bin/env python3
+# Builds the examples as a user would, in a program of their own that has added the package. Code in
+# this project may do more, such as print a Cause, so building an example here isn't enough.
+
+import re
+import subprocess
+import sys
+import tempfile
+from pathlib import Path
+
+PROJECT = Path(__file__).resolve().parent.parent
+README = (PROJECT / "README.md").read_text()
+
+
+def main():
+    with tempfile.TemporaryDirectory() as folder:
+        program = new_program(Path(folder))
+        section = README.partition("## Nodes that fail")[2]
+        source, shown = re.search(r"```stet\n(.*?)```\n```text\n(.*?)```", section, re.S).groups()
+        check(program, "the example of failing nodes", source, shown)
+
+
+def new_program(folder):
+    run(folder, "stet", "new", "program", "tool", "empty")
+    program = folder / "program"
+    run(program, "stet", "add", PROJECT, "local/riskpaths")
+    return program
+
+
+def check(program, name, source, expected):
+    print(f"checking {name}", flush=True)
+    (program / "src/main.stet").write_text(source)
+    run(program, "stet", "build")
+    printed = run(program, program / "tmp/main")
+    if printed != expected:
+        sys.exit(f"{name} should print:\n{expected}but it printed:\n{printed}")
+
+
+# Returns what the command printed. If it fails, so does this script.
+def run(folder, *command):
+    result = subprocess.run(command, cwd=folder, capture_output=True, text=True)
+    if result.returncode != 0:
+        sys.exit(f"`{' '.join(map(str, command))}` failed:\n{result.stdout}{result.stderr}")
+    return result.stdout
+
+
+main()
