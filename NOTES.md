@@ -21,6 +21,8 @@ None.
    ends themselves. A cause is a group, an edge or a marked node.
 8. A backup is a different route from its main one.
 9. A mark has no weight, and never changes the least exposure.
+10. Every example in the README, copied unchanged into a program of my own that has added the package,
+    builds and prints exactly what's shown under it.
 
 ## Other rules
 - From a node to itself, the route has no edges and has that node's groups, which are its single

@@ -15,9 +15,24 @@ README = (PROJECT / "README.md").read_text()
 def main():
     with tempfile.TemporaryDirectory() as folder:
         program = new_program(Path(folder))
-        section = README.partition("## Nodes that fail")[2]
-        source, shown = re.search(r"```stet\n(.*?)```\n```text\n(.*?)```", section, re.S).groups()
-        check(program, "the example of failing nodes", source, shown)
+        for line, source, shown in readme_examples():
+            check(program, f"the example at README.md:{line}", source, shown)
+        check_demo(program)
+
+
+# Returns each example's line, its code and the output that's shown under it. Every fenced block has
+# to be part of one, so that none goes unchecked.
+def readme_examples():
+    matches = list(re.finditer(r"^```stet\n(.*?)^```\n```text\n(.*?)^```$", README, re.M | re.S))
+    if not matches or README.count("```") != 4 * len(matches):
+        sys.exit("each example in README.md has to be a stet block, and then a text block")
+    return [(README.count("\n", 0, match.start()) + 1, *match.groups()) for match in matches]
+
+
+def check_demo(program):
+    source = (PROJECT / "demo/main.stet").read_text()
+    source = source.replace("import riskpaths", "import local/riskpaths")
+    check(program, "the demo", source, run(PROJECT, "stet", "run", "demo/main.stet"))
 
 
 def new_program(folder):
