@@ -55,6 +55,8 @@ demo/main.stet is a longer example. Build it with `stet build demo/main.stet -o 
 | `least_shared_pair(network, from, to, budget)` | A `Pair` of different routes, with `main`, `backup`, `shared_groups`, `shared_edges`, `shared_nodes`, `shared_risk`, `end_groups`, `is_independent()` and `is_independent_but_for_ends()`. |
 | `single_causes(network, from, to)` | Each `:group(name)`, then each `:edge(number)` and then each marked `:node(name)` whose failure alone leaves no route, other than the two ends. Each kind is in the order that they were added. It's none if there's no route to begin with. |
 
+To print a `Cause`, `match` on it, as the next example does. Your program can't interpolate one whole.
+
 An unknown node, group or edge, a group that's declared twice, or a bad weight fails with a `Problem`.
 
 A pair has the least shared weight, and then the fewest shared groups, edges and nodes, all counted
@@ -68,6 +70,21 @@ A node starts unmarked and in no group, and then it never fails.
 ```stet
 import local/riskpaths { Network }
 
+fn print_single_causes(network: Network, from: Str, to: Str) {
+  causes = riskpaths.single_causes(network, from, to) else {
+    Console.print("there's no route")
+    return
+  }
+
+  for cause in causes {
+    match cause {
+      :group(name) => Console.print("single cause: group {name}")
+      :edge(number) => Console.print("single cause: edge {number}")
+      :node(name) => Console.print("single cause: node {name}")
+    }
+  }
+}
+
 fn main() {
   var network = Network()
   network.add_group("flood", 5)
@@ -78,7 +95,7 @@ fn main() {
 
   network.mark_node("Hub")
   network.tag_node("A", "flood")
-  Console.print("{riskpaths.single_causes(network, "A", "Z") else []}")
+  print_single_causes(network, "A", "Z")
 
   network.add_edge("A", "Z")
   if riskpaths.least_shared_pair(network, "A", "Z", budget: 1000) is :proven(pair) {
@@ -88,7 +105,8 @@ fn main() {
 }
 ```
 ```text
-[group("flood"), node("Hub")]
+single cause: group flood
+single cause: node Hub
 independent: false
 but for its ends: true
 ```
@@ -180,3 +198,5 @@ broke one of these would panic.
   networks, with and without nodes that fail, and with other plain models on hundreds of larger ones.
   test/large.stet runs networks of up to 200,000 edges, and test/growth.stet holds long and lopsided
   ones to a time limit.
+- Each example here builds in a program that has added the package, and prints what's shown under it.
+  The demo prints the same there as it does here (test/examples.py).

@@ -11,12 +11,34 @@ from pathlib import Path
 PROJECT = Path(__file__).resolve().parent.parent
 README = (PROJECT / "README.md").read_text()
 
+# Each has a name, the steps that build its network, and what's printed of the causes from A to Z.
+SINGLE_CAUSES = [
+    (
+        "a network with a cause of each kind",
+        [
+            'network.add_group("flood", 5)',
+            'network.add_edge("A", "Hub", ["flood"])',
+            'network.add_edge("Hub", "Z")',
+            'network.add_edge("Hub", "Z")',
+            'network.mark_node("Hub")',
+        ],
+        "single cause: group flood\nsingle cause: edge 0\nsingle cause: node Hub\n",
+    ),
+    ("a network with no single cause", ['network.add_edge("A", "Z")'] * 2, ""),
+    (
+        "a network with no route",
+        ['network.add_node("A")', 'network.add_node("Z")'],
+        "there's no route\n",
+    ),
+]
+
 
 def main():
     with tempfile.TemporaryDirectory() as folder:
         program = new_program(Path(folder))
         for line, source, shown in readme_examples():
             check(program, f"the example at README.md:{line}", source, shown)
+        check_single_causes(program)
         check_demo(program)
 
 
@@ -27,6 +49,16 @@ def readme_examples():
     if not matches or README.count("```") != 4 * len(matches):
         sys.exit("each example in README.md has to be a stet block, and then a text block")
     return [(README.count("\n", 0, match.start()) + 1, *match.groups()) for match in matches]
+
+
+# Gives the README's print_single_causes the networks that its own example doesn't try.
+def check_single_causes(program):
+    [example] = [source for _, source, _ in readme_examples() if "fn print_single_causes" in source]
+    definitions = example.partition("fn main()")[0]
+    for name, steps, expected in SINGLE_CAUSES:
+        body = ["var network = Network()", *steps, 'print_single_causes(network, "A", "Z")']
+        source = definitions + "fn main() {\n  " + "\n  ".join(body) + "\n}\n"
+        check(program, name, source, expected)
 
 
 def check_demo(program):
