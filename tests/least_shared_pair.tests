@@ -105,6 +105,7 @@ test "a route isn't its own backup" {
 }
 
 test "more budget never gives a worse pair, and a proven one is the best of all" {
+  set_time_limit(120s)
   do_nodes_fail = each(false, true)
   var unproven_count = 0, improved_count = 0
 
