@@ -1,7 +1,11 @@
 # Notes
 
 ## Open questions about the spec
-None.
+- Should a list of edges be measured if it joins up, but comes back to a node or goes the wrong way
+  on a one-way edge? The ticket on checking routes only refuses a list that doesn't join up. Rule 1
+  says that neither is a route, so both are refused, for the same reason as a gap.
+- Should a route be measured as its own backup? That ticket doesn't say. Rule 8 says that it isn't a
+  backup, so the pair is refused, whichever end each list is from.
 
 ## Rules that must always hold
 1. A route that I'm given is real. It leads from my start to my destination over my edges, never
@@ -23,10 +27,19 @@ None.
 9. A mark has no weight, and never changes the least exposure.
 10. Every example in the README, copied unchanged into a program of my own that has added the package,
     builds and prints exactly what's shown under it.
+11. When I hand back the edges of a route or a pair that a search gave me, I get the same route or pair.
+12. It makes no difference to a route or a pair which end I list its edges from. The answer always
+    reads from my start to my destination.
+13. When I list a pair's edges, the first list is the main route, even if it's the more exposed.
 
 ## Other rules
 - From a node to itself, the route has no edges and has that node's groups, which are its single
   causes. There's no pair.
+- A list of edges is turned round before its one-way edges are looked at, so they have to point from
+  my start to my destination, whichever end I list them from.
+- If a check has several faults, it's refused for the first of these: an unknown start, an unknown
+  destination, the first unknown edge in the main list, a main list that doesn't join up, the same
+  two for the backup, and a backup that's the main route.
 - An edge from a node to itself is accepted, and no route uses it.
 - Putting an edge or a node in the same group twice is accepted, and it counts once. Marking a node
   twice is accepted too.
