@@ -18,6 +18,7 @@ pub type Edge = networks.Edge
 pub type Problem = networks.Problem
 pub type Route = routes.Route
 pub type Pair = routes.Pair
+pub type RouteProblem = routes.RouteProblem
 
 pub type Cause = group(Text) | edge(Size) | node(Text)
 
@@ -164,6 +165,13 @@ fn route_along(network: Network, from: Str, to: Str, edges: [Size]) -> Route {
   claim result.edges == edges
 
   routes.measure_route(network, from, to, edges) else panic("a search returns routes")
+}
+
+// Measures a route that you already have. Its edges are listed in order from either end, and the
+// answer reads from `from` to `to`.
+pub fn check_route(network: Network, from: Str, to: Str, edges: [Int]) -> Route
+    fails Problem | RouteProblem uses nothing {
+  routes.measure_listed(network, from, to, edges) else fail RouteProblem.broken_route
 }
 
 // Lists each group, edge and marked node whose failure alone would leave no route, other than the

@@ -1,7 +1,8 @@
-// Turns the edges that a search proposes into the route that the user sees. Everything here is
-// worked out from the user's own network, so a slip in a search can't misstate a route's risks.
+// Turns the edges that a search proposes, or that the user lists, into the route that the user
+// sees. Everything here is worked out from the user's own network, so a slip in a search can't
+// misstate a route's risks.
 
-import ./networks { Edge, Network }
+import ./networks { Edge, Network, Problem }
 
 pub data Route {
   // From the start to the destination. Edge i joins node i to node i + 1.
@@ -36,6 +37,37 @@ pub fn Pair.is_independent(self) -> Bool {
 // It shares nothing but the groups of its two ends. That's so of every independent pair too.
 pub fn Pair.is_independent_but_for_ends(self) -> Bool {
   @shared_edges.is_empty() and @shared_nodes.is_empty() and @shared_groups == @end_groups
+}
+
+// Why the edges that the user listed are refused, though the network has them all. These aren't
+// cases of Problem, since a new case would break each program that matches on every Problem.
+pub type RouteProblem = broken_route
+
+RouteProblem is Shown {
+  fn text(self) -> Text {
+    match self {
+      :broken_route => "the route's edges {what_broken_means}"
+    }
+  }
+}
+
+const what_broken_means =
+  "don't join up from one end to the other, or they loop or go against a one-way edge"
+
+// Measures the route that has these edges, in order from either end. Returns none if there isn't
+// one.
+pub fn measure_listed(network: Network, from: Str, to: Str, listed: [Int]) -> Route? fails Problem {
+  for node in [from, to] {
+    if not network.nodes.has(node) { fail :unknown_node(node) }
+  }
+
+  var edges = List<Size>()
+  for number in listed {
+    if not 0 <= number < network.edges.size { fail :unknown_edge(number) }
+    edges.push(number)
+  }
+
+  measure_route(network, from, to, edges) else measure_route(network, from, to, edges.reversed())
 }
 
 // Returns none unless the edges lead from one node to the other without coming back to a node.

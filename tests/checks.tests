@@ -1,0 +1,129 @@
+import random
+import riskpaths { Network, Route, RouteProblem, check_route }
+import ./model
+
+fn circuits() -> Network {
+  var network = Network()
+  for (group, weight) in [("trench", 5), ("bridge", 7), ("flood", 2)] {
+    network.add_group(group, weight)
+  }
+
+  network.add_edge("A", "B", ["trench"])
+  network.add_edge("B", "Z", ["trench"])
+  network.add_edge("A", "Z", ["bridge"])
+  network.add_edge("A", "C", ["flood"])
+  network.add_edge("C", "B")
+  network.add_edge("B", "Z")
+  network.mark_node("B")
+  network
+}
+
+fn from_either_end(edges: [Int]) -> List<Int> {
+  if each(false, true) { edges.reversed() } else { copy edges }
+}
+
+test "a route reads from the start, whichever end it's listed from" {
+  edges = from_either_end([0, 1])
+  expect check_route(circuits(), "A", "Z", edges)
+    == Route { nodes: ["A", "B", "Z"], edges: [0, 1], groups: ["trench"], exposure: 5 }
+  expect check_route(circuits(), "Z", "A", edges)
+    == Route { nodes: ["Z", "B", "A"], edges: [1, 0], groups: ["trench"], exposure: 5 }
+}
+
+test "the empty list is the route from a node to itself" {
+  var network = circuits()
+  network.tag_node("A", "flood")
+  expect check_route(network, "A", "A", [])
+    == Route { nodes: ["A"], edges: [], groups: ["flood"], exposure: 2 }
+}
+
+test "a list that doesn't join up is refused" {
+  lists: List<List<Int>> = [[0], [3, 1], [4, 3, 1], []]
+  edges = from_either_end(lists[each(0..lists.size)])
+  expect check_route(circuits(), "A", "Z", edges) fails :broken_route
+}
+
+test "a list that joins up but comes back to a node is refused" {
+  var network = circuits()
+  loop_at_b = network.add_edge("B", "B")
+  expect check_route(network, "A", "Z", from_either_end([3, 4, 0, 2])) fails :broken_route
+  expect check_route(network, "A", "Z", [0, loop_at_b, 1]) fails :broken_route
+  expect check_route(network, "A", "Z", [2, 2, 2]) fails :broken_route
+  expect check_route(network, "A", "A", [0, 1, 2]) fails :broken_route
+  expect check_route(network, "B", "B", [loop_at_b]) fails :broken_route
+}
+
+test "one-way edges have to point to the destination, whichever end they're listed from" {
+  var network = Network()
+  network.add_edge("A", "B", is_one_way: true)
+  network.add_edge("B", "Z")
+  edges = from_either_end([0, 1])
+  expect check_route(network, "A", "Z", edges).edges == [0, 1]
+  expect check_route(network, "Z", "A", edges) fails :broken_route
+  expect check_route(network, "B", "A", [0]) fails :broken_route
+}
+
+test "an unknown node or edge is refused as that, even in a list that doesn't join up" {
+  network = circuits()
+  number = each(9, 6, -1, Int.min_value(), Int.max_value())
+  expect check_route(network, "A", "Z", from_either_end([0, number])) fails :unknown_edge(number)
+  expect check_route(network, "A", "Z", [3, 1, number, 7]) fails :unknown_edge(number)
+  expect check_route(network, "X", each("Z", "X", "Y"), []) fails :unknown_node("X")
+  expect check_route(network, "A", "X", [number]) fails :unknown_node("X")
+}
+
+expect "{RouteProblem.broken_route}"
+  == "the route's edges don't join up from one end to the other, or they loop or go against a one-way edge"
+
+test "a search's route comes back the same" {
+  do_nodes_fail = each(false, true)
+  for seed in 0..500 {
+    network = model.small_network_with(do_nodes_fail, seed)
+    for to in network.nodes {
+      answer = riskpaths.least_exposed_route(network, "0", to, seed % 3)
+      :proven(route) | :unproven(route) = answer else continue
+      expect check_route(network, "0", to, route.edges) == route
+      expect check_route(network, "0", to, route.edges.reversed()) == route
+    }
+  }
+}
+
+// Adds, drops, replaces or moves one edge, as a slip in the records might.
+fn with_a_slip(network: Network, route: [Size], edit rng: random.Rng) -> List<Size> {
+  var edges = copy route
+  var added: Size = rng.below(network.edges.size)
+  if not edges.is_empty() and rng.chance(0.75) {
+    dropped = edges.remove(rng.below(edges.size))
+    if rng.chance(0.3) { return edges }
+    if rng.chance(0.5) { added = dropped }
+  }
+
+  edges.insert(rng.below(edges.size + 1), added)
+  edges
+}
+
+test "a list is accepted exactly when the model has its route, and has the model's exposure" {
+  do_nodes_fail = each(false, true)
+  var accepted_count = 0, refused_count = 0
+  for seed in 0..300 {
+    network = model.small_network_with(do_nodes_fail, seed)
+    routes = model.all_routes(network, "0", "end")
+    var rng = random.new(seed)
+
+    // A route the other way may go against a one-way edge.
+    for known in routes + model.all_routes(network, "end", "0") {
+      for edges in [known, with_a_slip(network, known, edit rng)] {
+        if routes.first_where(route => route == edges or route == edges.reversed()) is some(route) {
+          checked = check_route(network, "0", "end", edges)
+          expect checked.edges == route and checked.exposure == model.exposure(network, route)
+          accepted_count += 1
+        } else {
+          expect check_route(network, "0", "end", edges) fails :broken_route
+          refused_count += 1
+        }
+      }
+    }
+  }
+
+  expect accepted_count >= 1000 and refused_count >= 1000
+}
