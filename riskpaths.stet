@@ -149,7 +149,8 @@ pub fn least_shared_pair_until(
   other = route_along(network, from, to, layout.edges_on(found.paths[1]))
   if one.edges == other.edges { panic("a route isn't its own backup") }
   proof numbering.shows_two_routes(network, from, to, one, other)
-  pair = routes.measure_pair(network, from, to, one, other)
+  (main, backup) = if other.exposure < one.exposure { (other, one) } else { (one, other) }
+  pair = routes.measure_pair(network, from, to, main, backup)
   proof ends.tells_the_truth(network, pair, from, to)
   proof if found.is_proven {
     numbering.is_least_shared_alike(layout, network, from, to, found.paths[0], found.paths[1], pair)
@@ -172,6 +173,19 @@ fn route_along(network: Network, from: Str, to: Str, edges: [Size]) -> Route {
 pub fn check_route(network: Network, from: Str, to: Str, edges: [Int]) -> Route
     fails Problem | RouteProblem uses nothing {
   routes.measure_listed(network, from, to, edges) else fail RouteProblem.broken_route
+}
+
+// Measures a main route and a backup that you already have, each listed as for check_route. The
+// main route stays the main one, even if it's the more exposed.
+pub fn check_pair(network: Network, from: Str, to: Str, main: [Int], backup: [Int]) -> Pair
+    fails Problem | RouteProblem uses nothing {
+  main_route = routes.measure_listed(network, from, to, main) else fail RouteProblem.broken_main
+  backup_route =
+    routes.measure_listed(network, from, to, backup) else fail RouteProblem.broken_backup
+
+  // Otherwise two empty lists could be called independent, with only one route between them.
+  if main_route.edges == backup_route.edges { fail RouteProblem.backup_is_main }
+  routes.measure_pair(network, from, to, main_route, backup_route)
 }
 
 // Lists each group, edge and marked node whose failure alone would leave no route, other than the

@@ -15,7 +15,7 @@ pub data Route {
 }
 
 pub data Pair {
-  // The main route is the less exposed of the two.
+  // A search makes the less exposed of the two its main route.
   main: Route,
   backup: Route,
   // In the order that the main route takes them.
@@ -41,12 +41,15 @@ pub fn Pair.is_independent_but_for_ends(self) -> Bool {
 
 // Why the edges that the user listed are refused, though the network has them all. These aren't
 // cases of Problem, since a new case would break each program that matches on every Problem.
-pub type RouteProblem = broken_route
+pub type RouteProblem = broken_route | broken_main | broken_backup | backup_is_main
 
 RouteProblem is Shown {
   fn text(self) -> Text {
     match self {
       :broken_route => "the route's edges {what_broken_means}"
+      :broken_main => "the main route's edges {what_broken_means}"
+      :broken_backup => "the backup's edges {what_broken_means}"
+      :backup_is_main => "the backup is the same as the main route"
     }
   }
 }
@@ -85,19 +88,16 @@ pub fn measure_pair(
   network: Network,
   from: Str,
   to: Str,
-  take one: Route,
-  take other: Route,
+  take main: Route,
+  take backup: Route,
 ) -> Pair {
-  require every number in one.edges { number < network.edges.size }
-  require every number in other.edges { number < network.edges.size }
-  claim (result.main, result.backup) == (old one, old other)
-    or (result.main, result.backup) == (old other, old one)
-  claim result.main.exposure <= result.backup.exposure
+  require every number in main.edges { number < network.edges.size }
+  require every number in backup.edges { number < network.edges.size }
+  claim (result.main, result.backup) == (old main, old backup)
   claim has_true_overlap(network, result, from, to)
   claim result.is_independent()
     == not can_fail_together(network, way_of(result.main), way_of(result.backup), from, to)
 
-  (main, backup) = if other.exposure < one.exposure { (other, one) } else { (one, other) }
   backup_edges = Set.of(backup.edges)
   shared_edges = main.edges.filter(number => backup_edges.has(number))
   shared_nodes = nodes_in_both(network, from, to, main, backup)

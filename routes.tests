@@ -34,19 +34,19 @@ test "edges that aren't a route are refused" {
   expect measure_route(network, "a", "b", [4]) is none
 }
 
-fn pair_of(network: Network, to: Str, one: [Size], other: [Size]) -> Pair {
+fn pair_of(network: Network, to: Str, main: [Size], backup: [Size]) -> Pair {
   measure_pair(
     network,
     "a",
     to,
-    measure_route(network, "a", to, one) else panic("it's a route"),
-    measure_route(network, "a", to, other) else panic("it's a route"),
+    measure_route(network, "a", to, main) else panic("it's a route"),
+    measure_route(network, "a", to, backup) else panic("it's a route"),
   )
 }
 
-test "a pair lists what it shares, and the less exposed route is the main one" {
+test "a pair lists what it shares, and keeps its main route even if that's the more exposed" {
   pair = pair_of(triangle(), "d", [0, 1, 3], [2, 3])
-  expect pair.main.edges == [2, 3] and pair.backup.edges == [0, 1, 3]
+  expect pair.main.edges == [0, 1, 3] and pair.backup.edges == [2, 3]
   expect pair.shared_edges == [3] and pair.shared_groups == ["bridge", "rumor"]
   expect pair.shared_risk == 3 and not pair.is_independent()
 }

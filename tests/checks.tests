@@ -1,5 +1,5 @@
 import random
-import riskpaths { Network, Route, RouteProblem, check_route }
+import riskpaths { Network, Route, RouteProblem, check_pair, check_route }
 import ./model
 
 fn circuits() -> Network {
@@ -126,4 +126,100 @@ test "a list is accepted exactly when the model has its route, and has the model
   }
 
   expect accepted_count >= 1000 and refused_count >= 1000
+}
+
+test "the first list is the main route, even if it's the more exposed" {
+  pair = check_pair(circuits(), "A", "Z", [2], from_either_end([0, 1]))
+  expect pair.is_independent() and pair.is_independent_but_for_ends()
+  expect (pair.main.edges, pair.main.exposure) == ([2], 7)
+  expect (pair.backup.edges, pair.backup.exposure) == ([0, 1], 5)
+}
+
+test "a pair that only shares a marked node isn't independent" {
+  pair = check_pair(circuits(), "A", "Z", from_either_end([0, 1]), from_either_end([5, 4, 3]))
+  expect pair.backup
+    == Route { nodes: ["A", "C", "B", "Z"], edges: [3, 4, 5], groups: ["flood"], exposure: 2 }
+  expect pair.shared_nodes == ["B"] and pair.shared_edges.is_empty()
+  expect pair.shared_groups.is_empty() and pair.shared_risk == 0
+  expect not pair.is_independent() and not pair.is_independent_but_for_ends()
+}
+
+test "a pair lists each group, edge and node that it shares" {
+  pair = check_pair(circuits(), "A", "Z", from_either_end([1, 4, 3]), from_either_end([0, 1]))
+  expect pair.main.edges == [3, 4, 1] and pair.main.groups == ["trench", "flood"]
+  expect pair.main.exposure == 7
+  expect pair.shared_groups == ["trench"]
+    and pair.shared_edges == [1]
+    and pair.shared_nodes == ["B"]
+  expect pair.shared_risk == 5
+}
+
+test "a pair that only shares its start's group is independent but for its ends" {
+  var network = circuits()
+  network.tag_node("A", "flood")
+  pair = check_pair(network, "A", "Z", [2], from_either_end([0, 5]))
+  expect (pair.main.exposure, pair.backup.exposure) == (9, 7)
+  expect pair.shared_groups == ["flood"] and pair.end_groups == ["flood"] and pair.shared_risk == 2
+  expect pair.is_independent_but_for_ends() and not pair.is_independent()
+}
+
+test "a pair's refusal says which list doesn't join up, and names the main route if it's both" {
+  network = circuits()
+  expect check_pair(network, "A", "Z", [2], [3, 1]) fails :broken_backup
+  expect check_pair(network, "A", "Z", [3, 1], [2]) fails :broken_main
+  expect check_pair(network, "A", "Z", [3, 1], [0]) fails :broken_main
+  expect check_pair(network, "A", "Z", [3, 1], [3, 1]) fails :broken_main
+}
+
+expect "{RouteProblem.broken_main}".starts_with("the main route's edges don't join up")
+expect "{RouteProblem.broken_backup}".starts_with("the backup's edges don't join up")
+
+test "a pair is refused for an unknown node, and then for its main list before its backup" {
+  network = circuits()
+  expect check_pair(network, "X", "Z", [9], [2]) fails :unknown_node("X")
+  expect check_pair(network, "A", "X", [2], [0, 1]) fails :unknown_node("X")
+  expect check_pair(network, "A", "Z", [2], [0, -1]) fails :unknown_edge(-1)
+  expect check_pair(network, "A", "Z", [0, 9], [8]) fails :unknown_edge(9)
+  expect check_pair(network, "A", "Z", [0, 9], [3, 1]) fails :unknown_edge(9)
+  expect check_pair(network, "A", "Z", [3, 1], [0, 9]) fails :broken_main
+}
+
+test "a route isn't its own backup, whichever end it's listed from" {
+  network = circuits()
+  expect check_pair(network, "A", "Z", [0, 1], from_either_end([0, 1])) fails :backup_is_main
+  expect check_pair(network, "A", "A", [], []) fails :backup_is_main
+}
+
+expect "{RouteProblem.backup_is_main}" == "the backup is the same as the main route"
+
+test "a search's pair comes back the same" {
+  do_nodes_fail = each(false, true)
+  for seed in 0..500 {
+    network = model.small_network_with(do_nodes_fail, seed)
+    answer = riskpaths.least_shared_pair(network, "0", "end", seed % 3)
+    :proven(pair) | :unproven(pair) = answer else continue
+    for main in [pair.main.edges, pair.main.edges.reversed()] {
+      for backup in [pair.backup.edges, pair.backup.edges.reversed()] {
+        expect check_pair(network, "0", "end", main, backup) == pair
+      }
+    }
+  }
+}
+
+test "any two routes share what the model says they do" {
+  do_nodes_fail = each(false, true)
+  for seed in 0..200 {
+    network = model.small_network_with(do_nodes_fail, seed)
+    routes = model.all_routes(network, "0", "end")
+    for main in routes.first_items(4) {
+      for backup in routes.last_items(4) {
+        if main == backup { continue }
+        pair = check_pair(network, "0", "end", main.reversed(), backup)
+        expect (pair.main.edges, pair.backup.edges) == (main, backup)
+        count = pair.shared_groups.size + pair.shared_edges.size + pair.shared_nodes.size
+        expect (pair.shared_risk, count) == model.overlap(network, main, backup)
+        expect pair.is_independent() == (count == 0)
+      }
+    }
+  }
 }

@@ -120,7 +120,7 @@ test "more budget never gives a worse pair, and a proven one is the best of all"
       expect (answer is :impossible) == (routes.size < 2)
       :proven(pair) | :unproven(pair) = answer else continue
       expect routes.has(pair.main.edges) and routes.has(pair.backup.edges)
-      expect pair.main.edges != pair.backup.edges
+      expect pair.main.edges != pair.backup.edges and pair.main.exposure <= pair.backup.exposure
       overlap = model.overlap(network, pair.main.edges, pair.backup.edges)
       expect pair.shared_risk == overlap.0 and pair.is_independent() == (overlap.1 == 0)
       nodes = model.shared_nodes(network, [pair.main.edges, pair.backup.edges])
