@@ -172,6 +172,14 @@ fn route_along(network: Network, from: Str, to: Str, edges: [Size]) -> Route {
 // answer reads from `from` to `to`.
 pub fn check_route(network: Network, from: Str, to: Str, edges: [Int]) -> Route
     fails Problem | RouteProblem uses nothing {
+  claim succeeds
+    == (network.nodes.has(from)
+      and network.nodes.has(to)
+      and rules.lists_a_route(network, edges, from, to))
+  claim if succeeds {
+    routes.is_true_route(network, result, from, to) and rules.is_listed(result.edges, edges)
+  }
+
   routes.measure_listed(network, from, to, edges) else fail RouteProblem.broken_route
 }
 
@@ -179,13 +187,31 @@ pub fn check_route(network: Network, from: Str, to: Str, edges: [Int]) -> Route
 // main route stays the main one, even if it's the more exposed.
 pub fn check_pair(network: Network, from: Str, to: Str, main: [Int], backup: [Int]) -> Pair
     fails Problem | RouteProblem uses nothing {
+  claim succeeds
+    == (network.nodes.has(from)
+      and network.nodes.has(to)
+      and rules.lists_a_route(network, main, from, to)
+      and rules.lists_a_route(network, backup, from, to)
+      and main != backup
+      and main != backup.reversed())
+  claim if succeeds {
+    rules.is_listed(result.main.edges, main) and rules.is_listed(result.backup.edges, backup)
+  }
+
+  claim if succeeds {
+    routes.is_true_pair_in_any_order(network, result, from, to)
+      and rules.is_true_about_ends(network, result, from, to)
+  }
+
   main_route = routes.measure_listed(network, from, to, main) else fail RouteProblem.broken_main
   backup_route =
     routes.measure_listed(network, from, to, backup) else fail RouteProblem.broken_backup
 
   // Otherwise two empty lists could be called independent, with only one route between them.
   if main_route.edges == backup_route.edges { fail RouteProblem.backup_is_main }
-  routes.measure_pair(network, from, to, main_route, backup_route)
+  pair = routes.measure_pair(network, from, to, main_route, backup_route)
+  proof ends.tells_the_truth(network, pair, from, to)
+  pair
 }
 
 // Lists each group, edge and marked node whose failure alone would leave no route, other than the

@@ -3,6 +3,7 @@
 // misstate a route's risks.
 
 import ./networks { Edge, Network, Problem }
+import ./rules
 
 pub data Route {
   // From the start to the destination. Edge i joins node i to node i + 1.
@@ -60,12 +61,26 @@ const what_broken_means =
 // Measures the route that has these edges, in order from either end. Returns none if there isn't
 // one.
 pub fn measure_listed(network: Network, from: Str, to: Str, listed: [Int]) -> Route? fails Problem {
+  claim succeeds
+    == (network.nodes.has(from)
+      and network.nodes.has(to)
+      and every number in listed { 0 <= number < network.edges.size })
+  claim if succeeds {
+    (result is not none) == rules.lists_a_route(network, listed, from, to)
+  }
+
+  claim if succeeds and result is some(route) {
+    is_true_route(network, route, from, to) and rules.is_listed(route.edges, listed)
+  }
+
   for node in [from, to] {
     if not network.nodes.has(node) { fail :unknown_node(node) }
   }
 
   var edges = List<Size>()
-  for number in listed {
+  for at, number in listed {
+    invariant edges == listed[..at]
+
     if not 0 <= number < network.edges.size { fail :unknown_edge(number) }
     edges.push(number)
   }
@@ -77,6 +92,9 @@ pub fn measure_listed(network: Network, from: Str, to: Str, listed: [Int]) -> Ro
 pub fn measure_route(network: Network, from: Str, to: Str, edges: [Size]) -> Route? {
   claim if result is some(route) { route.edges == edges and is_real(network, route, from, to) }
   claim if result is some(route) { has_true_exposure(network, route) }
+  claim every way: Way {
+    if way.edges == edges and rules.is_route(network, way, from, to) { result is not none }
+  }
 
   nodes = try nodes_along(network, from, edges)
   if nodes[edges.size] != to { return none }
@@ -156,11 +174,21 @@ fn list_end_groups(network: Network, from: Str, to: Str) -> List<Text> {
 
 fn nodes_along(network: Network, from: Str, edges: [Size]) -> List<Text>? {
   claim if result is some(nodes) { is_path(network, nodes, edges) and nodes[0] == from }
+  claim every way: Way {
+    if is_path(network, way.nodes, edges) and way.nodes[0] == from {
+      result is some(nodes) and nodes == way.nodes
+    }
+  }
 
   var nodes: List<Text> = [from], seen = Set<Text>()
   seen.add(from)
   for at, number in edges {
-    invariant every node in nodes { seen.has(node) }
+    invariant every node: Text { seen.has(node) == nodes.has(node) }
+    invariant every way: Way {
+      if is_path(network, way.nodes, edges) and way.nodes[0] == from {
+        nodes == way.nodes[..at + 1]
+      }
+    }
 
     next: Text = try far_end(try network.edges.get(number), nodes[at])
     if not seen.add(next) { return none }
@@ -207,11 +235,15 @@ pub spec fn is_true_route(network: Network, route: Route, from: Str, to: Str) ->
   is_real(network, route, from, to) and has_true_exposure(network, route)
 }
 
+// A search's pair, whose main route is the less exposed.
 pub spec fn is_true_pair(network: Network, pair: Pair, from: Str, to: Str) -> Bool {
+  is_true_pair_in_any_order(network, pair, from, to) and pair.main.exposure <= pair.backup.exposure
+}
+
+pub spec fn is_true_pair_in_any_order(network: Network, pair: Pair, from: Str, to: Str) -> Bool {
   is_true_route(network, pair.main, from, to)
     and is_true_route(network, pair.backup, from, to)
     and pair.main.edges != pair.backup.edges
-    and pair.main.exposure <= pair.backup.exposure
     and has_true_overlap(network, pair, from, to)
     and pair.is_independent()
       == not can_fail_together(network, way_of(pair.main), way_of(pair.backup), from, to)

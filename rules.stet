@@ -33,6 +33,17 @@ pub spec fn has_two_routes(network: Network, from: Str, to: Str) -> Bool {
   }
 }
 
+// The list has those edges in order, from either end.
+pub spec fn is_listed(edges: [Size], listed: [Int]) -> Bool {
+  listed == edges or listed == edges.reversed()
+}
+
+pub spec fn lists_a_route(network: Network, listed: [Int], from: Str, to: Str) -> Bool {
+  any way: Way {
+    is_route(network, way, from, to) and is_listed(way.edges, listed)
+  }
+}
+
 pub spec fn exposure_of(network: Network, way: Way) -> Int {
   network.weights.entry_list()
     .filter(group => touches(network, way, group.key))

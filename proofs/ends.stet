@@ -63,7 +63,7 @@ proof fn goes_by_kinds(network: Network, one: Way, other: Way, from: Str, to: St
 }
 
 pub proof fn tells_the_truth(network: Network, pair: Pair, from: Str, to: Str) {
-  require routes.is_true_pair(network, pair, from, to)
+  require routes.is_true_pair_in_any_order(network, pair, from, to)
   claim rules.is_true_about_ends(network, pair, from, to)
 
   (main, backup) = (way_of(pair.main), way_of(pair.backup))
@@ -71,6 +71,13 @@ pub proof fn tells_the_truth(network: Network, pair: Pair, from: Str, to: Str) {
   goes_by_kinds(network, main, backup, from, to)
   prove (pair.shared_groups == pair.end_groups)
     == shares_only_end_groups(network, main, backup, from, to)
+}
+
+proof fn goes_by_count(network: Network, pair: Pair, from: Str, to: Str) {
+  require routes.is_true_pair_in_any_order(network, pair, from, to)
+  claim if pair.shared_groups.size == pair.end_groups.size { pair.shared_groups == pair.end_groups }
+
+  shares_the_end_groups(network, way_of(pair.main), way_of(pair.backup), from, to)
 }
 
 pub proof fn is_safe_if_any_is(network: Network, pair: Pair, from: Str, to: Str) {
@@ -111,8 +118,6 @@ pub proof fn is_safe_if_any_is(network: Network, pair: Pair, from: Str, to: Str)
       == (at_ends.sum(group => group.value), at_ends.size)
     prove pair.shared_groups.size == at_ends.size
     prove pair.shared_edges.is_empty() and pair.shared_nodes.is_empty()
-    prove shares_only_end_groups(network, way_of(pair.main), way_of(pair.backup), from, to)
-    tells_the_truth(network, pair, from, to)
-    goes_by_kinds(network, way_of(pair.main), way_of(pair.backup), from, to)
+    goes_by_count(network, pair, from, to)
   }
 }
