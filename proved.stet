@@ -1,8 +1,9 @@
-// A function that takes a closure is only proved for the closures that the package gives it. These
-// calls give each `_until` search one that could answer anything at each branch, so that its claims
-// hold for a deadline, or any other rule of the caller's.
+// A function that takes a closure is only proved for the closures that the package gives it. The
+// first two calls give each `_until` search one that could answer anything at each branch, so that
+// its claims hold for a deadline, or any other rule of the caller's. The rest compare two calls.
 
-import ./riskpaths { Answer, Network, Pair, Problem, Route }
+import ./proofs/listing
+import ./riskpaths { Answer, Network, Pair, Problem, Route, check_pair, check_route }
 import ./routes
 import ./rules
 
@@ -62,4 +63,62 @@ pub fn pair_for_any_caller(network: Network, from: Str, to: Str) -> Answer<Pair>
   claim before Caller.should_stop { not Caller.should_stop returned true }
 
   riskpaths.least_shared_pair_until(network, from, to, () => Caller.should_stop())
+}
+
+// A budget is one of the rules that a caller could have, so this covers every search.
+pub fn route_comes_back(network: Network, from: Str, to: Str) -> Bool {
+  claim if network.nodes.has(from) and network.nodes.has(to) { succeeds and result }
+
+  :proven(route) | :unproven(route) = route_for_any_caller(network, from, to) else return true
+  prove rules.is_route(network, routes.way_of(route), from, to)
+  checked = check_route(network, from, to, route.edges)
+  proof listing.is_the_same_route(network, checked, route, from, to)
+  checked == route
+}
+
+pub fn pair_comes_back(network: Network, from: Str, to: Str) -> Bool {
+  claim if network.nodes.has(from) and network.nodes.has(to) { succeeds and result }
+
+  :proven(pair) | :unproven(pair) = pair_for_any_caller(network, from, to) else return true
+  prove rules.is_route(network, routes.way_of(pair.main), from, to)
+  prove rules.is_route(network, routes.way_of(pair.backup), from, to)
+  proof if pair.main.edges == pair.backup.edges.reversed() {
+    listing.is_the_same_route(network, pair.main, pair.backup, from, to)
+  }
+
+  checked = check_pair(network, from, to, pair.main.edges, pair.backup.edges)
+  proof listing.is_the_same_pair(network, checked, pair, from, to)
+  checked == pair
+}
+
+// Both lists are refused, or both give the same route.
+pub fn route_is_alike_from_either_end(network: Network, from: Str, to: Str, edges: [Int]) -> Bool {
+  claim result
+
+  one: Route? = check_route(network, from, to, edges) catch _ { none }
+  other: Route? = check_route(network, from, to, edges.reversed()) catch _ { none }
+  proof if one is some(a) and other is some(b) {
+    listing.is_the_same_route(network, a, b, from, to)
+  }
+
+  one == other
+}
+
+pub fn pair_is_alike_from_either_end(
+  network: Network,
+  from: Str,
+  to: Str,
+  main: [Int],
+  backup: [Int],
+  is_main_turned: Bool,
+  is_backup_turned: Bool,
+) -> Bool {
+  claim result
+
+  other_main = if is_main_turned { main.reversed() } else { copy main }
+  other_backup = if is_backup_turned { backup.reversed() } else { copy backup }
+  one: Pair? = check_pair(network, from, to, main, backup) catch _ { none }
+  other: Pair? = check_pair(network, from, to, other_main, other_backup) catch _ { none }
+  proof if one is some(a) and other is some(b) { listing.is_the_same_pair(network, a, b, from, to) }
+  one == other
 }
