@@ -54,15 +54,17 @@ demo/main.stet is a longer example. Build it with `stet build demo/main.stet -o 
 | `least_exposed_route(network, from, to, budget)` | A `Route`, with its `nodes`, `edges`, `groups` and `exposure`. |
 | `least_shared_pair(network, from, to, budget)` | A `Pair` of different routes, with `main`, `backup`, `shared_groups`, `shared_edges`, `shared_nodes`, `shared_risk`, `end_groups`, `is_independent()` and `is_independent_but_for_ends()`. |
 | `single_causes(network, from, to)` | Each `:group(name)`, then each `:edge(number)` and then each marked `:node(name)` whose failure alone leaves no route, other than the two ends. Each kind is in the order that they were added. It's none if there's no route to begin with. |
+| `check_route(network, from, to, edges)` | The `Route` that has those edge numbers, listed in order from either end. |
+| `check_pair(network, from, to, main, backup)` | The `Pair` of two such lists. |
 
 To print a `Cause`, `match` on it, as the next example does. Your program can't interpolate one whole.
 
 An unknown node, group or edge, a group that's declared twice, or a bad weight fails with a `Problem`.
 
-A pair has the least shared weight, and then the fewest shared groups, edges and nodes, all counted
-together. So if a proven pair isn't independent, no pair is. The main route is the less exposed of the
-two. The search tries to keep both exposures low, but only what they share is minimized. So even for
-a proven pair, another that shares just as little may be less exposed.
+A search's pair has the least shared weight, and then the fewest shared groups, edges and nodes, all
+counted together. So if a proven pair isn't independent, no pair is. The main route is the less exposed
+of the two. The search tries to keep both exposures low, but only what they share is minimized. So even
+for a proven pair, another that shares just as little may be less exposed.
 
 ## Nodes that fail
 A node starts unmarked and in no group, and then it never fails.
@@ -119,6 +121,61 @@ but for its ends: true
   count in its shared groups and risk, and they're single causes. A pair that shares nothing else is
   *independent but for its ends*, and so is every independent pair. If a proven pair isn't, none is.
 
+## Checking the routes that you have
+Give the edges of a circuit that's in service, and get the same figures as for a search's. Nothing is
+searched for, so there's no budget, and the answer is a plain `Route` or `Pair`.
+
+```stet
+import local/riskpaths { Network }
+
+fn print_protection(network: Network, main: [Int], backup: [Int]) {
+  pair = riskpaths.check_pair(network, "A", "Z", main, backup) catch reason {
+    Console.print("refused: {reason}")
+    return
+  }
+
+  Console.print("main risks {pair.main.exposure}, and backup {pair.backup.exposure}")
+  Console.print("shared risk: {pair.shared_risk}, independent: {pair.is_independent()}")
+}
+
+fn main() {
+  var network = Network()
+  network.add_group("trench", 5)
+  network.add_group("bridge", 7)
+  network.add_edge("A", "B", ["trench"])  // This is edge 0.
+  network.add_edge("B", "Z", ["trench"])
+  network.add_edge("A", "Z", ["bridge"])
+
+  route = riskpaths.check_route(network, "A", "Z", [1, 0])
+  Console.print("{route.nodes.join("-")} risks {route.exposure}")
+
+  print_protection(network, [2], [0, 1])
+  print_protection(network, [2], [0, 9])
+  print_protection(network, [2], [0])
+}
+```
+```text
+A-B-Z risks 5
+main risks 7, and backup 5
+shared risk: 0, independent: true
+refused: there's no edge number 9
+refused: the backup's edges don't join up from one end to the other, or they loop or go against a one-way edge
+```
+- **Each list may run from either end.** The answer always reads from your start to your destination,
+  and a one-way edge has to point that way. An empty list is the route from a node to itself.
+- **The first list is the main route,** even if it's the more exposed.
+- **An unknown node or edge** fails with a `Problem`, as it does elsewhere. The other refusals are a
+  `RouteProblem`. You can interpolate either to show its reason.
+
+| `RouteProblem` | |
+|-|-|
+| `:broken_route` | The edges don't join up from one end to the other, or they come back to a node, or go the wrong way on a one-way edge. |
+| `:broken_main`, `:broken_backup` | The same, for a list of a pair. If it's both, it's `:broken_main`. |
+| `:backup_is_main` | Both lists are the same route. |
+
+A check takes time in proportion to its route and the network's groups. A route of 200,000 edges takes
+about 70 ms, and a pair of them about 200 ms.
+
 ## Budgets
 Both searches are NP-hard, and use branch and bound. They always find a first answer, even with a
 budget of 0, and then explore at most `budget` branches. A branch takes a few passes over the network.
@@ -159,7 +216,7 @@ Two kinds of network are much slower than their size suggests:
 These hold for every network, and for any budget:
 - A route's groups are exactly those on its edges and nodes, and its exposure counts each of them once.
 - A pair's shared edges, nodes, groups and risk are exactly those of its two routes, and its
-  `end_groups` are those of its ends. The main route is no more exposed than the backup.
+  `end_groups` are those of its ends. A search's main route is no more exposed than its backup.
 - A pair is called independent exactly when its routes share no edge, no group, and no marked node
   other than the two ends.
 - A pair is called independent but for its ends exactly when any one failure that takes down both
@@ -171,32 +228,38 @@ These hold for every network, and for any budget:
 - `single_causes` lists every group, edge and marked node whose failure alone disconnects the
   endpoints, other than the endpoints themselves. It lists each once, and nothing else. It's none
   exactly when there's no route.
-- A query fails only for an unknown node.
+- A search or `single_causes` fails only for an unknown node.
+- `check_route` succeeds exactly when both nodes are known and the list is a route between them, read
+  from either end. `check_pair` does when both lists are, and they're different routes. The answer has
+  the listed edges, from the start to the destination, and the first list is its main route.
+- Checking the edges of a search's route or pair gives the same route or pair.
+- Turning a list round doesn't change a check's route or pair, or whether it's refused.
 - Nodes, weights, edges, tags and marks are stored under exactly the names given, and a refused one
   changes nothing.
 
 The `_until` calls are proved for a function that may answer anything each time it's asked, as a
 deadline may (proved.stet). Their answer is `:unproven` exactly when it said to stop, and it isn't
-asked again after that. The other three queries can't read a clock or a random number.
+asked again after that. The other five queries can't read a clock or a random number.
 
-The claims are at the top of each call in riskpaths.stet. rules.stet and the end of routes.stet
-define their words, and proofs/ has the lemmas.
+The claims are at the top of each call in riskpaths.stet, and those that compare two calls are in
+proved.stet. rules.stet and the end of routes.stet define their words, and proofs/ has the lemmas.
 
 **Where the proofs stop:** they're about calls that return. It isn't proved that a search ends, that
 it never panics, or how long it takes. They take the claims of Stet's own libraries as given.
 
-**Checked on every call:** a route leads from the start to the destination, never goes the wrong way
-on an edge, and never comes back to a node, and a backup differs from its main route. A search that
-broke one of these would panic.
+**Checked on every call:** a search's route leads from the start to the destination, never goes the
+wrong way on an edge, and never comes back to a node, and a backup differs from its main route. A
+search that broke one of these would panic.
 
 **Only tested:**
 - A budget of n allows n branches, and an ample one gives a proven answer.
 - An unproven answer is the best that was found, and a larger budget never gives a worse one.
 - Unproven answers, and a pair's own exposures, stay close to the best on a set of sample networks.
 - A question gets the same answer every time, and the single causes come in the order they were added.
+- A refused check gives the right reason, and names the right list of a pair.
 - The calls return. The tests compare the answers with a list of every route on thousands of small
   networks, with and without nodes that fail, and with other plain models on hundreds of larger ones.
   test/large.stet runs networks of up to 200,000 edges, and test/growth.stet holds long and lopsided
-  ones to a time limit.
+  ones to a time limit. test/long_checks.stet holds checks of 200,000 edges to two seconds.
 - Each example here builds in a program that has added the package, and prints what's shown under it.
   The demo prints the same there as it does here (test/examples.py).
