@@ -680,6 +680,20 @@ pub proof fn is_least_shared_alike(
   }
 }
 
+proof fn shares_nothing(network: Network, one: Way, other: Way, from: Str, to: Str) {
+  require not routes.can_fail_together(network, one, other, from, to)
+  claim rules.rank_of(network, one, other, from, to) == (0, 0)
+
+  filter_none(
+    network.weights.entry_list(),
+    group => touches(network, one, group.key) and touches(network, other, group.key),
+  )
+  filter_none(
+    network.marked_nodes.keys(),
+    node => node != from and node != to and one.nodes.has(node) and other.nodes.has(node),
+  )
+}
+
 pub proof fn is_safe_if_any_is(network: Network, pair: Pair, from: Str, to: Str) {
   require rules.is_least_shared(network, pair, from, to)
     and routes.is_true_pair(network, pair, from, to)
@@ -695,11 +709,7 @@ pub proof fn is_safe_if_any_is(network: Network, pair: Pair, from: Str, to: Str)
       }
     }
   } by {
-    prove every group in network.weights.entry_list() {
-      not (touches(network, one, group.key) and touches(network, other, group.key))
-    }
-
-    prove rules.rank_of(network, one, other, from, to) == (0, 0)
+    shares_nothing(network, one, other, from, to)
   }
 }
 
