@@ -213,7 +213,11 @@ Two kinds of network are much slower than their size suggests:
   route. Two cables that cross the same 20,000 groups in unrelated orders take 2 s for their causes.
 
 ## What's proved
-These hold for every network, and for any budget:
+Below, *route* means a path that never comes back to a node or goes the wrong way on a one-way edge.
+*Failure* means that of one group, one edge or one marked node. So two independent routes may still meet
+at a node that's unmarked and in no group.
+
+These hold for every network, and for any budget or deadline:
 - A route's groups are exactly those on its edges and nodes, and its exposure counts each of them once.
 - A pair's shared edges, nodes, groups and risk are exactly those of its two routes, and its
   `end_groups` are those of its ends. A search's main route is no more exposed than its backup.
@@ -222,13 +226,14 @@ These hold for every network, and for any budget:
 - A pair is called independent but for its ends exactly when any one failure that takes down both
   routes is of an end itself, or of a group that an end is in. Every independent pair is.
 - No route is less exposed than a `:proven` one.
-- No pair shares less weight than a `:proven` one, or the same weight in fewer groups, edges and
-  nodes. So if any pair is independent, or independent but for its ends, a proven pair is too.
+- No pair shares less weight than a `:proven` one. None that shares the same weight shares fewer
+  groups, edges and nodes, all counted together. So if any pair is independent, or independent but for
+  its ends, a proven pair is too.
 - The answer is `:impossible` only if there's no route, or for a pair if there aren't two.
-- `single_causes` lists every group, edge and marked node whose failure alone disconnects the
-  endpoints, other than the endpoints themselves. It lists each once, and nothing else. It's none
-  exactly when there's no route.
-- A search or `single_causes` fails only for an unknown node.
+- `single_causes` lists every group, edge and marked node whose failure alone disconnects the two
+  ends, other than the ends themselves. It lists each once, and nothing else. It's none exactly when
+  there's no route.
+- A search or `single_causes` is refused exactly when one of its two nodes is unknown.
 - `check_route` succeeds exactly when both nodes are known and the list is a route between them, read
   from either end. `check_pair` does when both lists are, and they're different routes. The answer has
   the listed edges, from the start to the destination, and the first list is its main route.
@@ -236,15 +241,14 @@ These hold for every network, and for any budget:
 - Turning a list round doesn't change a check's route or pair, or whether it's refused.
 - Nodes, weights, edges, tags and marks are stored under exactly the names given, and a refused one
   changes nothing.
+- An `_until` search's answer is `:unproven` exactly when your function told it to stop, and the
+  function isn't called again after that. The other queries can't read a clock or a random number.
 
-The `_until` calls are proved for a function that may answer anything each time it's asked, as a
-deadline may (proved.stet). Their answer is `:unproven` exactly when it said to stop, and it isn't
-asked again after that. The other five queries can't read a clock or a random number.
+The claims are at the top of each call in riskpaths.stet and networks.stet. Those about your own stopping
+function, and those that compare two calls, are in proved.stet. rules.stet and the end of routes.stet
+define their words, and proofs/ has the lemmas.
 
-The claims are at the top of each call in riskpaths.stet, and those that compare two calls are in
-proved.stet. rules.stet and the end of routes.stet define their words, and proofs/ has the lemmas.
-
-**Where the proofs stop:** they're about calls that return. It isn't proved that a search ends, that
+**Where the proofs stop:** they're about calls that return. It isn't proved that a call ends, that
 it never panics, or how long it takes. They take the claims of Stet's own libraries as given.
 
 **Checked on every call:** a search's route leads from the start to the destination, never goes the
