@@ -41,3 +41,72 @@ All of it ran in programs of my own that had added the package.
 I also saw two gaps that you've accepted already. A pair that has to share one of several long chains
 is slow to prove, and a proven pair's backup can be far more exposed than it needs to be (201 against
 101, in a network of four edges).
+
+## 2027-01-09, a second look, of commit a24db65
+**Two bugs, both minutes of work where a second would do.** No answer was wrong, and nothing panicked.
+Neither is a search for a proof: they're in `single_causes`, which has no budget, and in a pair's first
+answer, which no budget or deadline can cut short. Nor is either one of README.md's two slow kinds. Each
+group is at one place along the route, and both cables meet the groups in the same order.
+
+### Bugs
+Times are from `stet build` of a program that had added the package. Every group weighs 1, and every
+edge goes both ways.
+
+1. **A second cable that shares the route's ducts, and then goes somewhere else, takes quadratic time.**
+   That's ordinary: two cables leave an office in the same ducts, and only one goes to the destination.
+   - *Input.* For each i in 0..n, add the group `duct{i}`, the edge `a{i}`–`a{i+1}` in it, and the edge
+     `b{i}`–`b{i+1}` in it, where `b0` is `a0`. Ask for `single_causes` from `a0` to `a{n}`.
+   - *Right answer.* The n ducts and the n edges of cable a, in under a second. The same question from
+     the other end takes that, and README.md gives 0.4 s for a chain of 1,000,000 edges.
+   - *What it did.* It listed 2n causes, but took four times as long each time that n doubled.
+
+     | n | Edges | From `a0` | From `a{n}` |
+     |-:|-:|-:|-:|
+     | 25,000 | 50,000 | 4.5 s | 0.06 s |
+     | 100,000 | 200,000 | 72 s | 0.3 s |
+     | 200,000 | 400,000 | 269 s | 0.5 s |
+
+   - *A shorter route is slow too, if the other cable leads to a large area.* Join `b{n}` to a corner
+     of a square grid that has no groups. With n = 5,000 and 300 × 300 nodes it took 12 s, and with
+     n = 20,000 and 400 × 400 it took 109 s. From the other end, those took 0.05 s and 0.15 s.
+   - *So is a pair.* With n = 100,000 and no grid, add two parallel edges `a{n}`–`z`. `least_shared_pair`
+     from `a0` to `z`, with a budget of 0, took 130 s. From `z` to `a0` it took 1.1 s.
+2. **The order of the `add_group` calls alone can turn 0.3 s into two minutes.** It happens where a cable
+   is entered as one edge that has all of its groups, which is what README.md advises.
+   - *Input.* Declare the groups `0` to `{n-1}`, with n = 150,000. For each i in 0..n, add the edge
+     `{i}`–`{i+1}` in the group `{i}`. Then add one edge `0`–`{n}` that has all of the groups, listed in
+     that same order. Ask for `single_causes`, and for a pair with a budget of 0, from `0` to `{n}`.
+   - *Right answer.* The n groups, and a proven pair with a shared risk of n, in a second or two. It's
+     the same network whichever group is declared first, and a user's list of ducts needn't follow any
+     one cable.
+   - *What it did.* It listed n causes and gave that pair, in these times. Shuffled, the causes took 2 s
+     for n = 20,000, and 12 s for 50,000.
+
+     | The groups are declared | Single causes | Pair |
+     |-|-:|-:|
+     | in order along the cable | 0.3 s | 1.6 s |
+     | sorted by name, as text | 51 s | 49 s |
+     | shuffled | 118 s | 119 s |
+
+### What I tried
+The first review had covered small networks, odd names and numbers, and the checks, so I tried these.
+- 19 shapes of 10,000 to 100,000 edges, each at two sizes, mostly with cables that share ducts: spurs,
+  folded rings, express cables, overlapping and nested groups, streets, and a building for each node.
+  The slow ones were then asked from the other end, or with their groups declared in another order.
+- 6,000 random networks of 10 to 70 nodes. The number of single causes matched a model that fails each
+  in turn. A larger budget was never worse, and on two-way networks both ends proved the same best.
+- As a user: 64 tasks asking one network at once, editing a copy, a query inside a stopping function,
+  carrying on after a refusal, and rings of 50,000 and 100,000 edges under `stet test` and `stet run`.
+  All were fine.
+
+### For the owner to decide
+1. **A route can be slow to prove even when there's only one, or two.** I don't count it as a bug, since
+   the budget was kept and the answer was rightly marked. Should it be fast, or be named in the README?
+   - *One route.* Node i, from 1 to 19,999, has an edge to one of the five nodes before it, so it's a
+     tree. For each k of 2, 6, 10 and 14, that edge is in the group `{k}_{i >> k}`, of weight k + 1. The
+     only route from 0 to 19,999 was unproven with a budget of 1,000, and a proof took 23 s.
+   - *Two routes.* Two cables meet only at their ends, and cross the same 10,000 ducts in opposite
+     orders. A proof took 40 s.
+2. **A folded ring meets README.md's second slow kind,** which may be more common than it sounds. In a
+   ring of 80,000 edges, each half runs out through the same 20,000 ducts and back again. Between the
+   halves' two ends, the single causes took 5 s and a pair 10 s, and both grow with the square of the size.
