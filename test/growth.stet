@@ -2,7 +2,7 @@
 // of the limit, and each would go over it if its time grew with the square of the size.
 
 import riskpaths { Network }
-import tasks
+import ./timing { confirm_within }
 import ../bench/samples
 
 const cpu_limit = 20s
@@ -28,15 +28,15 @@ fn main() {
 
 // The network has at least two routes.
 fn check_queries(name: Str, network: Network) {
-  confirm_in_time("{name}'s causes", () => {
+  confirm_within(cpu_limit, "{name}'s causes", () => {
     riskpaths.single_causes(network, "from", "to") is not none
   })
 
-  confirm_in_time("{name}'s route", () => {
+  confirm_within(cpu_limit, "{name}'s route", () => {
     riskpaths.least_exposed_route(network, "from", "to", 0) is not :impossible
   })
 
-  confirm_in_time("{name}'s pair", () => {
+  confirm_within(cpu_limit, "{name}'s pair", () => {
     riskpaths.least_shared_pair(network, "from", "to", 0) is not :impossible
   })
 }
@@ -53,11 +53,11 @@ fn check_two_cables(duct_count: Size) {
     }
   }
 
-  confirm_in_time("the two cables' causes", () => {
+  confirm_within(cpu_limit, "the two cables' causes", () => {
     riskpaths.single_causes(network, "from", "to")?.size == duct_count
   })
 
-  confirm_in_time("the two cables' pair", () => {
+  confirm_within(cpu_limit, "the two cables' pair", () => {
     answer = riskpaths.least_shared_pair(network, "from", "to", 0)
     answer is :proven(pair) and pair.shared_risk == duct_count and pair.shared_edges.is_empty()
   })
@@ -75,7 +75,7 @@ fn check_hub(count: Size) {
 
   network.add_group("last mile", 5)
   for _ in 0..2 { network.add_edge("hub", "to", ["last mile"]) }
-  confirm_in_time("the hub's pair", () => {
+  confirm_within(cpu_limit, "the hub's pair", () => {
     answer = riskpaths.least_shared_pair(network, "from", "to", 0)
     answer is :proven(pair) and pair.shared_risk == count + 5 and pair.shared_edges == [trunk]
   })
@@ -94,30 +94,18 @@ fn check_failing_hub(node: Str, count: Size) {
   }
 
   network.mark_node(node)
-  confirm_in_time("the route when {node} fails", () => {
+  confirm_within(cpu_limit, "the route when {node} fails", () => {
     riskpaths.least_exposed_route(network, "from", "to", 0) is :proven(route)
       and route.exposure == count
   })
 
-  confirm_in_time("the pair when {node} fails", () => {
+  confirm_within(cpu_limit, "the pair when {node} fails", () => {
     riskpaths.least_shared_pair(network, "from", "to", 0) is :proven(pair)
       and pair.shared_risk == count
       and pair.is_independent_but_for_ends() == (node != "hub")
   })
 
-  confirm_in_time("the causes when {node} fails", () => {
+  confirm_within(cpu_limit, "the causes when {node} fails", () => {
     riskpaths.single_causes(network, "from", "to")?.size == count + Int(node == "hub")
   })
-}
-
-fn confirm_in_time<E: Copy>(what: Str, is_right: fn() -> Bool fails E) {
-  limits = tasks.Limits { cpu: :total(cpu_limit) }
-  was_right = tasks.isolated(limits: limits, () => is_right()) catch tasks.StopReport(report) {
-    Log.line("stopped: {what}: {report}")
-    panic("a query took too long, or panicked")
-  }
-
-  if was_right { return }
-  Log.line("wrong: {what}")
-  panic("a large network got a wrong answer")
 }

@@ -2,7 +2,7 @@
 // seconds, and the slower takes about a tenth of that.
 
 import riskpaths { Network }
-import tasks
+import ./timing { confirm_within }
 
 const length = 200_000
 
@@ -10,7 +10,7 @@ fn main() {
   var network = Network()
   network.add_group("duct", 3)
   chain = List.filled_by(length, i => network.add_edge("{i}", "{i + 1}", ["duct"]))
-  confirm_in_time("the chain", () => {
+  confirm_within(2s, "the chain", () => {
     route = riskpaths.check_route(network, "0", "{length}", chain.reversed())
     route.edges == chain and route.nodes.size == length + 1 and route.exposure == 3
   })
@@ -18,21 +18,9 @@ fn main() {
   // The backup has an edge of its own for every other span, and every node can fail.
   backup = chain.map(i => if i % 2 == 0 { i } else { network.add_edge("{i}", "{i + 1}") })
   for i in 0..=length { network.mark_node("{i}") }
-  confirm_in_time("the pair", () => {
+  confirm_within(2s, "the pair", () => {
     pair = riskpaths.check_pair(network, "0", "{length}", chain.reversed(), backup.reversed())
     (pair.shared_edges.size, pair.shared_nodes.size, pair.shared_risk)
       == (length / 2, length - 1, 3)
   })
-}
-
-fn confirm_in_time<E: Copy>(what: Str, is_right: fn() -> Bool fails E) {
-  limits = tasks.Limits { cpu: :total(2s) }
-  was_right = tasks.isolated(limits: limits, () => is_right()) catch tasks.StopReport(report) {
-    Log.line("stopped: {what}: {report}")
-    panic("a check took too long, or panicked")
-  }
-
-  if was_right { return }
-  Log.line("wrong: {what}")
-  panic("a long route got a wrong answer")
 }
