@@ -1,0 +1,58 @@
+// A cable that shares a route's ducts, and then goes somewhere else, mustn't make the single causes
+// or a pair's first answer slow. Each query would go far over the limit if its time grew with the
+// square of the size.
+
+import riskpaths { Cause, Network }
+import ../bench/cables
+import ./timing { confirm_within }
+
+const cpu_limit = 5s
+
+fn main() {
+  check_dead_ends(100_000)
+  check_pair_beside_a_dead_end(100_000)
+  check_cable_to_a_town(20_000, 400)
+}
+
+// Cable a is the only route. Cable b leaves the start through the same ducts.
+fn two_cables(duct_count: Size) -> Network {
+  ducts = cables.in_order(duct_count)
+  var network = cables.with_ducts(ducts)
+  _ = cables.lay(edit network, "a", "from", "to", ducts)
+  _ = cables.lay(edit network, "b", "from", "end of b", ducts)
+  network
+}
+
+fn confirm_causes_are_cable_a(what: Str, network: Network, duct_count: Size) {
+  expected = List.filled_by(duct_count, duct => Cause.group("duct {duct}"))
+    + List.filled_by(duct_count, edge => Cause.edge(edge))
+  for (from, to) in [("from", "to"), ("to", "from")] {
+    confirm_within(cpu_limit, "the causes with {what}, starting at '{from}'", () => {
+      riskpaths.single_causes(network, from, to) == expected
+    })
+  }
+}
+
+fn check_dead_ends(duct_count: Size) {
+  var network = two_cables(duct_count)
+  confirm_causes_are_cable_a("a dead end", network, duct_count)
+  _ = cables.lay(edit network, "c", "end of c", "to", cables.in_order(duct_count))
+  confirm_causes_are_cable_a("a dead end at each end", network, duct_count)
+}
+
+fn check_pair_beside_a_dead_end(duct_count: Size) {
+  var network = two_cables(duct_count)
+  for _ in 0..2 { network.add_edge("to", "z") }
+  confirm_within(cpu_limit, "the pair beside a dead end", () => {
+    riskpaths.least_shared_pair(network, "from", "z", 0) is :proven(pair)
+      and pair.shared_risk == duct_count
+      and pair.shared_edges == cables.in_order(duct_count)
+  })
+}
+
+fn check_cable_to_a_town(duct_count: Size, side: Size) {
+  var network = two_cables(duct_count)
+  cables.add_town(edit network, side)
+  network.add_edge("end of b", "town 0")
+  confirm_causes_are_cable_a("a cable to a town", network, duct_count)
+}
