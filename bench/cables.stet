@@ -1,5 +1,6 @@
 // Large networks of cables that share ducts. Each has the nodes "from" and "to".
 
+import random
 import riskpaths { Network }
 
 // A network with no edges yet. Its ducts weigh 1, and are declared in the order given.
@@ -34,4 +35,39 @@ pub fn add_town(edit network: Network, side: Size) {
     if node % side + 1 < side { network.add_edge("town {node}", "town {node + 1}") }
     if node + side < side * side { network.add_edge("town {node}", "town {node + side}") }
   }
+}
+
+// A main cable, and up to three others that share all of its ducts, so every route touches them
+// all. Each other cable joins it at one end, and from its far end may lead anywhere. There are at
+// least two routes.
+pub fn side_cables(duct_count: Size, seed: Int) -> Network {
+  var rng = random.stream(seed, 5)
+  ducts = in_order(duct_count)
+  var network = with_ducts(ducts)
+  (is_one_way, has_poles, is_doubled) = (rng.chance(0.3), rng.chance(0.5), rng.chance(0.3))
+  for strand in 0..if is_doubled { 2 } else { 1 } {
+    for span, edge in lay(edit network, "main", "from", "last", ducts, is_one_way) {
+      if not has_poles { continue }
+      if strand == 0 { network.add_group("pole {span}", 1) }
+      network.tag_edge(edge, "pole {span}")
+    }
+  }
+
+  for _ in 0..2 { network.add_edge("last", "to") }
+  add_town(edit network, duct_count.isqrt())
+  places = ["nowhere", "town 0", "town 1", "from", "main {duct_count / 2}", "last"]
+  first_place = rng.below(places.size)
+  for side in 0..1 + rng.below(3) {
+    (name, far_end) = ("side {side}", "end of side {side}")
+    place = places[if rng.chance(0.5) { first_place } else { rng.below(places.size) }]
+    if side % 2 == 0 {
+      _ = lay(edit network, name, "from", far_end, ducts, is_one_way)
+      network.add_edge(far_end, place, is_one_way: rng.chance(0.3))
+    } else {
+      _ = lay(edit network, name, far_end, "last", ducts, is_one_way)
+      network.add_edge(place, far_end, is_one_way: rng.chance(0.3))
+    }
+  }
+
+  network
 }

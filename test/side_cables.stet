@@ -4,6 +4,7 @@
 
 import riskpaths { Cause, Network }
 import ../bench/cables
+import ../bench/samples
 import ./timing { confirm_within }
 
 const cpu_limit = 5s
@@ -12,6 +13,7 @@ fn main() {
   check_dead_ends(100_000)
   check_pair_beside_a_dead_end(100_000)
   check_cable_to_a_town(20_000, 400)
+  for seed in 0..20 { check_drawn(25_000, seed) }
 }
 
 // Cable a is the only route. Cable b leaves the start through the same ducts.
@@ -55,4 +57,18 @@ fn check_cable_to_a_town(duct_count: Size, side: Size) {
   cables.add_town(edit network, side)
   network.add_edge("end of b", "town 0")
   confirm_causes_are_cable_a("a cable to a town", network, duct_count)
+}
+
+fn check_drawn(duct_count: Size, seed: Int) {
+  var network = cables.side_cables(duct_count, seed)
+  if seed % 4 == 3 { network = samples.with_every_node_marked(network) }
+  ducts = List.filled_by(duct_count, duct => Cause.group("duct {duct}"))
+  confirm_within(cpu_limit, "the causes of network {seed}", () => {
+    riskpaths.single_causes(network, "from", "to")?.first_items(duct_count) == ducts
+  })
+
+  confirm_within(cpu_limit, "the pair of network {seed}", () => {
+    answer = riskpaths.least_shared_pair(network, "from", "to", 0)
+    answer is :proven(pair) | :unproven(pair) and pair.shared_risk >= duct_count
+  })
 }
