@@ -1,0 +1,44 @@
+// The order in which groups are declared mustn't make the single causes or a pair's first answer
+// slow, where one edge is in very many of them.
+
+import random
+import riskpaths { Cause, Network }
+import ../bench/cables
+import ./timing { confirm_within }
+
+const cpu_limit = 5s
+
+fn main() {
+  along_the_cable = cables.in_order(150_000)
+  check_trunk("in order", along_the_cable)
+  check_trunk("sorted as text", along_the_cable.sorted_by(duct => "{duct}"))
+  check_trunk("shuffled", shuffled(along_the_cable, 0))
+}
+
+fn shuffled(take ducts: List<Int>, seed: Int) -> List<Int> {
+  var rng = random.new(seed)
+  rng.shuffle(edit ducts)
+  ducts
+}
+
+// One cable has an edge for each duct, and the other is one edge that's in them all.
+fn check_trunk(what: Str, declared: [Int]) {
+  var network = cables.with_ducts(declared)
+  ducts = cables.in_order(declared.size)
+  _ = cables.lay(edit network, "a", "from", "to", ducts)
+  trunk = network.add_edge("from", "to")
+  for duct in ducts { network.tag_edge(trunk, "duct {duct}") }
+  confirm_all_are_shared(what, network, declared)
+}
+
+fn confirm_all_are_shared(what: Str, network: Network, declared: [Int]) {
+  expected = declared.map(duct => Cause.group("duct {duct}"))
+  confirm_within(cpu_limit, "the causes, {what}", () => {
+    riskpaths.single_causes(network, "from", "to") == expected
+  })
+
+  confirm_within(cpu_limit, "the pair, {what}", () => {
+    riskpaths.least_shared_pair(network, "from", "to", 0) is :proven(pair)
+      and pair.shared_risk == declared.size
+  })
+}
