@@ -71,3 +71,33 @@ pub fn side_cables(duct_count: Size, seed: Int) -> Network {
 
   network
 }
+
+// A trunk of a few edges that are each in very many ducts, beside one or two cables that have an
+// edge in each duct. The seed chooses the shape, and `declared` only orders the groups.
+pub fn trunk_beside_cables(declared: [Int], seed: Int) -> Network {
+  var rng = random.stream(seed, 6), network = with_ducts(declared)
+  ducts = in_order(declared.size)
+  (is_one_way, has_crossings, has_drops) = (rng.chance(0.5), rng.chance(0.6), rng.chance(0.3))
+  trunk_length = 1 + rng.below(3)
+  stops: List<Text> = ["from"] + List.filled_by(trunk_length - 1, i => "trunk {i}") + ["to"]
+  for _ in 0..1 + rng.below(2) {
+    for span in 0..trunk_length {
+      edge = network.add_edge(stops[span], stops[span + 1])
+      for duct in ducts[ducts.size * span / trunk_length..ducts.size * (span + 1) / trunk_length] {
+        network.tag_edge(edge, "duct {duct}")
+      }
+    }
+  }
+
+  _ = lay(edit network, "a", "from", "to", ducts, is_one_way)
+  if has_crossings { _ = lay(edit network, "b", "from", "to", ducts, is_one_way) }
+  for i in 1..ducts.size {
+    if has_drops { network.add_edge("a {i}", "drop {i}", ["duct {i}"]) }
+    if has_crossings {
+      (near, far) = if rng.chance(0.5) { ("a", "b") } else { ("b", "a") }
+      network.add_edge("{near} {i}", "{far} {i}", is_one_way: is_one_way)
+    }
+  }
+
+  network
+}

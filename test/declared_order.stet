@@ -4,6 +4,7 @@
 import random
 import riskpaths { Cause, Network }
 import ../bench/cables
+import ../bench/samples
 import ./timing { confirm_within }
 
 const cpu_limit = 5s
@@ -13,6 +14,7 @@ fn main() {
   check_trunk("in order", along_the_cable)
   check_trunk("sorted as text", along_the_cable.sorted_by(duct => "{duct}"))
   check_trunk("shuffled", shuffled(along_the_cable, 0))
+  for seed in 0..12 { check_drawn(40_000, seed) }
 }
 
 fn shuffled(take ducts: List<Int>, seed: Int) -> List<Int> {
@@ -29,6 +31,13 @@ fn check_trunk(what: Str, declared: [Int]) {
   trunk = network.add_edge("from", "to")
   for duct in ducts { network.tag_edge(trunk, "duct {duct}") }
   confirm_all_are_shared(what, network, declared)
+}
+
+fn check_drawn(duct_count: Size, seed: Int) {
+  declared = shuffled(cables.in_order(duct_count), seed)
+  var network = cables.trunk_beside_cables(declared, seed)
+  if seed % 4 == 3 { network = samples.with_every_node_marked(network) }
+  confirm_all_are_shared("in network {seed}", network, declared)
 }
 
 fn confirm_all_are_shared(what: Str, network: Network, declared: [Int]) {
