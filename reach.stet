@@ -3,6 +3,7 @@
 part proofs/reach
 
 import ./layouts { Layout }
+import ./ordering { causes_in_order }
 import ./walks { can_go, is_cut, is_joined, is_walk }
 
 // Returns a path with the fewest edges that avoids the failed causes, if there is one.
@@ -42,7 +43,7 @@ internal fn unavoidable(
 
   claim result.all_distinct(cause => cause)
 
-  suspects = layout.causes_on(path).filter(cause => is_suspect(cause))
+  suspects = causes_in_order(layout, path).filter(cause => is_suspect(cause))
   var flood = Flood(layout, failed.list() + suspects)
   var leads_to_goal = only_the_goal(layout), cuts = List<Size>()
   last_arcs = layout.arcs_into.row(layout.goal)
