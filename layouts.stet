@@ -281,6 +281,26 @@ pub fn Layout.can_fail_alone(self, arc: Size) -> Bool {
   @causes_of_arc(arc).last() == @group_count + link_of(arc)
 }
 
+// Says for each arc whether it can be taken. The back arc of a one-way link can't.
+pub fn Layout.real_arcs(self) -> List<Bool> {
+  claim result.size == @heads.size and every arc, is_real in result { is_real == @is_arc(arc) }
+
+  var is_real = List.filled(@heads.size, false)
+  for node in 0..@node_count {
+    invariant every arc, is_set in is_real { is_set == (@is_arc(arc) and @tail_of(arc) < node) }
+
+    spec before = is_real
+    arcs = @arcs_from.row(node)
+    for at, arc in arcs {
+      invariant every each, is_set in is_real { is_set == (before[each] or arcs[..at].has(each)) }
+
+      is_real[arc] = true
+    }
+  }
+
+  is_real
+}
+
 // Says for each arc whether it fails with any of these causes.
 pub fn Layout.closed_arcs(self, causes: [Size]) -> List<Bool> {
   claim result.size == @heads.size
