@@ -1,0 +1,142 @@
+// Finds which of some suspects are cuts, a little at a time. It halves the suspects as reach.stet
+// does, but shrinks the network to a gap for each half. That's slower on most networks, but a large
+// area is dealt with once, where a flood may go through it again for each suspect.
+
+import ./gaps { Gap, arcs_down }
+import ./layouts { Layout }
+import ./walks { is_cut }
+
+// A task's suspects part its gap exactly when they're cuts.
+type Task { gap: Frozen<Gap>, suspects: List<Size> }
+
+pub type Sieve {
+  pub readonly failed: List<Size>,
+  pub readonly suspects: List<Size>,
+  // Those that have been found so far.
+  pub readonly cuts: Set<Size> = Set(),
+  // Many sieves are never needed, so the first gap isn't made until there's work to do.
+  is_started: Bool = false,
+  tasks: List<Task> = [],
+  // For each arc, whether it fails with a suspect of the task in hand.
+  is_shut: List<Bool> = [],
+  // So far, in about the time that a flood takes for an arc.
+  work: Int = 0,
+}
+
+// A gap that's at most this many times as large as its shut arcs isn't worth shrinking further.
+const slack = 3
+
+// The work for each node and hop of a gap, and for a task however small its gap.
+const two_way_work = 1
+const one_way_work = 4
+const task_work = 20
+
+pub fn Sieve.new(failed: [Size], suspects: [Size]) -> Sieve {
+  Sieve { failed: copy failed, suspects: copy suspects }
+}
+
+pub fn Sieve.is_done(self) -> Bool { @is_started and @tasks.is_empty() }
+
+// Goes on until it's done, or has done this much work in all. It may go over by a few passes.
+internal fn Sieve.work_until(edit self, layout: Layout, total: Int) {
+  proved require @is_sound(layout)
+  claim @is_sound(layout) and @failed == old @failed and @suspects == old @suspects
+
+  while @work < total and not @is_done() {
+    invariant @is_sound(layout) and @failed == old @failed and @suspects == old @suspects
+
+    if @is_started { @do_task(layout) } else { @start(layout) }
+  }
+}
+
+fn Sieve.start(edit self, layout: Layout) {
+  proved require @is_sound(layout) and not @is_started
+  claim @is_sound(layout) and @failed == old @failed and @suspects == old @suspects
+
+  @is_started = true
+  @is_shut = List.filled(layout.heads.size, false)
+  @tasks = [Task { gap: Frozen.of(Gap(layout, @failed)), suspects: @suspects }]
+  @work += layout.heads.size
+}
+
+fn Sieve.do_task(edit self, layout: Layout) {
+  proved require @is_sound(layout) and @is_started
+  claim @is_sound(layout) and @failed == old @failed and @suspects == old @suspects
+
+  Task { gap, suspects } = @tasks.pop() else return
+  @work += task_work + two_way_work * gap.size()
+  set_arcs(layout, edit @is_shut, suspects, true)
+  if suspects is [only] {
+    prove @is_shut == arcs_down(layout, only)
+    if not gap.can_be_crossed(@is_shut) { @cuts.add(only) }
+  } else if suspects.size > 1 {
+    var smaller = gap.merge_two_way(@is_shut)
+    if smaller.size() > slack * smaller.shut_count(@is_shut) {
+      @work += one_way_work * smaller.size()
+      smaller = smaller.merge_one_way(@is_shut)
+    }
+
+    prove every cause in suspects { gaps.is_among(arcs_down(layout, cause), @is_shut) }
+    prove finds_cuts(layout, @failed, smaller, suspects)
+    if not smaller.is_closed() {
+      (shared, middle) = (Frozen.of(smaller), suspects.size / 2)
+      @tasks.push(Task { gap: shared, suspects: copy suspects[middle..] })
+      @tasks.push(Task { gap: shared, suspects: copy suspects[..middle] })
+    }
+  }
+
+  set_arcs(layout, edit @is_shut, suspects, false)
+}
+
+// Sets the mark of each arc that fails with any of the causes.
+fn set_arcs(layout: Layout, edit marks: List<Bool>, causes: [Size], value: Bool) {
+  claim marks.size == old marks.size and every arc, mark in marks {
+    mark == if has_arc(layout, causes, arc) { value } else { (old marks)[arc] }
+  }
+
+  for done, cause in causes {
+    invariant marks.size == old marks.size and every arc, mark in marks {
+      mark == if has_arc(layout, causes[..done], arc) { value } else { (old marks)[arc] }
+    }
+
+    spec before = marks
+    arcs = layout.arcs_of_cause.row(cause)
+    for at, arc in arcs {
+      invariant marks.size == before.size and every each, mark in marks {
+        mark == if arcs[..at].has(each) { value } else { before[each] }
+      }
+
+      marks[arc] = value
+    }
+  }
+}
+
+// The claims are written in terms of these definitions.
+
+// It has found only cuts, and each cut that it hasn't found is still to be tested.
+pub spec fn Sieve.is_sound(self, layout: Layout) -> Bool {
+  (every cause in @cuts.keys() { @suspects.has(cause) and is_cut(layout, @failed, cause) })
+    and if @is_started {
+      @is_shut.size == layout.heads.size
+        and (every is_set in @is_shut { not is_set })
+        and (every task in @tasks {
+          finds_cuts(layout, @failed, task.gap.value, task.suspects)
+            and every cause in task.suspects { @suspects.has(cause) }
+        })
+        and every cause in @suspects {
+          if is_cut(layout, @failed, cause) {
+            @cuts.has(cause) or any task in @tasks { task.suspects.has(cause) }
+          }
+        }
+    }
+}
+
+spec fn finds_cuts(layout: Layout, failed: [Int], gap: Gap, suspects: [Size]) -> Bool {
+  every cause in suspects {
+    gap.is_parted(arcs_down(layout, cause)) == is_cut(layout, failed, cause)
+  }
+}
+
+spec fn has_arc(layout: Layout, causes: [Size], arc: Int) -> Bool {
+  any cause in causes { layout.arcs_of_cause.at(cause).has(arc) }
+}
