@@ -4,6 +4,7 @@ part proofs/reach
 
 import ./layouts { Layout }
 import ./ordering { causes_in_order }
+import ./sieves { Sieve }
 import ./walks { can_go, is_cut, is_joined, is_walk }
 
 // Returns a path with the fewest edges that avoids the failed causes, if there is one.
@@ -29,7 +30,7 @@ pub fn shortest_path(layout: Layout, failed: [Size]) -> List<Size>? {
 }
 
 // Given one path that avoids the failed causes, returns the causes that every such path has. It
-// only looks at those that pass is_suspect, and returns them in the order that the path meets them.
+// only looks at those that pass is_suspect.
 internal fn unavoidable(
   layout: Layout,
   failed: [Size],
@@ -44,18 +45,48 @@ internal fn unavoidable(
   claim result.all_distinct(cause => cause)
 
   suspects = causes_in_order(layout, path).filter(cause => is_suspect(cause))
-  var flood = Flood(layout, failed.list() + suspects)
-  var leads_to_goal = only_the_goal(layout), cuts = List<Size>()
-  last_arcs = layout.arcs_into.row(layout.goal)
-  flood.sift(layout, 0, edit leads_to_goal, last_arcs, suspects, edit cuts, proof_only(failed))
-  proof cuts_are_distinct(layout, failed, suspects)
   prove every cause: Size {
     if is_cut(layout, failed, cause) { walks.meets(layout, path, cause) }
   } by {
     walks.meets_cut(layout, path, failed, cause)
   }
 
+  find_cuts(layout, failed, suspects)
+}
+
+// A flood is the quicker on most networks, but takes quadratic time where a large area opens up for
+// many suspects, as a cable that shares their ducts does. A sieve is quick there, though it has
+// slow networks of its own. So they take turns, and the first to finish gives the answer.
+fn find_cuts(layout: Layout, failed: [Size], suspects: [Size]) -> List<Size> {
+  proved require suspects.all_distinct(cause => cause)
+  claim every cause: Size {
+    result.has(cause) == (suspects.has(cause) and is_cut(layout, failed, cause))
+  }
+
+  claim result.all_distinct(cause => cause)
+
+  var flood = Flood(layout, failed.list() + suspects), sieve = Sieve(failed, suspects)
+  var leads_to_goal = only_the_goal(layout), cuts = List<Size>()
+  last_arcs = layout.arcs_into.row(layout.goal)
+  flood.sift(
+    layout,
+    0,
+    edit leads_to_goal,
+    last_arcs,
+    suspects,
+    edit cuts,
+    edit sieve,
+    proof_only(failed),
+  )
+  if sieve.is_done() { return sieve.cuts.keys() }
+  proof cuts_are_distinct(layout, failed, suspects)
   cuts
+}
+
+// The work that a flood does before the sieve gets any. On most networks that's all it needs, which
+// is a pass or so each time that the suspects are halved.
+fn head_start(layout: Layout, suspect_count: Size) -> Int {
+  2 * layout.heads.size * (64 - u64(suspect_count).leading_zeros())
 }
 
 fn only_the_goal(layout: Layout) -> List<Bool> {
@@ -73,6 +104,8 @@ type Flood {
   reached_by: List<Size>,
   // The nodes in the order that they were reached.
   order: List<Size>,
+  // How many arcs it has looked at.
+  work: Int = 0,
 }
 
 fn Flood.new(layout: Layout, failed: [Size]) -> Flood {
@@ -129,8 +162,9 @@ fn Flood.spread(edit self, layout: Layout, first_new: Size, is_target: [Bool]) -
     invariant every i in first_new..next { not walks.is_in(is_target, @order[i]) }
 
     if is_target[@order[next]] { return true }
-    spec before = self
     arcs = layout.arcs_from.row(@order[next])
+    @work += arcs.size
+    spec before = self
     for done, arc in arcs {
       invariant @is_sound(layout) and @extends(before) and @failures == old @failures
       invariant every each in arcs[..done] { @is_tried(layout, each) }
@@ -162,6 +196,8 @@ fn Flood.cross(edit self, layout: Layout, arc: Size) {
 // A whole search for each suspect would take quadratic time on a long route. So each half starts
 // from what's already known at both ends, and only searches the gap between them. `untried` has the
 // arcs that may add to leads_to_goal.
+//
+// It gives the sieve as much work as it does itself, and stops where it is if the sieve finishes.
 fn Flood.sift(
   edit self,
   layout: Layout,
@@ -170,6 +206,7 @@ fn Flood.sift(
   untried: [Size],
   suspects: [Size],
   edit cuts: List<Size>,
+  edit sieve: Sieve,
   failed: ProofOnly<List<Size>>,
 ) {
   proved require @is_sound(layout) and @is_done_to(layout, first_new)
@@ -177,12 +214,19 @@ fn Flood.sift(
   proved require @has_failed(layout, failed + suspects)
   proved require all_lead_to_goal(layout, leads_to_goal, failed + suspects)
   proved require every arc in untried { layout.is_arc(arc) }
+  proved require sieve.is_sound(layout)
   decreases suspects.size
-  claim @is_sound(layout) and @extends(old self) and @failures == old @failures
-  claim leads_to_goal == old leads_to_goal
-  claim cuts == old cuts + cuts_among(layout, failed, suspects)
+  claim sieve.is_sound(layout) and sieve.is_asked_as(old sieve)
+  claim if not sieve.is_done() {
+    @is_sound(layout)
+      and @extends(old self)
+      and @failures == old @failures
+      and leads_to_goal == old leads_to_goal
+      and cuts == old cuts + cuts_among(layout, failed, suspects)
+  }
 
-  if suspects.is_empty() { return }
+  sieve.work_until(layout, @work - head_start(layout, sieve.suspects.size))
+  if sieve.is_done() or suspects.is_empty() { return }
   if @spread(layout, first_new, leads_to_goal) {
     proof clears_all(self, layout, leads_to_goal, failed, suspects)
     return
@@ -197,6 +241,7 @@ fn Flood.sift(
   proof opens_what_has_not_failed(self, layout, failed + suspects)
   marked =
     spread_back(layout, @failures, edit leads_to_goal, untried, proof_only(failed + suspects))
+  @work += marked.sum(node => layout.arcs_into.row(node).size)
   (early, late) = (suspects[..suspects.size / 2], suspects[suspects.size / 2..])
   reached_count = @order.size
   spec stopped = self
@@ -204,6 +249,7 @@ fn Flood.sift(
   proof halves_add_up(layout, failed, suspects, suspects.size / 2)
   for half, (tried, repaired) in [(early, late), (late, early)] {
     invariant @is_sound(layout) and @is_back_at(stopped) and leads_to_goal == known
+    invariant sieve.is_sound(layout) and sieve.is_asked_as(old sieve)
     invariant cuts
       == old cuts + cuts_among(
         layout,
@@ -220,8 +266,10 @@ fn Flood.sift(
       arcs_of(layout, repaired),
       tried,
       edit cuts,
+      edit sieve,
       failed,
     )
+    if sieve.is_done() { return }
     prove @extends(stopped)
     @break_all(layout, repaired)
     prove @extends(stopped) and @failures == stopped.failures

@@ -40,10 +40,10 @@ pub fn Sieve.is_done(self) -> Bool { @is_started and @tasks.is_empty() }
 // Goes on until it's done, or has done this much work in all. It may go over by a few passes.
 internal fn Sieve.work_until(edit self, layout: Layout, total: Int) {
   proved require @is_sound(layout)
-  claim @is_sound(layout) and @failed == old @failed and @suspects == old @suspects
+  claim @is_sound(layout) and @is_asked_as(old self)
 
   while @work < total and not @is_done() {
-    invariant @is_sound(layout) and @failed == old @failed and @suspects == old @suspects
+    invariant @is_sound(layout) and @is_asked_as(old self)
 
     if @is_started { @do_task(layout) } else { @start(layout) }
   }
@@ -51,7 +51,7 @@ internal fn Sieve.work_until(edit self, layout: Layout, total: Int) {
 
 fn Sieve.start(edit self, layout: Layout) {
   proved require @is_sound(layout) and not @is_started
-  claim @is_sound(layout) and @failed == old @failed and @suspects == old @suspects
+  claim @is_sound(layout) and @is_asked_as(old self)
 
   @is_started = true
   @is_shut = List.filled(layout.heads.size, false)
@@ -61,7 +61,7 @@ fn Sieve.start(edit self, layout: Layout) {
 
 fn Sieve.do_task(edit self, layout: Layout) {
   proved require @is_sound(layout) and @is_started
-  claim @is_sound(layout) and @failed == old @failed and @suspects == old @suspects
+  claim @is_sound(layout) and @is_asked_as(old self)
 
   Task { gap, suspects } = @tasks.pop() else return
   @work += task_work + two_way_work * gap.size()
@@ -129,6 +129,10 @@ pub spec fn Sieve.is_sound(self, layout: Layout) -> Bool {
           }
         }
     }
+}
+
+pub spec fn Sieve.is_asked_as(self, other: Sieve) -> Bool {
+  @failed == other.failed and @suspects == other.suspects
 }
 
 spec fn finds_cuts(layout: Layout, failed: [Int], gap: Gap, suspects: [Size]) -> Bool {
