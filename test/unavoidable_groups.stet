@@ -1,0 +1,86 @@
+// Groups that no route can avoid mustn't keep a route from being proven on an ordinary budget, and
+// finding them mustn't hold up a first answer or a deadline.
+
+import random
+import riskpaths { Network }
+import ../bench/cables
+import ./timing { confirm_within }
+
+fn main() {
+  check_drops(5000)
+  check_twin_spans()
+  check_opposite_orders(10_000)
+  check_unrelated_orders(60_000)
+}
+
+fn confirm_proven(what: Str, network: Network, from: Str, to: Str, exposure: Int) {
+  confirm_within(5s, "the route {what}", () => {
+    riskpaths.least_exposed_route(network, from, to, 1000) is :proven(route)
+      and route.exposure == exposure
+  })
+}
+
+// There's only one route. Each span has a pole, and a customer's drop that's in its duct.
+fn check_drops(span_count: Size) {
+  var network = Network()
+  for i in 0..span_count {
+    network.add_group("duct {i}", 1)
+    network.add_group("pole {i}", 2)
+    network.add_edge("{i}", "{i + 1}", ["duct {i}", "pole {i}"])
+    network.add_edge("{i}", "drop {i}", ["duct {i}"])
+  }
+
+  confirm_proven("with drops", network, "0", "{span_count}", 3 * span_count)
+}
+
+// Each span has two edges in one duct, and each of those has a group of its own.
+fn check_twin_spans() {
+  var network = Network()
+  for i in 0..300 {
+    network.add_group("duct {i}", 1 + i % 5)
+    for (own, weight) in [("first {i}", 1 + i % 7), ("second {i}", 1 + i % 9)] {
+      network.add_group(own, weight)
+      network.add_edge("{i}", "{i + 1}", ["duct {i}", own])
+    }
+  }
+
+  confirm_proven("over twin spans", network, "0", "300", 1830)
+}
+
+// The cables only meet at their ends. The first goes through the ducts in order.
+fn two_cables(second_order: [Int]) -> Network {
+  ducts = cables.in_order(second_order.size)
+  var network = cables.with_ducts(ducts)
+  _ = cables.lay(edit network, "a", "from", "to", ducts)
+  _ = cables.lay(edit network, "b", "from", "to", second_order)
+  network
+}
+
+fn check_opposite_orders(duct_count: Size) {
+  network = two_cables(cables.in_order(duct_count).reversed())
+  confirm_proven("in opposite orders", network, "from", "to", duct_count)
+}
+
+fn check_unrelated_orders(duct_count: Size) {
+  var ducts = cables.in_order(duct_count), rng = random.new(0)
+  rng.shuffle(edit ducts)
+  confirm_prompt("in unrelated orders", two_cables(ducts), duct_count)
+}
+
+fn confirm_prompt(what: Str, network: Network, exposure: Int) {
+  confirm_within(1s, "the first route {what}", () => {
+    answer = riskpaths.least_exposed_route(network, "from", "to", 0)
+    answer is :proven(route) | :unproven(route) and route.exposure == exposure
+  })
+
+  confirm_within(1s, "the route {what}, with a deadline", () => {
+    deadline = Clock.monotonic() + 100ms
+    answer = riskpaths.least_exposed_route_until(
+      network,
+      "from",
+      "to",
+      () => Clock.monotonic() >= deadline,
+    )
+    answer is :proven(route) | :unproven(route) and route.exposure == exposure
+  })
+}
