@@ -3,13 +3,19 @@
 // A branch has paid for some groups, which are then free, and avoids some others. A sweep gives it
 // a bound and a path. If the path costs more than the bound, the branch is split on one of its
 // groups.
+//
+// A sweep may count only a part of a group that's on several edges, so thousands of groups that no
+// path can avoid would each need a split. Every branch pays for those that a sieve has found. The
+// sieve does a little before each branch, so that it can't hold up a first answer or a deadline.
 
 part proofs/route_search
 
 import ./branches { Branch, Branches }
 import ./guesses
 import ./layouts { Cost, Layout }
+import ./ordering { causes_in_order }
 import ./reach
+import ./sieves { Sieve }
 import ./sweeps
 import ./walks { Walk, cost_of, is_walk }
 
@@ -31,16 +37,28 @@ pub fn search(layout: Layout, should_stop: fn() -> Bool) -> Found? {
 
   first = try reach.shortest_path(layout, [])
   var state = Search { best_cost: layout.exposure(first), best: first }
-  state.explore(layout, branches.root())
+  state.explore(layout, branches.root(), [])
+  var sieve = Sieve([], []), branch_count = 0
   while state.branches.next(state.best_cost) is some(branch) {
     invariant state.is_sound(layout) and state.covers_all(layout)
+    invariant sieve.is_sound(layout) and sieve.failed.is_empty()
 
     if should_stop() { return Found { path: take state.best, is_proven: false } }
-    state.explore(layout, branch)
+    if branch_count == 0 {
+      sieve =
+        Sieve([], causes_in_order(layout, state.best).filter(cause => layout.weights[cause] > 0))
+    }
+
+    branch_count += 1
+    sieve.work_until(layout, branch_count * sieve_work_per_branch(layout))
+    state.explore(layout, branch, sieve.cuts.keys())
   }
 
   Found { path: take state.best, is_proven: true }
 }
+
+// It takes less time than a sweep, and a sieve usually finishes within a few dozen branches.
+fn sieve_work_per_branch(layout: Layout) -> Int { 4 * (layout.heads.size + layout.cause_count()) }
 
 type Decision = pay(Size) | avoid(Size)
 
@@ -54,8 +72,9 @@ type Search {
 // A guess takes longer than a sweep, and neighboring branches tend to get the same one.
 const splits_per_guess = 8
 
-fn Search.explore(edit self, layout: Layout, branch: Branch) {
+fn Search.explore(edit self, layout: Layout, branch: Branch, unavoidable: [Size]) {
   proved require @is_sound(layout) and @branches.has(branch)
+  proved require every group in unavoidable { walks.is_cut(layout, [], group) }
   claim @is_sound(layout) and @best_cost <= old @best_cost and @branches.extends(old @branches)
   claim every walk: Walk {
     if is_walk(layout, walk.arcs, []) and is_under(layout, old @branches, branch, walk.arcs) {
@@ -64,7 +83,14 @@ fn Search.explore(edit self, layout: Layout, branch: Branch) {
   }
 
   var costs = copy layout.weights, avoided = List<Size>(), paid: Cost = 0
-  decisions = @branches.decisions(branch)
+  decisions = @branches.decisions(branch) + unavoidable.map(group => Decision.pay(group))
+  proof walks.meets_every_cut(layout, [])
+  prove every walk: Walk {
+    if is_walk(layout, walk.arcs, []) and is_under(layout, @branches, branch, walk.arcs) {
+      fits(layout, decisions, walk.arcs)
+    }
+  }
+
   for done, decision in decisions {
     invariant every walk: Walk {
       if fits(layout, decisions[..done], walk.arcs) {

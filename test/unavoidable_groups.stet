@@ -11,6 +11,7 @@ fn main() {
   check_twin_spans()
   check_opposite_orders(10_000)
   check_unrelated_orders(60_000)
+  check_one_way_pairs(40_000)
 }
 
 fn confirm_proven(what: Str, network: Network, from: Str, to: Str, exposure: Int) {
@@ -61,10 +62,30 @@ fn check_opposite_orders(duct_count: Size) {
   confirm_proven("in opposite orders", network, "from", "to", duct_count)
 }
 
-fn check_unrelated_orders(duct_count: Size) {
+fn shuffled_ducts(duct_count: Size) -> List<Int> {
   var ducts = cables.in_order(duct_count), rng = random.new(0)
   rng.shuffle(edit ducts)
-  confirm_prompt("in unrelated orders", two_cables(ducts), duct_count)
+  ducts
+}
+
+fn check_unrelated_orders(duct_count: Size) {
+  network = two_cables(shuffled_ducts(duct_count))
+  confirm_prompt("in unrelated orders", network, duct_count)
+  confirm_proven("in unrelated orders", network, "from", "to", duct_count)
+}
+
+// Each cable is a one-way edge in each direction. This is one of the README's slow networks, where
+// finding all of the unavoidable groups would take a minute.
+fn check_one_way_pairs(duct_count: Size) {
+  var network = cables.with_ducts(cables.in_order(duct_count))
+  for (name, ducts) in [("a", cables.in_order(duct_count)), ("b", shuffled_ducts(duct_count))] {
+    for i, number in cables.lay(edit network, name, "from", "to", ducts, is_one_way: true) {
+      edge = network.edges[number]
+      network.add_edge(edge.to, edge.from, ["duct {ducts[i]}"], is_one_way: true)
+    }
+  }
+
+  confirm_prompt("over one-way pairs", network, duct_count)
 }
 
 fn confirm_prompt(what: Str, network: Network, exposure: Int) {
