@@ -3,7 +3,7 @@
 // its claims hold for a deadline, or any other rule of the caller's. The rest compare two calls.
 
 import ./proofs/listing
-import ./riskpaths { Answer, Network, Pair, Problem, Route, check_pair, check_route }
+import ./riskpaths { Answer, Network, Pair, Problem, Route, RouteProblem, check_pair, check_route }
 import ./routes
 import ./rules
 
@@ -102,6 +102,24 @@ pub fn route_is_alike_from_either_end(network: Network, from: Str, to: Str, edge
   }
 
   one == other
+}
+
+// Both lists get the same RouteProblem, or neither gets one.
+pub fn reason_is_alike_from_either_end(network: Network, from: Str, to: Str, edges: [Int]) -> Bool {
+  claim result
+
+  route_problem(network, from, to, edges) == route_problem(network, from, to, edges.reversed())
+}
+
+fn route_problem(network: Network, from: Str, to: Str, edges: [Int]) -> RouteProblem? {
+  _ = check_route(network, from, to, edges) catch reason {
+    match reason {
+      RouteProblem(problem) => return problem
+      Problem(_) => return none
+    }
+  }
+
+  none
 }
 
 pub fn pair_is_alike_from_either_end(

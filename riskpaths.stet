@@ -19,6 +19,7 @@ pub type Problem = networks.Problem
 pub type Route = routes.Route
 pub type Pair = routes.Pair
 pub type RouteProblem = routes.RouteProblem
+pub type Flaw = routes.Flaw
 
 pub type Cause = group(Text) | edge(Size) | node(Text)
 
@@ -180,7 +181,12 @@ pub fn check_route(network: Network, from: Str, to: Str, edges: [Int]) -> Route
     routes.is_true_route(network, result, from, to) and rules.is_listed(result.edges, edges)
   }
 
-  routes.measure_listed(network, from, to, edges) else fail RouteProblem.broken_route
+  claim if rules.is_flawed(network, edges, from, to) {
+    fails :broken_route(flaw) and flaw == rules.flaw_of(network, edges, from, to)
+  }
+
+  routes.measure_listed(network, from, to, edges)
+    else fail RouteProblem.broken_route(:does_not_join_up)
 }
 
 // Measures a main route and a backup that you already have, each listed as for check_route. The
@@ -203,9 +209,19 @@ pub fn check_pair(network: Network, from: Str, to: Str, main: [Int], backup: [In
       and rules.is_true_about_ends(network, result, from, to)
   }
 
-  main_route = routes.measure_listed(network, from, to, main) else fail RouteProblem.broken_main
-  backup_route =
-    routes.measure_listed(network, from, to, backup) else fail RouteProblem.broken_backup
+  claim if rules.is_flawed(network, main, from, to) {
+    fails :broken_main(flaw) and flaw == rules.flaw_of(network, main, from, to)
+  }
+
+  claim if rules.lists_a_route(network, main, from, to)
+      and rules.is_flawed(network, backup, from, to) {
+    fails :broken_backup(flaw) and flaw == rules.flaw_of(network, backup, from, to)
+  }
+
+  main_route = routes.measure_listed(network, from, to, main)
+    else fail RouteProblem.broken_main(:does_not_join_up)
+  backup_route = routes.measure_listed(network, from, to, backup)
+    else fail RouteProblem.broken_backup(:does_not_join_up)
 
   // Otherwise two empty lists could be called independent, with only one route between them.
   if main_route.edges == backup_route.edges { fail RouteProblem.backup_is_main }

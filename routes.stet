@@ -42,21 +42,36 @@ pub fn Pair.is_independent_but_for_ends(self) -> Bool {
 
 // Why the edges that the user listed are refused, though the network has them all. These aren't
 // cases of Problem, since a new case would break each program that matches on every Problem.
-pub type RouteProblem = broken_route | broken_main | broken_backup | backup_is_main
+pub type RouteProblem =
+  | broken_route(Flaw)
+  | broken_main(Flaw)
+  | broken_backup(Flaw)
+  | backup_is_main
+
+// Why a list isn't a route. If several of these apply, it's the first.
+pub type Flaw = does_not_join_up | comes_back | goes_wrong_way
 
 RouteProblem is Shown {
   fn text(self) -> Text {
     match self {
-      :broken_route => "the route's edges {what_broken_means}"
-      :broken_main => "the main route's edges {what_broken_means}"
-      :broken_backup => "the backup's edges {what_broken_means}"
+      :broken_route(flaw) => "the route's edges {flaw}"
+      :broken_main(flaw) => "the main route's edges {flaw}"
+      :broken_backup(flaw) => "the backup's edges {flaw}"
       :backup_is_main => "the backup is the same as the main route"
     }
   }
 }
 
-const what_broken_means =
-  "don't join up from one end to the other, or they loop or go against a one-way edge"
+// It follows the words "the edges".
+Flaw is Shown {
+  fn text(self) -> Text {
+    match self {
+      :does_not_join_up => "don't join up from one end to the other"
+      :comes_back => "come back to a node"
+      :goes_wrong_way => "go against a one-way edge"
+    }
+  }
+}
 
 // Measures the route that has these edges, in order from either end. Returns none if there isn't
 // one.

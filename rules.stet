@@ -3,7 +3,7 @@
 
 import ./networks { Network }
 import ./riskpaths { Cause }
-import ./routes { Pair, Route, Way, leads, touches }
+import ./routes { Flaw, Pair, Route, Way, leads, touches }
 
 pub spec fn is_way(network: Network, way: Way, from: Str, to: Str) -> Bool {
   way.nodes.size == way.edges.size + 1
@@ -42,6 +42,50 @@ pub spec fn lists_a_route(network: Network, listed: [Int], from: Str, to: Str) -
   any way: Way {
     is_route(network, way, from, to) and is_listed(way.edges, listed)
   }
+}
+
+// It would be a way if every edge went both ways.
+pub spec fn joins_up(network: Network, way: Way, from: Str, to: Str) -> Bool {
+  way.nodes.size == way.edges.size + 1
+    and way.nodes[0] == from
+    and way.nodes[way.edges.size] == to
+    and every i, number in way.edges {
+      number < network.edges.size
+        and (leads(network.edges[number], way.nodes[i], way.nodes[i + 1])
+          or leads(network.edges[number], way.nodes[i + 1], way.nodes[i]))
+    }
+}
+
+// The reason to refuse a list that isn't a route.
+pub spec fn flaw_of(network: Network, listed: [Int], from: Str, to: Str) -> Flaw {
+  is_joined_up = any way: Way {
+    is_listed(way.edges, listed) and joins_up(network, way, from, to)
+  }
+
+  comes_back = any way: Way {
+    is_listed(way.edges, listed)
+      and joins_up(network, way, from, to)
+      and not way.nodes.all_distinct(node => node)
+  }
+
+  if not is_joined_up {
+    :does_not_join_up
+  } else if comes_back {
+    :comes_back
+  } else {
+    :goes_wrong_way
+  }
+}
+
+// The network has both nodes, and every edge in the list.
+pub spec fn is_known(network: Network, listed: [Int], from: Str, to: Str) -> Bool {
+  network.nodes.has(from)
+    and network.nodes.has(to)
+    and every number in listed { 0 <= number < network.edges.size }
+}
+
+pub spec fn is_flawed(network: Network, listed: [Int], from: Str, to: Str) -> Bool {
+  is_known(network, listed, from, to) and not lists_a_route(network, listed, from, to)
 }
 
 pub spec fn exposure_of(network: Network, way: Way) -> Int {

@@ -40,17 +40,19 @@ test "the empty list is the route from a node to itself" {
 test "a list that doesn't join up is refused" {
   lists: List<List<Int>> = [[0], [3, 1], [4, 3, 1], []]
   edges = from_either_end(lists[each(0..lists.size)])
-  expect check_route(circuits(), "A", "Z", edges) fails :broken_route
+  expect check_route(circuits(), "A", "Z", edges) fails :broken_route(:does_not_join_up)
 }
 
 test "a list that joins up but comes back to a node is refused" {
   var network = circuits()
   loop_at_b = network.add_edge("B", "B")
-  expect check_route(network, "A", "Z", from_either_end([3, 4, 0, 2])) fails :broken_route
-  expect check_route(network, "A", "Z", [0, loop_at_b, 1]) fails :broken_route
-  expect check_route(network, "A", "Z", [2, 2, 2]) fails :broken_route
-  expect check_route(network, "A", "A", [0, 1, 2]) fails :broken_route
-  expect check_route(network, "B", "B", [loop_at_b]) fails :broken_route
+  expect check_route(network, "A", "Z", from_either_end([3, 4, 0, 2])) fails :broken_route(
+    :comes_back
+  )
+  expect check_route(network, "A", "Z", [0, loop_at_b, 1]) fails :broken_route(:comes_back)
+  expect check_route(network, "A", "Z", [2, 2, 2]) fails :broken_route(:comes_back)
+  expect check_route(network, "A", "A", [0, 1, 2]) fails :broken_route(:comes_back)
+  expect check_route(network, "B", "B", [loop_at_b]) fails :broken_route(:comes_back)
 }
 
 test "one-way edges have to point to the destination, whichever end they're listed from" {
@@ -59,8 +61,8 @@ test "one-way edges have to point to the destination, whichever end they're list
   network.add_edge("B", "Z")
   edges = from_either_end([0, 1])
   expect check_route(network, "A", "Z", edges).edges == [0, 1]
-  expect check_route(network, "Z", "A", edges) fails :broken_route
-  expect check_route(network, "B", "A", [0]) fails :broken_route
+  expect check_route(network, "Z", "A", edges) fails :broken_route(:goes_wrong_way)
+  expect check_route(network, "B", "A", [0]) fails :broken_route(:goes_wrong_way)
 }
 
 test "an unknown node or edge is refused as that, even in a list that doesn't join up" {
@@ -72,8 +74,8 @@ test "an unknown node or edge is refused as that, even in a list that doesn't jo
   expect check_route(network, "A", "X", [number]) fails :unknown_node("X")
 }
 
-expect "{RouteProblem.broken_route}"
-  == "the route's edges don't join up from one end to the other, or they loop or go against a one-way edge"
+expect "{RouteProblem.broken_route(:does_not_join_up)}"
+  == "the route's edges don't join up from one end to the other"
 
 test "a search's route comes back the same" {
   do_nodes_fail = each(false, true)
@@ -118,7 +120,8 @@ test "a list is accepted exactly when the model has its route, and has the model
           expect checked.edges == route and checked.exposure == model.exposure(network, route)
           accepted_count += 1
         } else {
-          expect check_route(network, "0", "end", edges) fails :broken_route
+          flaw = model.flaw(network, "0", "end", edges)
+          expect check_route(network, "0", "end", edges) fails :broken_route(flaw)
           refused_count += 1
         }
       }
@@ -165,14 +168,19 @@ test "a pair that only shares its start's group is independent but for its ends"
 
 test "a pair's refusal says which list doesn't join up, and names the main route if it's both" {
   network = circuits()
-  expect check_pair(network, "A", "Z", [2], [3, 1]) fails :broken_backup
-  expect check_pair(network, "A", "Z", [3, 1], [2]) fails :broken_main
-  expect check_pair(network, "A", "Z", [3, 1], [0]) fails :broken_main
-  expect check_pair(network, "A", "Z", [3, 1], [3, 1]) fails :broken_main
+  expect check_pair(network, "A", "Z", [2], [3, 1]) fails :broken_backup(:does_not_join_up)
+  expect check_pair(network, "A", "Z", [3, 1], [2]) fails :broken_main(:does_not_join_up)
+  expect check_pair(network, "A", "Z", [3, 1], [0]) fails :broken_main(:does_not_join_up)
+  expect check_pair(network, "A", "Z", [3, 1], [3, 1]) fails :broken_main(:does_not_join_up)
 }
 
-expect "{RouteProblem.broken_main}".starts_with("the main route's edges don't join up")
-expect "{RouteProblem.broken_backup}".starts_with("the backup's edges don't join up")
+expect "{RouteProblem.broken_main(:does_not_join_up)}".starts_with(
+  "the main route's edges don't join up"
+)
+
+expect "{RouteProblem.broken_backup(:does_not_join_up)}".starts_with(
+  "the backup's edges don't join up"
+)
 
 test "a pair is refused for an unknown node, and then for its main list before its backup" {
   network = circuits()
@@ -181,7 +189,7 @@ test "a pair is refused for an unknown node, and then for its main list before i
   expect check_pair(network, "A", "Z", [2], [0, -1]) fails :unknown_edge(-1)
   expect check_pair(network, "A", "Z", [0, 9], [8]) fails :unknown_edge(9)
   expect check_pair(network, "A", "Z", [0, 9], [3, 1]) fails :unknown_edge(9)
-  expect check_pair(network, "A", "Z", [3, 1], [0, 9]) fails :broken_main
+  expect check_pair(network, "A", "Z", [3, 1], [0, 9]) fails :broken_main(:does_not_join_up)
 }
 
 test "a route isn't its own backup, whichever end it's listed from" {

@@ -2,7 +2,7 @@
 // every route, and shares no code with the searches.
 
 import random
-import riskpaths { Cause, Network }
+import riskpaths { Cause, Flaw, Network }
 
 // Returns the edges of every route that doesn't come back to a node.
 pub fn all_routes(network: Network, from: Str, to: Str) -> List<List<Size>> {
@@ -20,6 +20,25 @@ fn routes_avoiding(network: Network, from: Str, to: Str, visited: List<Text>) ->
   }
 
   found
+}
+
+// Why a list that isn't a route is refused. It walks the list from each of the two ends.
+pub fn flaw(network: Network, from: Str, to: Str, edges: [Size]) -> Flaw {
+  for (first, last) in [(from, to), (to, from)] {
+    var nodes: List<Text> = [first]
+    for number in edges {
+      (edge, here) = (network.edges[number], nodes[nodes.size - 1])
+      nodes.push(
+        if edge.from == here { edge.to } else if edge.to == here { edge.from } else { break }
+      )
+    }
+
+    if nodes.size <= edges.size or nodes[edges.size] != last { continue }
+    has_a_repeat = nodes.any(node => nodes.count(other => other == node) > 1)
+    return if has_a_repeat { :comes_back } else { :goes_wrong_way }
+  }
+
+  :does_not_join_up
 }
 
 // Each node of a route that has edges is at an end of one of them.
