@@ -1,11 +1,10 @@
 # Notes
 
 ## Open questions about the spec
-- Should a list of edges be measured if it joins up, but comes back to a node or goes the wrong way
-  on a one-way edge? The ticket on checking routes only refuses a list that doesn't join up. Rule 1
-  says that neither is a route, so both are refused, for the same reason as a gap.
-- Should a route be measured as its own backup? That ticket doesn't say. Rule 8 says that it isn't a
-  backup, so the pair is refused, whichever end each list is from.
+- Which edge should a refusal name, if a list has several unknown ones? The ticket on reasons wants
+  the same reason from either end, and also leaves the order of the other refusals as it was. So it's
+  still the first in the list. From the other end the reason is still an unknown edge, but it may name
+  another.
 
 ## Rules that must always hold
 1. A route that I'm given is real. It leads from my start to my destination over my edges, never
@@ -31,6 +30,7 @@
 12. It makes no difference to a route or a pair which end I list its edges from. The answer always
     reads from my start to my destination.
 13. When I list a pair's edges, the first list is the main route, even if it's the more exposed.
+14. A list of edges gets the same reason for its refusal, whichever end I list it from.
 
 ## Other rules
 - From a node to itself, the route has no edges and has that node's groups, which are its single
@@ -38,7 +38,7 @@
 - A list of edges is turned round before its one-way edges are looked at, so they have to point from
   my start to my destination, whichever end I list them from.
 - If a check has several faults, it's refused for the first of these: an unknown start, an unknown
-  destination, the first unknown edge in the main list, a main list that doesn't join up, the same
+  destination, the first unknown edge in the main list, a main list that isn't a route, the same
   two for the backup, and a backup that's the main route.
 - An edge from a node to itself is accepted, and no route uses it.
 - Putting an edge or a node in the same group twice is accepted, and it counts once. Marking a node

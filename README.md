@@ -126,11 +126,15 @@ Give the edges of a circuit that's in service, and get the same figures as for a
 searched for, so there's no budget, and the answer is a plain `Route` or `Pair`.
 
 ```stet
-import local/riskpaths { Network }
+import local/riskpaths { Network, RouteProblem }
 
 fn print_protection(network: Network, main: [Int], backup: [Int]) {
   pair = riskpaths.check_pair(network, "A", "Z", main, backup) catch reason {
     Console.print("refused: {reason}")
+    if reason is RouteProblem(:broken_main(flaw) | :broken_backup(flaw)) and flaw is :comes_back {
+      Console.print("the records may be right, but its edges {flaw}")
+    }
+
     return
   }
 
@@ -152,6 +156,7 @@ fn main() {
   print_protection(network, [2], [0, 1])
   print_protection(network, [2], [0, 9])
   print_protection(network, [2], [0])
+  print_protection(network, [2], [0, 0, 2])
 }
 ```
 ```text
@@ -159,7 +164,9 @@ A-B-Z risks 5
 main risks 7, and backup 5
 shared risk: 0, independent: true
 refused: there's no edge number 9
-refused: the backup's edges don't join up from one end to the other, or they loop or go against a one-way edge
+refused: the backup's edges don't join up from one end to the other
+refused: the backup's edges come back to a node
+the records may be right, but its edges come back to a node
 ```
 - **Each list may run from either end.** The answer always reads from your start to your destination,
   and a one-way edge has to point that way. An empty list is the route from a node to itself.
@@ -169,9 +176,17 @@ refused: the backup's edges don't join up from one end to the other, or they loo
 
 | `RouteProblem` | |
 |-|-|
-| `:broken_route` | The edges don't join up from one end to the other, or they come back to a node, or go the wrong way on a one-way edge. |
-| `:broken_main`, `:broken_backup` | The same, for a list of a pair. If it's both, it's `:broken_main`. |
+| `:broken_route(flaw)` | The list isn't a route. |
+| `:broken_main(flaw)`, `:broken_backup(flaw)` | The same, for a list of a pair. If it's both, it's `:broken_main`. |
 | `:backup_is_main` | Both lists are the same route. |
+
+A list's `Flaw` is the first of these that applies, whichever end it's listed from.
+
+| `Flaw` | |
+|-|-|
+| `:does_not_join_up` | The edges don't join up from one end to the other, read from either end, even with one-way edges taken both ways. |
+| `:comes_back` | They come back to a node. |
+| `:goes_wrong_way` | They go against a one-way edge, on the way from your start to your destination. |
 
 A check takes time in proportion to its route and the network's groups. A route of 200,000 edges takes
 about 70 ms, and a pair of them about 200 ms.
@@ -238,7 +253,11 @@ These hold for every network, and for any budget or deadline:
   from either end. `check_pair` does when both lists are, and they're different routes. The answer has
   the listed edges, from the start to the destination, and the first list is its main route.
 - Checking the edges of a search's route or pair gives the same route or pair.
-- Turning a list round doesn't change a check's route or pair, or whether it's refused.
+- If the two nodes and a list's edges are known but it isn't a route, it's refused with the first `Flaw`
+  that applies. A pair's refusal names the main list if that's so of it, and the backup if that's so of
+  the backup and the main list is a route.
+- Turning a list round doesn't change a check's route or pair, or whether it's refused. Nor does it
+  change `check_route`'s `RouteProblem`.
 - Nodes, weights, edges, tags and marks are stored under exactly the names given, and a refused one
   changes nothing.
 - An `_until` search's answer is `:unproven` exactly when your function told it to stop, and the
@@ -260,7 +279,8 @@ search that broke one of these would panic.
 - An unproven answer is the best that was found, and a larger budget never gives a worse one.
 - Unproven answers, and a pair's own exposures, stay close to the best on a set of sample networks.
 - A question gets the same answer every time, and the single causes come in the order they were added.
-- A refused check gives the right reason, and names the right list of a pair.
+- A check gives the right reason for an unknown node or edge, and for a route as its own backup. A
+  pair's reason is the same from either end. Each reason is shown in the right words.
 - The calls return. The tests compare the answers with a list of every route on thousands of small
   networks, with and without nodes that fail, and with other plain models on hundreds of larger ones.
   test/large.stet runs networks of up to 200,000 edges, and test/growth.stet holds long and lopsided

@@ -186,7 +186,7 @@ pub fn check_route(network: Network, from: Str, to: Str, edges: [Int]) -> Route
   }
 
   routes.measure_listed(network, from, to, edges)
-    else fail RouteProblem.broken_route(:does_not_join_up)
+    else fail RouteProblem.broken_route(routes.flaw_in(network, from, to, edges))
 }
 
 // Measures a main route and a backup that you already have, each listed as for check_route. The
@@ -219,9 +219,9 @@ pub fn check_pair(network: Network, from: Str, to: Str, main: [Int], backup: [In
   }
 
   main_route = routes.measure_listed(network, from, to, main)
-    else fail RouteProblem.broken_main(:does_not_join_up)
+    else fail RouteProblem.broken_main(routes.flaw_in(network, from, to, main))
   backup_route = routes.measure_listed(network, from, to, backup)
-    else fail RouteProblem.broken_backup(:does_not_join_up)
+    else fail RouteProblem.broken_backup(routes.flaw_in(network, from, to, backup))
 
   // Otherwise two empty lists could be called independent, with only one route between them.
   if main_route.edges == backup_route.edges { fail RouteProblem.backup_is_main }

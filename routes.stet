@@ -103,6 +103,66 @@ pub fn measure_listed(network: Network, from: Str, to: Str, listed: [Int]) -> Ro
   measure_route(network, from, to, edges) else measure_route(network, from, to, edges.reversed())
 }
 
+// Says why a list of the network's edges isn't a route, given that it isn't.
+pub fn flaw_in(network: Network, from: Str, to: Str, listed: [Int]) -> Flaw {
+  claim result == rules.flaw_of(network, listed, from, to)
+
+  forward = follow(network, from, to, listed)
+  backward = follow(network, from, to, listed.reversed())
+  if forward is none and backward is none { return :does_not_join_up }
+  if has_a_repeat(forward else []) or has_a_repeat(backward else []) { return :comes_back }
+  :goes_wrong_way
+}
+
+// Returns the nodes along the edges, taking one-way edges both ways, if they join up from the start
+// to the destination.
+fn follow(network: Network, from: Str, to: Str, listed: [Int]) -> List<Text>? {
+  claim if result is some(nodes) {
+    any way: Way {
+      way.nodes == nodes and way.edges == listed and rules.joins_up(network, way, from, to)
+    }
+  }
+
+  claim every way: Way {
+    if way.edges == listed and rules.joins_up(network, way, from, to) {
+      result is some(nodes) and nodes == way.nodes
+    }
+  }
+
+  var nodes: List<Text> = [from]
+  spec var edges: [Size] = []
+  for at, number in listed {
+    invariant nodes.size == at + 1 and edges == listed[..at]
+    invariant rules.joins_up(network, Way { nodes, edges }, from, nodes[at])
+    invariant every way: Way {
+      if way.edges == listed and rules.joins_up(network, way, from, to) {
+        nodes == way.nodes[..at + 1]
+      }
+    }
+
+    edge = try network.edges.get(number)
+    if edge.from != nodes[at] and edge.to != nodes[at] { return none }
+    nodes.push(if edge.from == nodes[at] { edge.to } else { edge.from })
+    spec edges = edges + [Size(number)]
+  }
+
+  if nodes[listed.size] == to { nodes } else { none }
+}
+
+fn has_a_repeat(nodes: [Text]) -> Bool {
+  claim result == not nodes.all_distinct(node => node)
+
+  var seen = Set<Text>()
+  for at, node in nodes {
+    invariant nodes[..at].all_distinct(each => each)
+    invariant every each: Text { seen.has(each) == nodes[..at].has(each) }
+
+    if not seen.add(node) { return true }
+  }
+
+  false
+}
+
 // Returns none unless the edges lead from one node to the other without coming back to a node.
 pub fn measure_route(network: Network, from: Str, to: Str, edges: [Size]) -> Route? {
   claim if result is some(route) { route.edges == edges and is_real(network, route, from, to) }
