@@ -49,9 +49,7 @@
 - Names are compared exactly, so "Paris" and "paris" are different nodes.
 - Which of several equally good answers is returned isn't specified, but it's the same every time.
 - A larger budget never gives a more exposed route, or a pair that shares more.
-- Declaring the same groups in another order changes the order that they're listed in, but not how
-  long the single causes or a pair's first answer take.
-- A cable that shares my route's ducts and then leads somewhere else doesn't make those slow either.
-- If the groups that every route must touch are all that makes a route hard, a budget of 1,000 proves
-  it, other than on the README's slow networks. They aren't looked for until after the first answer,
-  and then only a little for each branch.
+- A cable that shares my route's ducts and then leads somewhere else doesn't make the single causes or
+  a pair's first answer slow, other than on the README's slow networks.
+- The groups that no route can avoid aren't looked for until after a route's first answer, so a budget
+  of 0 may leave even the only route unproven.

@@ -201,7 +201,7 @@ budget of 0, and then explore at most `budget` branches. A branch takes a few pa
 
 For a time limit, call `least_exposed_route_until` or `least_shared_pair_until` with a function such
 as `() => Clock.monotonic() >= deadline` in place of the budget. It's asked between branches, so
-it can't cut short the work on the first answer. A search's memory grows with the branches explored.
+it can be overrun (see below). A search's memory grows with the branches explored.
 
 These times are from bench/main.stet, on one core with a budget of 1,000. Groups that are scattered
 at random are much harder than those that cover one area.
@@ -217,15 +217,43 @@ at random are much harder than those that cover one area.
 A node that's marked or in a group costs about as much as one more edge. With every node marked, the
 chain of triangles takes two to three times as long.
 
-Two kinds of network are much slower than their size suggests:
+If the groups that every route must touch are all that makes a route hard, a budget of 1,000 proves it,
+other than on the last kind of network below. The order that you declare groups in makes little
+difference to the time for the single causes, or for a first answer.
+
+### Networks that are still slow
+These are the kinds that we know of, and **there may be others.** On the first three, a proof is slow,
+but the first answer is quick, and budgets and deadlines are kept.
+- **Groups that are scattered over many edges, and that a route could avoid.** As the table shows, a
+  route over a few hundred edges can need far more than 1,000 branches.
+- **A row of spans that each have a small choice among shared groups.** The search tries the choices in
+  combination, so each span multiplies the time. Say that a span has three groups of its own, a, b and
+  c, and three parallel edges: one in a and b, one in b and c, and one in a and c. A pair over ten such
+  spans, only 30 edges, takes about 40 s to prove, though a budget of 0 already gives the best one. A
+  route over them is still unproven with a budget of 1,000.
 - **A pair that has to share one of several long chains of edges.** Proving it takes about as many
   branches as the square of a chain's length, and far more where that happens in several places. With
   chains of 20 edges, one such place takes 459 branches and two take 47,919. Marked nodes add to a
   chain's length, so with all of them marked, one place takes 1,679. To avoid it, enter a run of cable
   with no junctions as one edge that has all of its groups.
-- **Thousands of groups that each turn up in far-apart places along a long route.** `single_causes`,
-  and each branch of a pair, can then take a pass over the network for each group and edge of the
-  route. Two cables that cross the same 20,000 groups in unrelated orders take 2 s for their causes.
+
+On the last kind, `single_causes`, a pair's first answer and each of its branches are slow too.
+- **One-way edges that branch and meet again, where thousands of groups each turn up in far-apart
+  places.** That includes a cable that's entered as a one-way edge in each direction, so enter it as
+  edges that go both ways if you can. The time grows with the square of the size. Two such cables
+  through the same 20,000 ducts in unrelated orders take 4 s for their causes, and 8 s for a pair's
+  first answer. A ring of them whose halves each run out and back through 20,000 ducts takes 10 s and
+  20 s. With edges that go both ways, each of those takes under a second. A route's first answer and
+  deadline aren't held up, but its proof may need a much larger budget.
+
+### How far a deadline can be overrun
+**A deadline isn't a hard limit.** A search always finishes its first answer, and then the branch that
+it's in, so it can be late by as long as either takes.
+- **A route** is late by a few passes over the network at most, even on the networks above. That's about
+  a second for 1,000,000 edges.
+- **A pair** is usually late by a few dozen passes at most, which is several seconds for 1,000,000 edges.
+  On the last kind of network there's no useful limit. With 60,000 ducts in unrelated orders, a deadline
+  of 100 ms was overrun by 85 s, or by about 1 s where the edges go both ways.
 
 ## What's proved
 Below, *route* means a path that never comes back to a node or goes the wrong way on a one-way edge.
@@ -275,7 +303,8 @@ wrong way on an edge, and never comes back to a node, and a backup differs from 
 search that broke one of these would panic.
 
 **Only tested:**
-- A budget of n allows n branches, and an ample one gives a proven answer.
+- A budget of n allows n branches, and an ample one gives a proven answer. A budget of 1,000 proves a
+  route that only unavoidable groups make hard.
 - An unproven answer is the best that was found, and a larger budget never gives a worse one.
 - Unproven answers, and a pair's own exposures, stay close to the best on a set of sample networks.
 - A question gets the same answer every time, and the single causes come in the order they were added.
@@ -285,5 +314,7 @@ search that broke one of these would panic.
   networks, with and without nodes that fail, and with other plain models on hundreds of larger ones.
   test/large.stet runs networks of up to 200,000 edges, and test/growth.stet holds long and lopsided
   ones to a time limit. test/long_checks.stet holds checks of 200,000 edges to two seconds.
+  Three more scripts there hold side cables, groups declared in any order and unavoidable groups to five
+  seconds, and a route's first answer and deadline to one.
 - Each example here builds in a program that has added the package, and prints what's shown under it.
   The demo prints the same there as it does here (test/examples.py).

@@ -2,6 +2,7 @@
 // or a pair's first answer slow. Each query would go far over the limit if its time grew with the
 // square of the size.
 
+import random
 import riskpaths { Cause, Network }
 import ../bench/cables
 import ../bench/samples
@@ -13,6 +14,7 @@ fn main() {
   check_dead_ends(100_000)
   check_pair_beside_a_dead_end(100_000)
   check_cable_to_a_town(20_000, 400)
+  check_far_apart_ducts(60_000)
   for seed in 0..20 { check_drawn(25_000, seed) }
 }
 
@@ -57,6 +59,25 @@ fn check_cable_to_a_town(duct_count: Size, side: Size) {
   cables.add_town(edit network, side)
   network.add_edge("end of b", "town 0")
   confirm_causes_are_cable_a("a cable to a town", network, duct_count)
+}
+
+// The README calls these quick, where their edges go both ways.
+fn check_far_apart_ducts(duct_count: Size) {
+  ducts = cables.in_order(duct_count)
+  var unrelated = copy ducts, rng = random.new(0)
+  rng.shuffle(edit unrelated)
+  folded = ducts + ducts.reversed()
+  for (what, one, other) in [
+    ("unrelated orders", ducts, unrelated),
+    ("a folded ring", folded, folded),
+  ] {
+    var network = cables.with_ducts(ducts)
+    _ = cables.lay(edit network, "a", "from", "to", one)
+    _ = cables.lay(edit network, "b", "from", "to", other)
+    confirm_within(cpu_limit, "the causes of {what}", () => {
+      riskpaths.single_causes(network, "from", "to")?.size == duct_count
+    })
+  }
 }
 
 fn check_drawn(duct_count: Size, seed: Int) {

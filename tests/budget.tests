@@ -49,3 +49,17 @@ test "a question gets the same answer every time, though many answers tie" {
     }
   }
 }
+
+// The README names this kind of network as slow to prove.
+test "a row of small choices gets its best pair with no budget, though not a proof" {
+  var network = riskpaths.Network()
+  for span in 0..10 {
+    for group in ["a", "b", "c"] { network.add_group("{group}{span}", 1) }
+    for (one, other) in [("a", "b"), ("b", "c"), ("a", "c")] {
+      network.add_edge("{span}", "{span + 1}", ["{one}{span}", "{other}{span}"])
+    }
+  }
+
+  answer = riskpaths.least_shared_pair(network, "0", "10", 0)
+  expect answer is :unproven(pair) and pair.shared_risk == 10
+}
