@@ -42,8 +42,8 @@ pub fn Gap.new(layout: Layout, failed: [Size]) -> Gap {
 pub fn Gap.size(self) -> Int { @node_count + @hops.size }
 pub fn Gap.shut_count(self, is_shut: [Bool]) -> Int { @hops.count(hop => is_shut[hop.arc]) }
 
-// The start and the goal have been merged, so nothing can part them.
-pub fn Gap.is_closed(self) -> Bool {
+// Once the start and the goal are one node, nothing can part them.
+pub fn Gap.are_ends_merged(self) -> Bool {
   claim every down: Marks { not (result and @is_parted(down.marks)) }
 
   @start == @goal

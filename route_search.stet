@@ -44,6 +44,8 @@ pub fn search(layout: Layout, should_stop: fn() -> Bool) -> Found? {
     invariant sieve.is_sound(layout) and sieve.failed.is_empty()
 
     if should_stop() { return Found { path: take state.best, is_proven: false } }
+
+    // Listing the suspects can take a few passes, so that waits for the first branch too.
     if branch_count == 0 {
       sieve =
         Sieve([], causes_in_order(layout, state.best).filter(cause => layout.weights[cause] > 0))

@@ -78,7 +78,7 @@ fn Sieve.do_task(edit self, layout: Layout) {
 
     prove every cause in suspects { gaps.is_among(arcs_down(layout, cause), @is_shut) }
     prove finds_cuts(layout, @failed, smaller, suspects)
-    if not smaller.is_closed() {
+    if not smaller.are_ends_merged() {
       (shared, middle) = (Frozen.of(smaller), suspects.size / 2)
       @tasks.push(Task { gap: shared, suspects: copy suspects[middle..] })
       @tasks.push(Task { gap: shared, suspects: copy suspects[..middle] })
