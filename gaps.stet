@@ -29,7 +29,6 @@ pub fn Gap.new(layout: Layout, failed: [Size]) -> Gap {
     .filter(arc => is_arc[arc] and not is_closed[arc])
     .map(arc => Hop { tail: layout.tails[arc], head: layout.heads[arc], arc })
   gap = Gap { node_count: layout.node_count, start: layout.start, goal: layout.goal, hops }
-  prove gap.is_all_of(layout, failed)
   prove every cause: Size {
     gap.is_parted(arcs_down(layout, cause)) == walks.is_cut(layout, failed, cause)
   } by {
@@ -54,7 +53,6 @@ pub fn Gap.can_be_crossed(self, is_shut: [Bool]) -> Bool {
   claim result == not @is_parted(is_shut)
 
   reached = @flood(@hops_from(), is_shut)
-  proof if not reached.has_node[@goal] { shows_a_fence(self, is_shut, reached.has_node) }
   reached.has_node[@goal]
 }
 
@@ -104,7 +102,6 @@ fn Gap.two_way_homes(self, is_shut: [Bool]) -> List<Size> {
     homes.push(sets.find(node))
   }
 
-  proof are_homes_if_tied(self, homes, is_shut)
   homes
 }
 
@@ -118,7 +115,6 @@ fn Gap.one_way_homes(self, is_shut: [Bool]) -> List<Size> {
   feeders = @feeders(is_shut)
   var homes = List.filled(@node_count, @goal)
   for done, node in possible.order {
-    invariant homes.size == @node_count
     invariant every each, home in homes {
       if possible.order[..done].has(each) {
         @is_at_home(each, homes, sure.has_node, feeders)
@@ -127,6 +123,7 @@ fn Gap.one_way_homes(self, is_shut: [Bool]) -> List<Size> {
       }
     }
 
+    // If a fence has a node's home inside it, then it has the node too.
     invariant @lead_to_their_nodes(homes, is_shut)
 
     homes[node] = if sure.has_node[node] {
@@ -153,12 +150,7 @@ fn Gap.feeders(self, is_shut: [Bool]) -> List<Size?> {
     if not is_shut[hop.arc] { feeders[hop.head] = hop.tail }
   }
 
-  for done, hop in @hops {
-    invariant @have_open_hops(feeders, is_shut)
-    invariant every each in @hops[..done] {
-      feeders[each.head] is none or feeders[each.head] == each.tail
-    }
-
+  for hop in @hops {
     if feeders[hop.head] != hop.tail { feeders[hop.head] = none }
   }
 
@@ -179,7 +171,6 @@ fn Gap.moved_to(self, homes: [Size]) -> Gap {
     @hops.map(hop => Hop { tail: numbers[hop.tail], head: numbers[hop.head], arc: hop.arc })
   hops.retain(hop => hop.tail != hop.head and hop.head != start and hop.tail != goal)
   moved = Gap { node_count: places.size, start, goal, hops }
-  prove moved.is_image_of(self, numbers)
   prove every down: Marks {
     if @keeps_fences(homes, down.marks) { moved.is_parted(down.marks) == @is_parted(down.marks) }
   } by {
@@ -200,14 +191,9 @@ fn number_homes(homes: [Size]) -> (List<Size>, List<Size>) {
   var number_of = List<Size?>.filled(homes.size, none)
   var numbers = List<Size>()
   var places = List<Size>()
-  for done, home in homes {
+  for home in homes {
     invariant every each, known in number_of {
       if known is some(number) { number < places.size and places[number] == each }
-    }
-
-    invariant numbers.size == done
-    invariant every node, number in numbers {
-      number < places.size and places[number] == homes[node]
     }
 
     if number_of[home] is some(number) {
@@ -229,6 +215,7 @@ fn Gap.turned(self) -> Gap {
   hops = @hops.map(hop => Hop { tail: hop.head, head: hop.tail, arc: hop.arc })
   turned = Gap { node_count: @node_count, start: @goal, goal: @start, hops }
   prove every down: Marks { turned.is_parted(down.marks) == @is_parted(down.marks) } by {
+    // What's outside a fence of either gap is a fence of the other.
     turns_fences(self, turned, down.marks)
     turns_fences(turned, self, down.marks)
   }
@@ -241,7 +228,6 @@ fn Gap.hops_from(self) -> Rows {
   claim @lists_hops_from(result)
 
   pairs = List<(Size, Size)>.filled_by(@hops.size, at => (@hops[at].tail, at))
-  prove every at, hop in @hops { pairs[at] == (hop.tail, at) }
   Rows(@node_count, pairs)
 }
 
@@ -257,7 +243,6 @@ fn Gap.flood(self, hops_from: Rows, is_shut: [Bool]) -> Reached {
   var has_node = List.filled(@node_count, false), order: List<Size> = [@start], next = 0
   has_node[@start] = true
   while next < order.size {
-    invariant @has_reached_rightly(has_node, order, is_shut) and 0 <= next <= order.size
     invariant every hop in @hops {
       if order[..next].has(hop.tail) { is_in(is_shut, hop.arc) or has_node[hop.head] }
     }

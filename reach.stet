@@ -45,6 +45,8 @@ internal fn unavoidable(
   claim result.all_distinct(cause => cause)
 
   suspects = causes_in_order(layout, path).filter(cause => is_suspect(cause))
+
+  // A cut is on every path, so this one has them all.
   prove every cause: Size {
     if is_cut(layout, failed, cause) { walks.meets(layout, path, cause) }
   } by {
@@ -79,7 +81,6 @@ fn find_cuts(layout: Layout, failed: [Size], suspects: [Size]) -> List<Size> {
     proof_only(failed),
   )
   if sieve.is_done() { return sieve.cuts.keys() }
-  proof cuts_are_distinct(layout, failed, suspects)
   cuts
 }
 

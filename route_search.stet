@@ -41,26 +41,32 @@ pub fn search(layout: Layout, should_stop: fn() -> Bool) -> Found? {
   var sieve = Sieve([], []), branch_count = 0
   while state.branches.next(state.best_cost) is some(branch) {
     invariant state.is_sound(layout) and state.covers_all(layout)
-    invariant sieve.is_sound(layout) and sieve.failed.is_empty()
+    invariant finds_unavoidable(layout, sieve)
 
     if should_stop() { return Found { path: take state.best, is_proven: false } }
-
-    // Listing the suspects can take a few passes, so that waits for the first branch too.
-    if branch_count == 0 {
-      sieve =
-        Sieve([], causes_in_order(layout, state.best).filter(cause => layout.weights[cause] > 0))
-    }
-
     branch_count += 1
-    sieve.work_until(layout, branch_count * sieve_work_per_branch(layout))
-    state.explore(layout, branch, sieve.cuts.keys())
+    unavoidable = find_more_unavoidable(layout, edit sieve, state.best, branch_count)
+    state.explore(layout, branch, unavoidable)
   }
 
   Found { path: take state.best, is_proven: true }
 }
 
-// It takes less time than a sweep, and a sieve usually finishes within a few dozen branches.
-fn sieve_work_per_branch(layout: Layout) -> Int { 4 * (layout.heads.size + layout.cause_count()) }
+// Gives the sieve its turn before a branch, and returns all that it has found. A turn takes less
+// time than a sweep, and a few dozen are usually enough.
+fn find_more_unavoidable(layout: Layout, edit sieve: Sieve, path: [Size], turn: Int) -> List<Size> {
+  proved require finds_unavoidable(layout, sieve)
+  claim finds_unavoidable(layout, sieve)
+  claim every group in result { walks.is_cut(layout, [], group) }
+
+  // Listing the suspects can take a few passes, so that waits for the first turn too.
+  if turn == 1 {
+    sieve = Sieve([], causes_in_order(layout, path).filter(cause => layout.weights[cause] > 0))
+  }
+
+  sieve.work_until(layout, turn * 4 * (layout.heads.size + layout.cause_count()))
+  sieve.cuts.keys()
+}
 
 type Decision = pay(Size) | avoid(Size)
 
@@ -86,6 +92,8 @@ fn Search.explore(edit self, layout: Layout, branch: Branch, unavoidable: [Size]
 
   var costs = copy layout.weights, avoided = List<Size>(), paid: Cost = 0
   decisions = @branches.decisions(branch) + unavoidable.map(group => Decision.pay(group))
+
+  // Every walk meets the unavoidable groups, so paying for them leaves none out of the branch.
   proof walks.meets_every_cut(layout, [])
   prove every walk: Walk {
     if is_walk(layout, walk.arcs, []) and is_under(layout, @branches, branch, walk.arcs) {

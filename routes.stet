@@ -132,7 +132,6 @@ fn follow(network: Network, from: Str, to: Str, listed: [Int]) -> List<Text>? {
   var nodes: List<Text> = [from]
   spec var edges: [Size] = []
   for at, number in listed {
-    invariant nodes.size == at + 1 and edges == listed[..at]
     invariant rules.joins_up(network, Way { nodes, edges }, from, nodes[at])
     invariant every way: Way {
       if way.edges == listed and rules.joins_up(network, way, from, to) {
@@ -154,7 +153,6 @@ fn has_a_repeat(nodes: [Text]) -> Bool {
 
   var seen = Set<Text>()
   for at, node in nodes {
-    invariant nodes[..at].all_distinct(each => each)
     invariant every each: Text { seen.has(each) == nodes[..at].has(each) }
 
     if not seen.add(node) { return true }

@@ -43,8 +43,6 @@ internal fn Sieve.work_until(edit self, layout: Layout, total: Int) {
   claim @is_sound(layout) and @is_asked_as(old self)
 
   while @work < total and not @is_done() {
-    invariant @is_sound(layout) and @is_asked_as(old self)
-
     if @is_started { @do_task(layout) } else { @start(layout) }
   }
 }
@@ -77,7 +75,6 @@ fn Sieve.do_task(edit self, layout: Layout) {
     }
 
     prove every cause in suspects { gaps.is_among(arcs_down(layout, cause), @is_shut) }
-    prove finds_cuts(layout, @failed, smaller, suspects)
     if not smaller.are_ends_merged() {
       (shared, middle) = (Frozen.of(smaller), suspects.size / 2)
       @tasks.push(Task { gap: shared, suspects: copy suspects[middle..] })
@@ -94,11 +91,7 @@ fn set_arcs(layout: Layout, edit marks: List<Bool>, causes: [Size], value: Bool)
     mark == if has_arc(layout, causes, arc) { value } else { (old marks)[arc] }
   }
 
-  for done, cause in causes {
-    invariant marks.size == old marks.size and every arc, mark in marks {
-      mark == if has_arc(layout, causes[..done], arc) { value } else { (old marks)[arc] }
-    }
-
+  for cause in causes {
     spec before = marks
     arcs = layout.arcs_of_cause.row(cause)
     for at, arc in arcs {

@@ -124,7 +124,6 @@ proof fn carries_fences_over(
   prove every region: Marks {
     if gap.is_fence(region.marks, down) { moved.is_parted(down) }
   } by {
-    prove gap.is_fence(taken_into(region.marks, homes), down)
     shows_a_fence(moved, down, taken_into(region.marks, places))
   }
 }
@@ -145,27 +144,6 @@ proof fn turns_fences(gap: Gap, turned: Gap, down: [Bool]) {
       down,
       range_list(0, gap.node_count).map(node => not is_in(region.marks, node)),
     )
-  }
-}
-
-proof fn are_homes_if_tied(gap: Gap, homes: [Int], is_shut: [Bool]) {
-  require homes.size == gap.node_count
-  require every region: Marks {
-    if gap.is_closed_around(region.marks, is_shut) {
-      every node, home in homes { is_in(region.marks, home) == is_in(region.marks, node) }
-    }
-  }
-
-  claim gap.are_homes(homes, is_shut)
-
-  prove every down: Marks {
-    every region: Marks {
-      if is_among(down.marks, is_shut) and gap.is_fence(region.marks, down.marks) {
-        gap.is_fence(taken_into(region.marks, homes), down.marks)
-      }
-    }
-  } by {
-    prove gap.is_closed_around(region.marks, is_shut)
   }
 }
 
@@ -226,24 +204,6 @@ proof fn are_homes_if_fed(
   }
 
   claim gap.are_homes(homes, is_shut)
-
-  prove every down: Marks {
-    every region: Marks {
-      if is_among(down.marks, is_shut) and gap.is_fence(region.marks, down.marks) {
-        gap.is_fence(taken_into(region.marks, homes), down.marks)
-      }
-    }
-  } by {
-    prove gap.is_fence(region.marks, is_shut)
-    prove not is_in(is_sure, gap.goal)
-    prove every hop in gap.hops {
-      if is_in(region.marks, homes[hop.tail]) and not is_in(down.marks, hop.arc) {
-        is_in(region.marks, homes[hop.head])
-      }
-    } by {
-      prove is_in(is_possible, hop.head) and is_in(region.marks, hop.head)
-    }
-  }
 }
 
 spec fn Gap.lists_hops_from(self, rows: Rows) -> Bool {

@@ -201,8 +201,3 @@ proof fn is_restored(flood: Flood, earlier: Flood, layout: Layout) {
   require flood.is_reached.size == earlier.is_reached.size
   claim flood.is_reached == earlier.is_reached
 }
-
-proof fn cuts_are_distinct(layout: Layout, failed: [Int], suspects: [Int]) {
-  require suspects.all_distinct(cause => cause)
-  claim cuts_among(layout, failed, suspects).all_distinct(cause => cause)
-}
