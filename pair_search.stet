@@ -135,6 +135,15 @@ fn Terms.decide(edit self, layout: Layout, edit tree: Branches<Decision>, decisi
   proof costs_what_is_paid(self, layout)
 }
 
+// Sides that avoid the same causes need the same ones, as they do for a first answer.
+fn Terms.needed_by_each(self, layout: Layout, paths: Paths) -> [BitSet; 2] {
+  proved require is_walk(layout, paths[0], @avoided[0]) and is_walk(layout, paths[1], @avoided[1])
+  claim @needs_all(layout, result)
+
+  first = @needed_by(layout, 0, paths[0])
+  [first, if @avoided[0] == @avoided[1] { first } else { @needed_by(layout, 1, paths[1]) }]
+}
+
 // Returns the causes that one side can't do without, apart from those that are settled already.
 fn Terms.needed_by(self, layout: Layout, side: Side, path: [Size]) -> BitSet {
   proved require is_walk(layout, path, @avoided[side])
@@ -191,7 +200,7 @@ fn Search.explore(edit self, layout: Layout, branch: Branch) {
   paths: Paths = [one, other]
   @offer(layout, paths)
 
-  needed = [terms.needed_by(layout, 0, paths[0]), terms.needed_by(layout, 1, paths[1])]
+  needed = terms.needed_by_each(layout, paths)
   terms.pay_for_needs(layout, edit @branches, needed)
   proof costs_what_is_paid(terms, layout)
   if terms.cost >= @best_cost { return }
