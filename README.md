@@ -315,6 +315,6 @@ search that broke one of these would panic.
   test/large.stet runs networks of up to 200,000 edges, and test/growth.stet holds long and lopsided
   ones to a time limit. test/long_checks.stet holds checks of 200,000 edges to two seconds.
   Three more scripts there hold side cables, groups declared in any order and unavoidable groups to five
-  seconds, and a route's first answer and deadline to one.
+  seconds, or ten for a pair, and a route's first answer and deadline to one.
 - Each example here builds in a program that has added the package, and prints what's shown under it.
   The demo prints the same there as it does here (test/examples.py).

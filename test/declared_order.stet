@@ -9,6 +9,10 @@ import ./timing { confirm_within }
 
 const cpu_limit = 5s
 
+// A pair has to take under 5 s in a built program too, and takes under 2 s. But a script's own build
+// can take nearly twice as long.
+const pair_limit = 10s
+
 fn main() {
   along_the_cable = cables.in_order(150_000)
   check_trunk("in order", along_the_cable)
@@ -46,7 +50,7 @@ fn confirm_all_are_shared(what: Str, network: Network, declared: [Int]) {
     riskpaths.single_causes(network, "from", "to") == expected
   })
 
-  confirm_within(cpu_limit, "the pair, {what}", () => {
+  confirm_within(pair_limit, "the pair, {what}", () => {
     riskpaths.least_shared_pair(network, "from", "to", 0) is :proven(pair)
       and pair.shared_risk == declared.size
   })
