@@ -241,10 +241,10 @@ On the last kind, `single_causes`, a pair's first answer and each of its branche
 - **One-way edges that branch and meet again, where thousands of groups each turn up in far-apart
   places.** That includes a cable that's entered as a one-way edge in each direction, so enter it as
   edges that go both ways if you can. The time grows with the square of the size. Two such cables
-  through the same 20,000 ducts in unrelated orders take 4 s for their causes, and 8 s for a pair's
-  first answer. A ring of them whose halves each run out and back through 20,000 ducts takes 10 s and
-  20 s. With edges that go both ways, each of those takes under a second. A route's first answer and
-  deadline aren't held up, but its proof may need a much larger budget.
+  through the same 20,000 ducts in unrelated orders take 4 s for their causes, or for a pair's first
+  answer. A ring of them whose halves each run out and back through 20,000 ducts takes 8 s. With edges
+  that go both ways, each of those takes under a second. A route's first answer and deadline aren't
+  held up, but its proof may need a much larger budget.
 
 ### How far a deadline can be overrun
 **A deadline isn't a hard limit.** A search always finishes its first answer, and then the branch that
@@ -253,7 +253,7 @@ it's in, so it can be late by as long as either takes.
   a second for 1,000,000 edges.
 - **A pair** is usually late by a few dozen passes at most, which is several seconds for 1,000,000 edges.
   On the last kind of network there's no useful limit. With 60,000 ducts in unrelated orders, a deadline
-  of 100 ms was overrun by 85 s, or by about 1 s where the edges go both ways.
+  of 100 ms was overrun by 40 s, or by half a second where the edges go both ways.
 
 ## What's proved
 Below, *route* means a path that never comes back to a node or goes the wrong way on a one-way edge.
