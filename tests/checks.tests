@@ -1,5 +1,6 @@
 import random
 import riskpaths { Network, Route, RouteProblem, check_pair, check_route }
+import ./helpers { from_either_end }
 import ./model
 
 fn circuits() -> Network {
@@ -16,10 +17,6 @@ fn circuits() -> Network {
   network.add_edge("B", "Z")
   network.mark_node("B")
   network
-}
-
-fn from_either_end(edges: [Int]) -> List<Int> {
-  if each(false, true) { edges.reversed() } else { copy edges }
 }
 
 test "a route reads from the start, whichever end it's listed from" {

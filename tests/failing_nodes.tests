@@ -1,27 +1,6 @@
-import riskpaths { Network, Pair, Route, least_shared_pair, single_causes }
+import riskpaths { Network, Route, least_shared_pair, single_causes }
+import ./helpers { network_of, proven_pair, proven_route }
 import ./model
-
-// Each edge is its two nodes' letters, and then its groups, as in "AB flood".
-fn network_of(groups: [(Str, Int)], edges: [Str]) -> Network {
-  var network = Network()
-  for (group, weight) in groups { network.add_group(group, weight) }
-  for edge in edges {
-    network.add_edge(edge[..1], edge[1..2], edge[2..].words().list())
-  }
-
-  network
-}
-
-fn proven_route(network: Network, from: Str = "A", to: Str = "Z") -> Route {
-  answer = riskpaths.least_exposed_route(network, from, to, 1000)
-  :proven(route) = answer else panic("it's a small network")
-  route
-}
-
-fn proven_pair(network: Network, from: Str = "A", to: Str = "Z") -> Pair {
-  :proven(pair) = least_shared_pair(network, from, to, 1000) else panic("it's a small network")
-  pair
-}
 
 test "a route pays for its nodes' groups, and only once for one that's on an edge too" {
   var network =

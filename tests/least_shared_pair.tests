@@ -1,10 +1,6 @@
-import riskpaths { Network, Pair, least_shared_pair }
+import riskpaths { Network, least_shared_pair }
+import ./helpers { proven_pair }
 import ./model
-
-fn proven_pair(network: Network, from: Str, to: Str) -> Pair {
-  :proven(pair) = least_shared_pair(network, from, to, 100) else panic("it's a small network")
-  pair
-}
 
 test "the least exposed route is passed over if it has no independent backup" {
   var network = Network()

@@ -1,5 +1,6 @@
 import random
 import riskpaths { Flaw, Network, check_pair, check_route }
+import ./helpers { from_either_end }
 import ./model
 
 // Edges 1 and 2 are a spur from B, and edge 4 only goes from Z to B.
@@ -19,10 +20,6 @@ test "a gap, a loop and a wrong way are each shown with a reason of their own" {
   expect shown_reason([0, 1, 3]) == "the route's edges don't join up from one end to the other"
   expect shown_reason([0, 1, 2, 3]) == "the route's edges come back to a node"
   expect shown_reason([0, 4]) == "the route's edges go against a one-way edge"
-}
-
-fn from_either_end(edges: [Int]) -> List<Int> {
-  if each(false, true) { edges.reversed() } else { copy edges }
 }
 
 fn expect_flaw(edges: [Int], flaw: Flaw) {
