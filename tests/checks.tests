@@ -1,23 +1,9 @@
-import random
-import riskpaths { Network, Route, RouteProblem, check_pair, check_route }
-import ./helpers { from_either_end }
+// The figures that a check gives for a route or a pair. refusals.tests has the lists that it
+// refuses.
+
+import riskpaths { Route, check_pair, check_route }
+import ./helpers { circuits, from_either_end }
 import ./model
-
-fn circuits() -> Network {
-  var network = Network()
-  for (group, weight) in [("trench", 5), ("bridge", 7), ("flood", 2)] {
-    network.add_group(group, weight)
-  }
-
-  network.add_edge("A", "B", ["trench"])
-  network.add_edge("B", "Z", ["trench"])
-  network.add_edge("A", "Z", ["bridge"])
-  network.add_edge("A", "C", ["flood"])
-  network.add_edge("C", "B")
-  network.add_edge("B", "Z")
-  network.mark_node("B")
-  network
-}
 
 test "a route reads from the start, whichever end it's listed from" {
   edges = from_either_end([0, 1])
@@ -34,46 +20,6 @@ test "the empty list is the route from a node to itself" {
     == Route { nodes: ["A"], edges: [], groups: ["flood"], exposure: 2 }
 }
 
-test "a list that doesn't join up is refused" {
-  lists: List<List<Int>> = [[0], [3, 1], [4, 3, 1], []]
-  edges = from_either_end(lists[each(0..lists.size)])
-  expect check_route(circuits(), "A", "Z", edges) fails :broken_route(:does_not_join_up)
-}
-
-test "a list that joins up but comes back to a node is refused" {
-  var network = circuits()
-  loop_at_b = network.add_edge("B", "B")
-  expect check_route(network, "A", "Z", from_either_end([3, 4, 0, 2])) fails :broken_route(
-    :comes_back
-  )
-  expect check_route(network, "A", "Z", [0, loop_at_b, 1]) fails :broken_route(:comes_back)
-  expect check_route(network, "A", "Z", [2, 2, 2]) fails :broken_route(:comes_back)
-  expect check_route(network, "A", "A", [0, 1, 2]) fails :broken_route(:comes_back)
-  expect check_route(network, "B", "B", [loop_at_b]) fails :broken_route(:comes_back)
-}
-
-test "one-way edges have to point to the destination, whichever end they're listed from" {
-  var network = Network()
-  network.add_edge("A", "B", is_one_way: true)
-  network.add_edge("B", "Z")
-  edges = from_either_end([0, 1])
-  expect check_route(network, "A", "Z", edges).edges == [0, 1]
-  expect check_route(network, "Z", "A", edges) fails :broken_route(:goes_wrong_way)
-  expect check_route(network, "B", "A", [0]) fails :broken_route(:goes_wrong_way)
-}
-
-test "an unknown node or edge is refused as that, even in a list that doesn't join up" {
-  network = circuits()
-  number = each(9, 6, -1, Int.min_value(), Int.max_value())
-  expect check_route(network, "A", "Z", from_either_end([0, number])) fails :unknown_edge(number)
-  expect check_route(network, "A", "Z", [3, 1, number, 7]) fails :unknown_edge(number)
-  expect check_route(network, "X", each("Z", "X", "Y"), []) fails :unknown_node("X")
-  expect check_route(network, "A", "X", [number]) fails :unknown_node("X")
-}
-
-expect "{RouteProblem.broken_route(:does_not_join_up)}"
-  == "the route's edges don't join up from one end to the other"
-
 test "a search's route comes back the same" {
   do_nodes_fail = each(false, true)
   for seed in 0..500 {
@@ -85,47 +31,6 @@ test "a search's route comes back the same" {
       expect check_route(network, "0", to, route.edges.reversed()) == route
     }
   }
-}
-
-// Adds, drops, replaces or moves one edge, as a slip in the records might.
-fn with_a_slip(network: Network, route: [Size], edit rng: random.Rng) -> List<Size> {
-  var edges = copy route
-  var added: Size = rng.below(network.edges.size)
-  if not edges.is_empty() and rng.chance(0.75) {
-    dropped = edges.remove(rng.below(edges.size))
-    if rng.chance(0.3) { return edges }
-    if rng.chance(0.5) { added = dropped }
-  }
-
-  edges.insert(rng.below(edges.size + 1), added)
-  edges
-}
-
-test "a list is accepted exactly when the model has its route, and has the model's exposure" {
-  do_nodes_fail = each(false, true)
-  var accepted_count = 0, refused_count = 0
-  for seed in 0..300 {
-    network = model.small_network_with(do_nodes_fail, seed)
-    routes = model.all_routes(network, "0", "end")
-    var rng = random.new(seed)
-
-    // A route the other way may go against a one-way edge.
-    for known in routes + model.all_routes(network, "end", "0") {
-      for edges in [known, with_a_slip(network, known, edit rng)] {
-        if routes.first_where(route => route == edges or route == edges.reversed()) is some(route) {
-          checked = check_route(network, "0", "end", edges)
-          expect checked.edges == route and checked.exposure == model.exposure(network, route)
-          accepted_count += 1
-        } else {
-          flaw = model.flaw(network, "0", "end", edges)
-          expect check_route(network, "0", "end", edges) fails :broken_route(flaw)
-          refused_count += 1
-        }
-      }
-    }
-  }
-
-  expect accepted_count >= 1000 and refused_count >= 1000
 }
 
 test "the first list is the main route, even if it's the more exposed" {
@@ -162,40 +67,6 @@ test "a pair that only shares its start's group is independent but for its ends"
   expect pair.shared_groups == ["flood"] and pair.end_groups == ["flood"] and pair.shared_risk == 2
   expect pair.is_independent_but_for_ends() and not pair.is_independent()
 }
-
-test "a pair's refusal says which list doesn't join up, and names the main route if it's both" {
-  network = circuits()
-  expect check_pair(network, "A", "Z", [2], [3, 1]) fails :broken_backup(:does_not_join_up)
-  expect check_pair(network, "A", "Z", [3, 1], [2]) fails :broken_main(:does_not_join_up)
-  expect check_pair(network, "A", "Z", [3, 1], [0]) fails :broken_main(:does_not_join_up)
-  expect check_pair(network, "A", "Z", [3, 1], [3, 1]) fails :broken_main(:does_not_join_up)
-}
-
-expect "{RouteProblem.broken_main(:does_not_join_up)}".starts_with(
-  "the main route's edges don't join up"
-)
-
-expect "{RouteProblem.broken_backup(:does_not_join_up)}".starts_with(
-  "the backup's edges don't join up"
-)
-
-test "a pair is refused for an unknown node, and then for its main list before its backup" {
-  network = circuits()
-  expect check_pair(network, "X", "Z", [9], [2]) fails :unknown_node("X")
-  expect check_pair(network, "A", "X", [2], [0, 1]) fails :unknown_node("X")
-  expect check_pair(network, "A", "Z", [2], [0, -1]) fails :unknown_edge(-1)
-  expect check_pair(network, "A", "Z", [0, 9], [8]) fails :unknown_edge(9)
-  expect check_pair(network, "A", "Z", [0, 9], [3, 1]) fails :unknown_edge(9)
-  expect check_pair(network, "A", "Z", [3, 1], [0, 9]) fails :broken_main(:does_not_join_up)
-}
-
-test "a route isn't its own backup, whichever end it's listed from" {
-  network = circuits()
-  expect check_pair(network, "A", "Z", [0, 1], from_either_end([0, 1])) fails :backup_is_main
-  expect check_pair(network, "A", "A", [], []) fails :backup_is_main
-}
-
-expect "{RouteProblem.backup_is_main}" == "the backup is the same as the main route"
 
 test "a search's pair comes back the same" {
   do_nodes_fail = each(false, true)

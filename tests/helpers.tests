@@ -13,6 +13,23 @@ pub fn network_of(groups: [(Str, Int)], edges: [Str], is_one_way: Bool = false) 
   network
 }
 
+// There are several routes from A to Z, and all but edge 2 go through the marked node B.
+pub fn circuits() -> Network {
+  var network = Network()
+  for (group, weight) in [("trench", 5), ("bridge", 7), ("flood", 2)] {
+    network.add_group(group, weight)
+  }
+
+  network.add_edge("A", "B", ["trench"])
+  network.add_edge("B", "Z", ["trench"])
+  network.add_edge("A", "Z", ["bridge"])
+  network.add_edge("A", "C", ["flood"])
+  network.add_edge("C", "B")
+  network.add_edge("B", "Z")
+  network.mark_node("B")
+  network
+}
+
 pub fn proven_route(network: Network, from: Str = "A", to: Str = "Z") -> Route {
   answer = riskpaths.least_exposed_route(network, from, to, 1000)
   :proven(route) = answer else panic("it's a small network")
