@@ -31,6 +31,19 @@ test "no route avoids a group that an end is in" {
   expect single_causes(network, "A", "Z") == [:group("flood")]
 }
 
+test "the ends' groups come in the order that they were declared, from either end" {
+  var network = network_of([("quake", 0), ("duct", 4), ("flood", 3)], ["AZ duct", "AZ"])
+  network.tag_node("A", "flood")
+  network.tag_node("Z", "quake")
+  (from, to) = each(("A", "Z"), ("Z", "A"))
+  pair = proven_pair(network, from, to)
+  expect (pair.main.edges, pair.main.exposure) == ([1], 3)
+  expect (pair.backup.edges, pair.backup.exposure) == ([0], 7)
+  expect pair.shared_groups == ["quake", "flood"] and pair.end_groups == ["quake", "flood"]
+  expect pair.is_independent_but_for_ends() and not pair.is_independent()
+  expect single_causes(network, from, to) == [:group("quake"), :group("flood")]
+}
+
 test "the route from a node to itself has that node's groups" {
   network = flooded_start()
   expect proven_route(network, "A", "A")

@@ -46,3 +46,9 @@ pub fn proven_pair(network: Network, from: Str = "A", to: Str = "Z") -> Pair {
 pub fn from_either_end(edges: [Int]) -> List<Int> {
   if each(false, true) { edges.reversed() } else { copy edges }
 }
+
+// The words that a call is refused in.
+pub fn refusal<T, E: Shown>(call: fn() -> T fails E) -> Text {
+  _ = call() catch reason { return "{reason}" }
+  panic("it should be refused")
+}

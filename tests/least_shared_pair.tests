@@ -1,5 +1,5 @@
 import riskpaths { Network, least_shared_pair }
-import ./helpers { proven_pair }
+import ./helpers { network_of, proven_pair }
 import ./model
 
 test "the least exposed route is passed over if it has no independent backup" {
@@ -29,6 +29,18 @@ test "a weightless group isn't shared if it needn't be" {
   network.add_group("sea", 100)
   for group in ["rumor", "rumor", "sea"] { network.add_edge("a", "b", [group]) }
   expect proven_pair(network, "a", "b").is_independent()
+}
+
+test "a weightless group still counts beside the largest weight" {
+  network = network_of(
+    [("doom", Int.max_value()), ("rumor", 0)],
+    ["AZ doom rumor", "AZ doom rumor", "AZ doom"],
+  )
+  :proven(pair) = least_shared_pair(network, "A", "Z", 1000) else panic("it's a small network")
+  expect pair.main.edges == [2] or pair.backup.edges == [2]
+  expect pair.shared_groups == ["doom"] and pair.shared_edges.is_empty()
+  expect pair.shared_risk == Int.max_value()
+  expect riskpaths.single_causes(network, "A", "Z") == [:group("doom")]
 }
 
 test "an untagged edge is shared before a group that has weight" {

@@ -2,7 +2,7 @@
 
 import random
 import riskpaths { Flaw, Network, RouteProblem, check_pair, check_route }
-import ./helpers { circuits, from_either_end }
+import ./helpers { circuits, from_either_end, network_of, refusal }
 import ./model
 
 // Edges 1 and 2 are a spur from B, and edge 4 only goes from Z to B.
@@ -64,6 +64,12 @@ test "an unknown node or edge is refused as that, even in a list that doesn't jo
   expect check_route(network, "A", "X", [number]) fails :unknown_node("X")
 }
 
+test "a list with several unknown edges is refused for the first one listed" {
+  network = network_of([], ["AZ"])
+  expect check_route(network, "A", "Z", [9, 0, 7]) fails :unknown_edge(9)
+  expect check_route(network, "A", "Z", [7, 0, 9]) fails :unknown_edge(7)
+}
+
 test "a pair's refusal says which list doesn't join up, and names the main route if it's both" {
   network = circuits()
   expect check_pair(network, "A", "Z", [2], [3, 1]) fails :broken_backup(:does_not_join_up)
@@ -96,15 +102,25 @@ test "a route isn't its own backup, whichever end it's listed from" {
   expect check_pair(network, "A", "A", [], []) fails :backup_is_main
 }
 
-fn shown_reason(edges: [Int]) -> Text {
-  _ = check_route(spur(), "A", "Z", edges) catch reason { return "{reason}" }
-  panic("it isn't a route")
-}
+fn shown_reason(edges: [Int]) -> Text { refusal(() => check_route(spur(), "A", "Z", edges)) }
 
 test "a gap, a loop and a wrong way are each shown with a reason of their own" {
   expect shown_reason([0, 1, 3]) == "the route's edges don't join up from one end to the other"
   expect shown_reason([0, 1, 2, 3]) == "the route's edges come back to a node"
   expect shown_reason([0, 4]) == "the route's edges go against a one-way edge"
+}
+
+test "a pair's refusal is shown with its list and its flaw" {
+  var network = network_of([], ["AB", "BZ"])
+  network.add_edge("Z", "A", is_one_way: true)
+  network.add_edge("B", "B")
+  expect refusal(() => check_pair(network, "A", "Z", [0, 1], [2]))
+    == "the backup's edges go against a one-way edge"
+  expect refusal(() => check_pair(network, "A", "Z", [0, 3, 1], [2]))
+    == "the main route's edges come back to a node"
+
+  pair = check_pair(network, "Z", "A", [0, 1], [2])
+  expect pair.is_independent() and pair.main.edges == [1, 0]
 }
 
 expect "{RouteProblem.broken_route(:does_not_join_up)}"

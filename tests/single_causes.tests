@@ -1,4 +1,5 @@
 import riskpaths { Network, single_causes }
+import ./helpers { network_of, proven_route }
 import ./model
 
 test "two cables in one trench have a single cause, and so does a lone cable" {
@@ -22,6 +23,18 @@ test "a group can cut each route in a different place" {
 
   network.add_edge("north", "south")
   expect single_causes(network, "a", "b") == []
+}
+
+test "a cable that's a one-way edge each way has different causes from each end" {
+  network = network_of(
+    [("west", 1), ("east", 2)],
+    ["AB east", "BA east", "BZ west", "ZB west", "AC east", "CA east", "CD west", "DC west"],
+    is_one_way: true,
+  )
+  expect single_causes(network, "A", "Z") == [:group("west"), :group("east"), :edge(0), :edge(2)]
+  expect single_causes(network, "Z", "A") == [:group("west"), :group("east"), :edge(1), :edge(3)]
+  expect proven_route(network).exposure == 3
+  expect riskpaths.least_shared_pair(network, "A", "Z", 1000) is :impossible
 }
 
 test "endpoints that are already apart aren't reported as safe" {
