@@ -1,13 +1,10 @@
-import random
 import ./bench/cables
 import ./reach
 
 test "a trunk's causes come in the same order, however they were declared" {
   for seed in 0..40 {
-    var declared = cables.in_order(60), rng = random.new(seed)
-    expected = ducts_in_order(declared, seed)
-    rng.shuffle(edit declared)
-    expect (seed, ducts_in_order(declared, seed)) == (seed, expected)
+    expected = ducts_in_order(cables.in_order(60), seed)
+    expect (seed, ducts_in_order(cables.shuffled(60, seed), seed)) == (seed, expected)
   }
 }
 

@@ -2,6 +2,7 @@
 
 import random
 import riskpaths { Network }
+import ./samples
 
 // A network with no edges yet. Its ducts weigh 1, and are declared in the order given.
 pub fn with_ducts(ducts: [Int]) -> Network {
@@ -11,6 +12,12 @@ pub fn with_ducts(ducts: [Int]) -> Network {
 }
 
 pub fn in_order(count: Size) -> List<Int> { List.filled_by(count, duct => duct) }
+
+pub fn shuffled(count: Size, seed: Int) -> List<Int> {
+  var ducts = in_order(count), rng = random.new(seed)
+  rng.shuffle(edit ducts)
+  ducts
+}
 
 // Lays a cable with an edge in each of these ducts, and returns its edges. Its node after i of them
 // is called "{name} {i}", unless that's one of its ends.
@@ -29,12 +36,27 @@ pub fn lay(
   })
 }
 
+// Two cables that only meet at their ends. Each goes through the ducts in the order given.
+pub fn side_by_side(duct_count: Size, one: [Int], other: [Int]) -> Network {
+  var network = with_ducts(in_order(duct_count))
+  _ = lay(edit network, "a", "from", "to", one)
+  _ = lay(edit network, "b", "from", "to", other)
+  network
+}
+
+// Cable a is the only route. Cable b leaves the start through the same ducts, and stops at the node
+// "end of b".
+pub fn with_a_dead_end(duct_count: Size) -> Network {
+  ducts = in_order(duct_count)
+  var network = with_ducts(ducts)
+  _ = lay(edit network, "a", "from", "to", ducts)
+  _ = lay(edit network, "b", "from", "end of b", ducts)
+  network
+}
+
 // Adds a square grid with no groups, one of whose corners is the node "town 0".
 pub fn add_town(edit network: Network, side: Size) {
-  for node in 0..side * side {
-    if node % side + 1 < side { network.add_edge("town {node}", "town {node + 1}") }
-    if node + side < side * side { network.add_edge("town {node}", "town {node + side}") }
-  }
+  for (node, next) in samples.grid_links(side) { network.add_edge("town {node}", "town {next}") }
 }
 
 // A main cable, and up to three others that share all of its ducts, so every route touches them

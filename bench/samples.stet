@@ -183,7 +183,8 @@ fn node_names(count: Size, from: Int, to: Int) -> List<Text> {
   })
 }
 
-fn grid_links(side: Size) -> List<(Int, Int)> {
+// The neighbors in a square grid, whose nodes are numbered row by row.
+pub fn grid_links(side: Size) -> List<(Int, Int)> {
   var links = List<(Int, Int)>()
   for node in 0..side * side {
     if node % side + 1 < side { links.push((node, node + 1)) }

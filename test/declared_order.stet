@@ -1,30 +1,17 @@
 // The order in which groups are declared mustn't make the single causes or a pair's first answer
 // slow, where one edge is in very many of them.
 
-import random
 import riskpaths { Cause, Network }
 import ../bench/cables
 import ../bench/samples
-import ./timing { confirm_within }
-
-const cpu_limit = 5s
-
-// A pair has to take under 5 s in a built program too, and takes under 2 s. But a script's own build
-// can take nearly twice as long.
-const pair_limit = 10s
+import ./timing { confirm_within, pair_limit, query_limit }
 
 fn main() {
   along_the_cable = cables.in_order(150_000)
   check_trunk("in order", along_the_cable)
   check_trunk("sorted as text", along_the_cable.sorted_by(duct => "{duct}"))
-  check_trunk("shuffled", shuffled(along_the_cable, 0))
+  check_trunk("shuffled", cables.shuffled(along_the_cable.size, 0))
   for seed in 0..12 { check_drawn(40_000, seed) }
-}
-
-fn shuffled(take ducts: List<Int>, seed: Int) -> List<Int> {
-  var rng = random.new(seed)
-  rng.shuffle(edit ducts)
-  ducts
 }
 
 // One cable has an edge for each duct, and the other is one edge that's in them all.
@@ -38,7 +25,7 @@ fn check_trunk(what: Str, declared: [Int]) {
 }
 
 fn check_drawn(duct_count: Size, seed: Int) {
-  declared = shuffled(cables.in_order(duct_count), seed)
+  declared = cables.shuffled(duct_count, seed)
   var network = cables.trunk_beside_cables(declared, seed)
   if seed % 4 == 3 { network = samples.with_every_node_marked(network) }
   confirm_all_are_shared("in network {seed}", network, declared)
@@ -46,7 +33,7 @@ fn check_drawn(duct_count: Size, seed: Int) {
 
 fn confirm_all_are_shared(what: Str, network: Network, declared: [Int]) {
   expected = declared.map(duct => Cause.group("duct {duct}"))
-  confirm_within(cpu_limit, "the causes, {what}", () => {
+  confirm_within(query_limit, "the causes, {what}", () => {
     riskpaths.single_causes(network, "from", "to") == expected
   })
 

@@ -2,8 +2,9 @@
 // of the limit, and each would go over it if its time grew with the square of the size.
 
 import riskpaths { Network }
-import ./timing { confirm_within }
+import ../bench/cables
 import ../bench/samples
+import ./timing { confirm_within }
 
 const cpu_limit = 20s
 
@@ -43,16 +44,8 @@ fn check_queries(name: Str, network: Network) {
 
 // The cables go through the same ducts all the way, and only meet at their ends.
 fn check_two_cables(duct_count: Size) {
-  var network = Network()
-  for duct in 0..duct_count {
-    network.add_group("{duct}", 1)
-    for cable in ["north", "south"] {
-      from = if duct == 0 { "from" } else { "{cable} {duct}" }
-      to = if duct == duct_count - 1 { "to" } else { "{cable} {duct + 1}" }
-      network.add_edge(from, to, ["{duct}"])
-    }
-  }
-
+  ducts = cables.in_order(duct_count)
+  network = cables.side_by_side(duct_count, ducts, ducts)
   confirm_within(cpu_limit, "the two cables' causes", () => {
     riskpaths.single_causes(network, "from", "to")?.size == duct_count
   })

@@ -3,6 +3,7 @@
 
 import riskpaths
 import ../bench/samples
+import ./timing { confirm }
 
 fn main() {
   check_necklace(50_000)
@@ -72,10 +73,4 @@ fn check_many_tags(group_count: Size) {
 
   answer = riskpaths.least_exposed_route(network, "from", "to", 0)
   confirm(answer is :proven(route) and route.exposure == 2 * group_count, "one edge's many tags")
-}
-
-fn confirm(is_right: Bool, what: Str) {
-  if is_right { return }
-  Log.line("wrong: {what}")
-  panic("a large network got a wrong answer")
 }

@@ -1,6 +1,19 @@
-// Holds a script's queries to a limit on their CPU time.
+// Checks a script's answers, and holds its queries to a limit on their CPU time.
 
 import tasks
+
+// For the single causes or a proven route, on a large network of cables.
+pub const query_limit = 5s
+
+// A pair has to take under 5 s in a built program too, and takes under 2 s. But a script's own
+// build can take nearly twice as long.
+pub const pair_limit = 10s
+
+pub fn confirm(is_right: Bool, what: Str) {
+  if is_right { return }
+  Log.line("wrong: {what}")
+  panic("a large network got a wrong answer")
+}
 
 pub fn confirm_within<E: Copy>(limit: Duration, what: Str, is_right: fn() -> Bool fails E) {
   limits = tasks.Limits { cpu: :total(limit) }
@@ -9,7 +22,5 @@ pub fn confirm_within<E: Copy>(limit: Duration, what: Str, is_right: fn() -> Boo
     panic("a query took too long, or panicked")
   }
 
-  if was_right { return }
-  Log.line("wrong: {what}")
-  panic("a large network got a wrong answer")
+  confirm(was_right, what)
 }

@@ -1,10 +1,9 @@
 // Groups that no route can avoid mustn't keep a route from being proven on an ordinary budget, and
 // finding them mustn't hold up a first answer or a deadline.
 
-import random
 import riskpaths { Network }
 import ../bench/cables
-import ./timing { confirm_within }
+import ./timing { confirm_within, query_limit }
 
 fn main() {
   check_drops(5000)
@@ -15,7 +14,7 @@ fn main() {
 }
 
 fn confirm_proven(what: Str, network: Network, from: Str, to: Str, exposure: Int) {
-  confirm_within(5s, "the route {what}", () => {
+  confirm_within(query_limit, "the route {what}", () => {
     riskpaths.least_exposed_route(network, from, to, 1000) is :proven(route)
       and route.exposure == exposure
   })
@@ -48,28 +47,15 @@ fn check_twin_spans() {
   confirm_proven("over twin spans", network, "0", "300", 1830)
 }
 
-// The cables only meet at their ends. The first goes through the ducts in order.
-fn two_cables(second_order: [Int]) -> Network {
-  ducts = cables.in_order(second_order.size)
-  var network = cables.with_ducts(ducts)
-  _ = cables.lay(edit network, "a", "from", "to", ducts)
-  _ = cables.lay(edit network, "b", "from", "to", second_order)
-  network
-}
-
 fn check_opposite_orders(duct_count: Size) {
-  network = two_cables(cables.in_order(duct_count).reversed())
+  ducts = cables.in_order(duct_count)
+  network = cables.side_by_side(duct_count, ducts, ducts.reversed())
   confirm_proven("in opposite orders", network, "from", "to", duct_count)
 }
 
-fn shuffled_ducts(duct_count: Size) -> List<Int> {
-  var ducts = cables.in_order(duct_count), rng = random.new(0)
-  rng.shuffle(edit ducts)
-  ducts
-}
-
 fn check_unrelated_orders(duct_count: Size) {
-  network = two_cables(shuffled_ducts(duct_count))
+  (ducts, unrelated) = (cables.in_order(duct_count), cables.shuffled(duct_count, 0))
+  network = cables.side_by_side(duct_count, ducts, unrelated)
   confirm_prompt("in unrelated orders", network, duct_count)
   confirm_proven("in unrelated orders", network, "from", "to", duct_count)
 }
@@ -78,7 +64,7 @@ fn check_unrelated_orders(duct_count: Size) {
 // finding all of the unavoidable groups would take a minute.
 fn check_one_way_pairs(duct_count: Size) {
   var network = cables.with_ducts(cables.in_order(duct_count))
-  for (name, ducts) in [("a", cables.in_order(duct_count)), ("b", shuffled_ducts(duct_count))] {
+  for (name, ducts) in [("a", cables.in_order(duct_count)), ("b", cables.shuffled(duct_count, 0))] {
     for i, number in cables.lay(edit network, name, "from", "to", ducts, is_one_way: true) {
       edge = network.edges[number]
       network.add_edge(edge.to, edge.from, ["duct {ducts[i]}"], is_one_way: true)
