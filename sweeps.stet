@@ -12,12 +12,7 @@ part proofs/sweeps
 import ./layouts { Cost, Layout }
 import ./walks { Walk, cost_of, is_walk }
 
-pub data Estimate {
-  path: List<Size>,
-  bound: Cost,
-  // For each cause, what was left to pay. A path costs at least the bound plus this for its causes.
-  unpaid: List<Cost>,
-}
+pub data Estimate { path: List<Size>, bound: Cost }
 
 // Returns none if no path avoids those causes. There's a cost for each cause, and none is negative.
 internal fn sweep(layout: Layout, take costs: List<Cost>, avoided: [Size]) -> Estimate? {
@@ -66,11 +61,7 @@ internal fn sweep(layout: Layout, take costs: List<Cost>, avoided: [Size]) -> Es
     }
   }
 
-  for payoff in state.payoffs.unordered() {
-    if state.is_current(payoff) { state.unpaid[payoff.cause] = payoff.time - state.now }
-  }
-
-  Estimate { path, bound: state.now, unpaid: take state.unpaid }
+  Estimate { path, bound: state.now }
 }
 
 // While any arc waits on a cause, `due` says when it will be paid off, and its `unpaid` is stale.

@@ -12,12 +12,12 @@ test "the bound is exact when no group is on two edges" {
   network.add_edge("a", "c", ["s"])
   layout = Layout(network, "a", "c")
   estimate = sweep(layout, layout.weights, []) else panic("there's a path")
-  expect estimate.path == [0, 2] and estimate.bound == 9 and estimate.unpaid[..4] == [0, 0, 0, 1]
+  expect estimate.path == [0, 2] and estimate.bound == 9
   expect sweep(layout, layout.weights, [0])?.bound == 10
   expect sweep(layout, layout.weights, [0, 3]) is none
 }
 
-test "no route costs less than the bound plus what's unpaid of its groups" {
+test "no route costs less than the bound" {
   for seed in 0..2000 {
     network = model.small_network(seed)
     layout = Layout(network, "0", "end")
@@ -25,10 +25,6 @@ test "no route costs less than the bound plus what's unpaid of its groups" {
     found = sweep(layout, layout.weights, [])
     expect (found is none) == routes.is_empty()
     estimate = found else continue
-    for route in routes {
-      causes = layout.causes_on(route.map(edge => 2 * edge))
-      floor = estimate.bound + causes.sum(cause => estimate.unpaid[cause])
-      expect model.exposure(network, route) >= floor
-    }
+    for route in routes { expect model.exposure(network, route) >= estimate.bound }
   }
 }
