@@ -9,7 +9,7 @@
 // destination's exit, so it goes through both ends' links.
 //
 // A cause is anything that can fail. The groups are causes 0 to group_count - 1, and each link has
-// a number after those.
+// a number after those. An arc is closed if one of its causes has failed, and otherwise open.
 
 part proofs/layouts
 
@@ -304,28 +304,32 @@ pub fn Layout.real_arcs(self) -> List<Bool> {
 // Says for each arc whether it fails with any of these causes.
 pub fn Layout.closed_arcs(self, causes: [Size]) -> List<Bool> {
   claim result.size == @heads.size
-  claim every arc, is_shut in result {
-    if @is_arc(arc) { is_shut == not walks.is_open(self, arc, causes) }
+  claim every arc, is_closed in result {
+    if @is_arc(arc) { is_closed == not walks.is_open(self, arc, causes) }
   }
 
   var is_closed = List.filled(@heads.size, false)
-  for done, cause in causes {
-    invariant every arc, is_shut in is_closed {
-      if @is_arc(arc) { is_shut == not walks.is_open(self, arc, causes[..done]) }
-    }
+  @mark_arcs(edit is_closed, causes, true)
+  is_closed
+}
 
-    spec before = is_closed
-    arcs = @arcs_of_cause.row(cause)
-    for at, arc in arcs {
-      invariant every each, is_shut in is_closed {
-        is_shut == (before[each] or arcs[..at].has(each))
-      }
-
-      is_closed[arc] = true
-    }
+// Sets the mark of each arc that fails with any of the causes.
+pub fn Layout.mark_arcs(self, edit marks: List<Bool>, causes: [Size], value: Bool) {
+  claim marks.size == old marks.size and every arc, mark in marks {
+    mark == if @fails_with_any(arc, causes) { value } else { (old marks)[arc] }
   }
 
-  is_closed
+  for cause in causes {
+    spec before = marks
+    arcs = @arcs_of_cause.row(cause)
+    for at, arc in arcs {
+      invariant marks.size == before.size and every each, mark in marks {
+        mark == if arcs[..at].has(each) { value } else { before[each] }
+      }
+
+      marks[arc] = value
+    }
+  }
 }
 
 // Returns each cause on a path once, in the order that the path meets them.
@@ -392,6 +396,10 @@ pub spec fn Layout.is_arc(self, arc: Int) -> Bool {
 
 pub spec fn Layout.fails_with(self, arc: Int, cause: Int) -> Bool {
   @causes_of_link.at(arc / 2).has(cause)
+}
+
+spec fn Layout.fails_with_any(self, arc: Int, causes: [Size]) -> Bool {
+  any cause in causes { @arcs_of_cause.at(cause).has(arc) }
 }
 
 spec fn Layout.has_true_arcs(self) -> Bool {

@@ -2,7 +2,7 @@
 // does, but shrinks the network to a gap for each half. That's slower on most networks, but a large
 // area is dealt with once, where a flood may go through it again for each suspect.
 
-import ./gaps { Gap, arcs_down }
+import ./gaps { Gap, arcs_closed_by }
 import ./layouts { Layout }
 import ./walks { is_cut }
 
@@ -18,12 +18,12 @@ pub type Sieve {
   is_started: Bool = false,
   tasks: List<Task> = [],
   // For each arc, whether it fails with a suspect of the task in hand.
-  is_shut: List<Bool> = [],
+  is_closed: List<Bool> = [],
   // So far, in about the time that a flood takes for an arc.
   work: Int = 0,
 }
 
-// A gap that's at most this many times as large as its shut arcs isn't worth shrinking further.
+// A gap that's at most this many times as large as its closed arcs isn't worth shrinking further.
 const slack = 3
 
 // The work for each node and hop of a gap, and for a task however small its gap.
@@ -52,7 +52,7 @@ fn Sieve.start(edit self, layout: Layout) {
   claim @is_sound(layout) and @is_asked_as(old self)
 
   @is_started = true
-  @is_shut = List.filled(layout.heads.size, false)
+  @is_closed = List.filled(layout.heads.size, false)
   @tasks = [Task { gap: Frozen.of(Gap(layout, @failed)), suspects: @suspects }]
   @work += layout.heads.size
 }
@@ -63,18 +63,18 @@ fn Sieve.do_task(edit self, layout: Layout) {
 
   Task { gap, suspects } = @tasks.pop() else return
   @work += task_work + two_way_work * gap.size()
-  set_arcs(layout, edit @is_shut, suspects, true)
+  layout.mark_arcs(edit @is_closed, suspects, true)
   if suspects is [only] {
-    prove @is_shut == arcs_down(layout, only)
-    if not gap.can_be_crossed(@is_shut) { @cuts.add(only) }
+    prove @is_closed == arcs_closed_by(layout, only)
+    if not gap.can_be_crossed(@is_closed) { @cuts.add(only) }
   } else if suspects.size > 1 {
-    var smaller = gap.merge_two_way(@is_shut)
-    if smaller.size() > slack * smaller.shut_count(@is_shut) {
+    var smaller = gap.merge_two_way(@is_closed)
+    if smaller.size() > slack * smaller.closed_count(@is_closed) {
       @work += one_way_work * smaller.size()
-      smaller = smaller.merge_one_way(@is_shut)
+      smaller = smaller.merge_one_way(@is_closed)
     }
 
-    prove every cause in suspects { gaps.is_among(arcs_down(layout, cause), @is_shut) }
+    prove every cause in suspects { gaps.is_among(arcs_closed_by(layout, cause), @is_closed) }
     if not smaller.are_ends_merged() {
       (shared, middle) = (Frozen.of(smaller), suspects.size / 2)
       @tasks.push(Task { gap: shared, suspects: copy suspects[middle..] })
@@ -82,26 +82,7 @@ fn Sieve.do_task(edit self, layout: Layout) {
     }
   }
 
-  set_arcs(layout, edit @is_shut, suspects, false)
-}
-
-// Sets the mark of each arc that fails with any of the causes.
-fn set_arcs(layout: Layout, edit marks: List<Bool>, causes: [Size], value: Bool) {
-  claim marks.size == old marks.size and every arc, mark in marks {
-    mark == if has_arc(layout, causes, arc) { value } else { (old marks)[arc] }
-  }
-
-  for cause in causes {
-    spec before = marks
-    arcs = layout.arcs_of_cause.row(cause)
-    for at, arc in arcs {
-      invariant marks.size == before.size and every each, mark in marks {
-        mark == if arcs[..at].has(each) { value } else { before[each] }
-      }
-
-      marks[arc] = value
-    }
-  }
+  layout.mark_arcs(edit @is_closed, suspects, false)
 }
 
 // The claims are written in terms of these definitions.
@@ -110,8 +91,8 @@ fn set_arcs(layout: Layout, edit marks: List<Bool>, causes: [Size], value: Bool)
 pub spec fn Sieve.is_sound(self, layout: Layout) -> Bool {
   (every cause in @cuts.keys() { @suspects.has(cause) and is_cut(layout, @failed, cause) })
     and if @is_started {
-      @is_shut.size == layout.heads.size
-        and (every is_set in @is_shut { not is_set })
+      @is_closed.size == layout.heads.size
+        and (every is_set in @is_closed { not is_set })
         and (every task in @tasks {
           finds_cuts(layout, @failed, task.gap.value, task.suspects)
             and every cause in task.suspects { @suspects.has(cause) }
@@ -130,10 +111,6 @@ pub spec fn Sieve.is_asked_as(self, other: Sieve) -> Bool {
 
 spec fn finds_cuts(layout: Layout, failed: [Int], gap: Gap, suspects: [Size]) -> Bool {
   every cause in suspects {
-    gap.is_parted(arcs_down(layout, cause)) == is_cut(layout, failed, cause)
+    gap.is_parted(arcs_closed_by(layout, cause)) == is_cut(layout, failed, cause)
   }
-}
-
-spec fn has_arc(layout: Layout, causes: [Size], arc: Int) -> Bool {
-  any cause in causes { layout.arcs_of_cause.at(cause).has(arc) }
 }

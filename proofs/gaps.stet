@@ -3,9 +3,9 @@
 
 part of gaps
 
-proof fn shows_a_fence(gap: Gap, down: [Bool], region: [Bool]) {
-  require gap.is_fence(region, down)
-  claim gap.is_parted(down)
+proof fn shows_a_fence(gap: Gap, is_closed: [Bool], region: [Bool]) {
+  require gap.is_fence(region, is_closed)
+  claim gap.is_parted(is_closed)
 }
 
 spec fn Gap.is_all_of(self, layout: Layout, failed: [Int]) -> Bool {
@@ -25,13 +25,13 @@ spec fn Gap.is_all_of(self, layout: Layout, failed: [Int]) -> Bool {
 proof fn is_parted_by_cuts(gap: Gap, layout: Layout, failed: [Int], cause: Size) {
   require gap.is_all_of(layout, failed)
 
-  (down, broken) = (arcs_down(layout, cause), failed + [cause])
-  claim gap.is_parted(down) == walks.is_cut(layout, failed, cause)
+  (is_closed, broken) = (arcs_closed_by(layout, cause), failed + [cause])
+  claim gap.is_parted(is_closed) == walks.is_cut(layout, failed, cause)
 
   prove every region: Marks {
-    if gap.is_fence(region.marks, down) { walks.is_cut(layout, failed, cause) }
+    if gap.is_fence(region.marks, is_closed) { walks.is_cut(layout, failed, cause) }
   } by {
-    walks.is_shut_in(layout, region.marks, broken)
+    walks.has_no_way_out(layout, region.marks, broken)
   }
 
   if walks.is_cut(layout, failed, cause) {
@@ -39,13 +39,13 @@ proof fn is_parted_by_cuts(gap: Gap, layout: Layout, failed: [Int], cause: Size)
       range_list(0, layout.node_count).map(node => walks.can_go(layout, layout.start, node, broken))
     walks.can_follow(layout, [], layout.start, layout.start, broken)
     prove every hop in gap.hops {
-      if is_in(region, hop.tail) and not is_in(down, hop.arc) { is_in(region, hop.head) }
+      if is_in(region, hop.tail) and not is_in(is_closed, hop.arc) { is_in(region, hop.head) }
     } by {
       walks.can_follow(layout, [hop.arc], hop.tail, hop.head, broken)
       walks.can_go_on(layout, layout.start, hop.tail, hop.head, broken)
     }
 
-    shows_a_fence(gap, down, region)
+    shows_a_fence(gap, is_closed, region)
   }
 }
 
@@ -60,15 +60,15 @@ spec fn taken_into(region: [Bool], places: [Int]) -> [Bool] {
 }
 
 // A fence is still one if each node goes to the side that its home is on.
-spec fn Gap.keeps_fences(self, homes: [Int], down: [Bool]) -> Bool {
+spec fn Gap.keeps_fences(self, homes: [Int], is_closed: [Bool]) -> Bool {
   every region: Marks {
-    if @is_fence(region.marks, down) { @is_fence(taken_into(region.marks, homes), down) }
+    if @is_fence(region.marks, is_closed) { @is_fence(taken_into(region.marks, homes), is_closed) }
   }
 }
 
-spec fn Gap.are_homes(self, homes: [Int], is_shut: [Bool]) -> Bool {
-  homes.size == @node_count and every down: Marks {
-    if is_among(down.marks, is_shut) { @keeps_fences(homes, down.marks) }
+spec fn Gap.are_homes(self, homes: [Int], is_closed: [Bool]) -> Bool {
+  homes.size == @node_count and every subset: Marks {
+    if is_among(subset.marks, is_closed) { @keeps_fences(homes, subset.marks) }
   }
 }
 
@@ -93,14 +93,14 @@ spec fn is_moved(before: Hop, after: Hop, numbers: [Int]) -> Bool {
     and numbers.get(before.head) == after.head
 }
 
-proof fn pulls_fences_back(gap: Gap, moved: Gap, numbers: [Int], down: [Bool]) {
+proof fn pulls_fences_back(gap: Gap, moved: Gap, numbers: [Int], is_closed: [Bool]) {
   require moved.is_image_of(gap, numbers)
-  claim gap.is_parted(down) or not moved.is_parted(down)
+  claim gap.is_parted(is_closed) or not moved.is_parted(is_closed)
 
   prove every region: Marks {
-    if moved.is_fence(region.marks, down) { gap.is_parted(down) }
+    if moved.is_fence(region.marks, is_closed) { gap.is_parted(is_closed) }
   } by {
-    shows_a_fence(gap, down, taken_into(region.marks, numbers))
+    shows_a_fence(gap, is_closed, taken_into(region.marks, numbers))
   }
 }
 
@@ -110,55 +110,55 @@ proof fn carries_fences_over(
   homes: [Int],
   numbers: [Int],
   places: [Int],
-  down: [Bool],
+  is_closed: [Bool],
 ) {
   require moved.is_image_of(gap, numbers)
-    and gap.keeps_fences(homes, down)
+    and gap.keeps_fences(homes, is_closed)
     and homes.size == numbers.size
   require every node, number in numbers {
     0 <= number < places.size and places[number] == homes[node]
   }
 
-  claim moved.is_parted(down) or not gap.is_parted(down)
+  claim moved.is_parted(is_closed) or not gap.is_parted(is_closed)
 
   prove every region: Marks {
-    if gap.is_fence(region.marks, down) { moved.is_parted(down) }
+    if gap.is_fence(region.marks, is_closed) { moved.is_parted(is_closed) }
   } by {
-    shows_a_fence(moved, down, taken_into(region.marks, places))
+    shows_a_fence(moved, is_closed, taken_into(region.marks, places))
   }
 }
 
-proof fn turns_fences(gap: Gap, turned: Gap, down: [Bool]) {
+proof fn turns_fences(gap: Gap, turned: Gap, is_closed: [Bool]) {
   require (turned.node_count, turned.start, turned.goal) == (gap.node_count, gap.goal, gap.start)
   require turned.hops.size == gap.hops.size and every at, hop in turned.hops {
     (hop.head, hop.tail, hop.arc) == (gap.hops[at].tail, gap.hops[at].head, gap.hops[at].arc)
   }
 
-  claim turned.is_parted(down) or not gap.is_parted(down)
+  claim turned.is_parted(is_closed) or not gap.is_parted(is_closed)
 
   prove every region: Marks {
-    if gap.is_fence(region.marks, down) { turned.is_parted(down) }
+    if gap.is_fence(region.marks, is_closed) { turned.is_parted(is_closed) }
   } by {
     shows_a_fence(
       turned,
-      down,
+      is_closed,
       range_list(0, gap.node_count).map(node => not is_in(region.marks, node)),
     )
   }
 }
 
-spec fn Gap.have_open_hops(self, feeders: [Size?], is_shut: [Bool]) -> Bool {
+spec fn Gap.have_open_hops(self, feeders: [Size?], is_closed: [Bool]) -> Bool {
   feeders.size == @node_count and every node, feeder in feeders {
     if feeder is some(tail) {
       any hop in @hops {
-        hop.tail == tail and hop.head == node and not is_in(is_shut, hop.arc)
+        hop.tail == tail and hop.head == node and not is_in(is_closed, hop.arc)
       }
     }
   }
 }
 
-spec fn Gap.are_feeders(self, feeders: [Size?], is_shut: [Bool]) -> Bool {
-  @have_open_hops(feeders, is_shut)
+spec fn Gap.are_feeders(self, feeders: [Size?], is_closed: [Bool]) -> Bool {
+  @have_open_hops(feeders, is_closed)
     and every hop in @hops { feeders[hop.head] is none or feeders[hop.head] == hop.tail }
 }
 
@@ -174,9 +174,9 @@ spec fn Gap.is_at_home(self, node: Int, homes: [Int], is_sure: [Bool], feeders: 
 }
 
 // Open hops lead to each node from its home, unless that's the goal.
-spec fn Gap.lead_to_their_nodes(self, homes: [Int], is_shut: [Bool]) -> Bool {
+spec fn Gap.lead_to_their_nodes(self, homes: [Int], is_closed: [Bool]) -> Bool {
   every region: Marks {
-    if @is_fence(region.marks, is_shut) {
+    if @is_fence(region.marks, is_closed) {
       every node, home in homes { is_in(region.marks, node) or not is_in(region.marks, home) }
     }
   }
@@ -185,16 +185,17 @@ spec fn Gap.lead_to_their_nodes(self, homes: [Int], is_shut: [Bool]) -> Bool {
 proof fn are_homes_if_fed(
   gap: Gap,
   homes: [Int],
-  is_shut: [Bool],
+  is_closed: [Bool],
   is_sure: [Bool],
   is_possible: [Bool],
   feeders: [Size?],
 ) {
-  require homes.size == gap.node_count and gap.are_feeders(feeders, is_shut)
-  require gap.lead_to_their_nodes(homes, is_shut) and gap.is_inside_every_fence(is_sure, is_shut)
+  require homes.size == gap.node_count and gap.are_feeders(feeders, is_closed)
+  require gap.lead_to_their_nodes(homes, is_closed)
+    and gap.is_inside_every_fence(is_sure, is_closed)
   require is_in(is_sure, gap.start)
     and is_in(is_possible, gap.start)
-    and gap.is_closed_around(is_possible, [])
+    and gap.has_no_open_exit(is_possible, [])
   require every node, home in homes {
     if is_in(is_possible, node) {
       gap.is_at_home(node, homes, is_sure, feeders)
@@ -203,7 +204,7 @@ proof fn are_homes_if_fed(
     }
   }
 
-  claim gap.are_homes(homes, is_shut)
+  claim gap.are_homes(homes, is_closed)
 }
 
 spec fn Gap.lists_hops_from(self, rows: Rows) -> Bool {
@@ -212,19 +213,19 @@ spec fn Gap.lists_hops_from(self, rows: Rows) -> Bool {
   }
 }
 
-spec fn Gap.is_inside_every_fence(self, nodes: [Bool], down: [Bool]) -> Bool {
+spec fn Gap.is_inside_every_fence(self, nodes: [Bool], is_closed: [Bool]) -> Bool {
   every region: Marks {
-    if @is_fence(region.marks, down) {
+    if @is_fence(region.marks, is_closed) {
       every node, is_marked in nodes { is_in(region.marks, node) or not is_marked }
     }
   }
 }
 
-spec fn Gap.has_reached_rightly(self, has_node: [Bool], order: [Int], is_shut: [Bool]) -> Bool {
+spec fn Gap.has_reached_rightly(self, has_node: [Bool], order: [Int], is_closed: [Bool]) -> Bool {
   has_node.size == @node_count
     and has_node[@start]
     and (every node in order { is_in(has_node, node) })
     and (every node, is_reached in has_node { order.has(node) or not is_reached })
     and order.all_distinct(node => node)
-    and @is_inside_every_fence(has_node, is_shut)
+    and @is_inside_every_fence(has_node, is_closed)
 }

@@ -87,7 +87,7 @@ proof fn is_stopped(flood: Flood, layout: Layout, failed: [Int]) {
   claim not is_joined(layout, failed)
 
   opens_what_has_not_failed(flood, layout, failed)
-  walks.is_shut_in(layout, flood.is_reached, failed)
+  walks.has_no_way_out(layout, flood.is_reached, failed)
 }
 
 // A repair tries the arcs that it opens.

@@ -89,9 +89,9 @@ spec fn Sweep.has_lists_of(self, earlier: Sweep) -> Bool {
     and every cause, account in @accounts { account.waiters == earlier.accounts[cause].waiters }
 }
 
-spec fn Sweep.is_shut_by(self, layout: Layout, avoided: [Int]) -> Bool {
-  every arc, is_shut in @is_closed {
-    if layout.is_arc(arc) { is_shut == not walks.is_open(layout, arc, avoided) }
+spec fn Sweep.is_closed_by(self, layout: Layout, avoided: [Int]) -> Bool {
+  every arc, is_closed in @is_closed {
+    if layout.is_arc(arc) { is_closed == not walks.is_open(layout, arc, avoided) }
   }
 }
 
@@ -190,7 +190,7 @@ spec fn is_paid_toward(
 // The goal isn't reached, and only time can help.
 spec fn Sweep.is_waiting(self, layout: Layout, avoided: [Int]) -> Bool {
   @is_sound(layout)
-    and @is_shut_by(layout, avoided)
+    and @is_closed_by(layout, avoided)
     and @covers_exits(layout, none)
     and @ready.items().is_empty()
     and @is_reached[layout.start]

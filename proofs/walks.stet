@@ -61,7 +61,7 @@ pub proof fn takes_an_exit(layout: Layout, region: [Bool], arcs: [Int]) {
   }
 }
 
-pub proof fn is_shut_in(layout: Layout, region: [Bool], failed: [Int]) {
+pub proof fn has_no_way_out(layout: Layout, region: [Bool], failed: [Int]) {
   require is_in(region, layout.start) and not is_in(region, layout.goal)
   require every arc: Size {
     not (is_exit(layout, region, arc) and is_open(layout, arc, failed))
