@@ -16,8 +16,8 @@ pub fn paths(layout: Layout) -> (List<Size>, List<Size>)? {
   any_path = try reach.shortest_path(layout, [])
 
   // A bridge is an edge or a marked node that's on every path.
-  bridges = reach.unavoidable(layout, [], any_path, cause => cause >= layout.group_count)
-  lone_edges = bridges.filter(cause => cause < layout.group_count + layout.edge_count)
+  bridges = reach.unavoidable(layout, [], any_path, cause => layout.kind_of(cause) is not :group(_))
+  lone_edges = bridges.filter(cause => layout.kind_of(cause) is :edge(_))
   edges = layout.edges_on(any_path)
   if lone_edges.size == edges.size {
     proof has_no_other_path(layout, any_path, edges, lone_edges)

@@ -21,6 +21,9 @@ import ./walks
 // This is wider than a weight, so that a search can put a tie-breaker below one.
 pub type Cost = i128
 
+// What a cause's number stands for. Each kind has its own numbers, from 0.
+pub type CauseKind = group(Size) | edge(Size) | site(Size)
+
 pub type Layout {
   pub readonly start: Size,
   pub readonly goal: Size,
@@ -276,6 +279,12 @@ pub fn Layout.tail(self, arc: Size) -> Size {
 
 pub fn Layout.cause_count(self) -> Size { @weights.size }
 pub fn Layout.causes_of_arc(self, arc: Size) -> [Size] { @causes_of_link.row(link_of(arc)) }
+
+pub fn Layout.kind_of(self, cause: Size) -> CauseKind {
+  if cause < @group_count { return :group(cause) }
+  link = cause - @group_count
+  if link < @edge_count { :edge(link) } else { :site(link - @edge_count) }
+}
 
 pub fn Layout.can_fail_alone(self, arc: Size) -> Bool {
   @causes_of_arc(arc).last() == @group_count + link_of(arc)

@@ -286,11 +286,9 @@ fn cause_numbered(network: Network, layout: Layout, number: Size) -> Cause {
     }
   }
 
-  if number < layout.group_count { return :group(network.weights.key_at(number)) }
-  link = number - layout.group_count
-  if link < layout.edge_count {
-    :edge(link)
-  } else {
-    :node(layout.sites.key_at(link - layout.edge_count))
+  match layout.kind_of(number) {
+    :group(group) => :group(network.weights.key_at(group))
+    :edge(edge) => :edge(edge)
+    :site(site) => :node(layout.sites.key_at(site))
   }
 }
