@@ -5,17 +5,16 @@
 // groups.
 //
 // A sweep may count only a part of a group that's on several edges, so thousands of groups that no
-// path can avoid would each need a split. Every branch pays for those that a sieve has found. The
-// sieve does a little before each branch, so that it can't hold up a first answer or a deadline.
+// path can avoid would each need a split. Every branch pays for those that a lookout has found. It
+// takes a turn before each branch, so that it can't hold up a first answer or a deadline.
 
 part proofs/route_search
 
 import ./branches { Branch, Branches }
+import ./cuts { Lookout }
 import ./guesses
 import ./layouts { Cost, Layout }
-import ./ordering { causes_in_order }
 import ./reach
-import ./sieves { Sieve }
 import ./sweeps
 import ./walks { Walk, cost_of, is_walk }
 
@@ -38,34 +37,17 @@ pub fn search(layout: Layout, should_stop: fn() -> Bool) -> Found? {
   first = try reach.shortest_path(layout, [])
   var state = Search { best_cost: layout.exposure(first), best: first }
   state.explore(layout, branches.root(), [])
-  var sieve = Sieve([], []), branch_count = 0
+  var lookout = Lookout()
   while state.branches.next(state.best_cost) is some(branch) {
     invariant state.is_sound(layout) and state.covers_all(layout)
-    invariant finds_unavoidable(layout, sieve)
+    invariant lookout.is_sound(layout)
 
     if should_stop() { return Found { path: take state.best, is_proven: false } }
-    branch_count += 1
-    unavoidable = find_more_unavoidable(layout, edit sieve, state.best, branch_count)
+    unavoidable = lookout.take_turn(layout, state.best)
     state.explore(layout, branch, unavoidable)
   }
 
   Found { path: take state.best, is_proven: true }
-}
-
-// Gives the sieve its turn before a branch, and returns all that it has found. A turn takes less
-// time than a sweep, and a few dozen are usually enough.
-fn find_more_unavoidable(layout: Layout, edit sieve: Sieve, path: [Size], turn: Int) -> List<Size> {
-  proved require finds_unavoidable(layout, sieve)
-  claim finds_unavoidable(layout, sieve)
-  claim every group in result { walks.is_cut(layout, [], group) }
-
-  // Listing the suspects can take a few passes, so that waits for the first turn too.
-  if turn == 1 {
-    sieve = Sieve([], causes_in_order(layout, path).filter(cause => layout.weights[cause] > 0))
-  }
-
-  sieve.work_until(layout, turn * 4 * (layout.heads.size + layout.cause_count()))
-  sieve.cuts.keys()
 }
 
 type Decision = pay(Size) | avoid(Size)

@@ -7,11 +7,6 @@ spec fn Search.is_sound(self, layout: Layout) -> Bool {
   is_walk(layout, @best, []) and @best_cost == cost_of(layout, layout.weights, @best)
 }
 
-spec fn finds_unavoidable(layout: Layout, sieve: Sieve) -> Bool {
-  opaque
-  sieve.is_sound(layout) and sieve.failed.is_empty()
-}
-
 spec fn fits(layout: Layout, decisions: [Decision], arcs: [Int]) -> Bool {
   every decision in decisions {
     match decision {
