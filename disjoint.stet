@@ -4,6 +4,7 @@
 part proofs/disjoint
 
 import graph
+import ./cuts
 import ./layouts { Layout }
 import ./reach
 import ./walks { Walk, is_walk }
@@ -16,7 +17,7 @@ pub fn paths(layout: Layout) -> (List<Size>, List<Size>)? {
   any_path = try reach.shortest_path(layout, [])
 
   // A bridge is an edge or a marked node that's on every path.
-  bridges = reach.unavoidable(layout, [], any_path, cause => layout.kind_of(cause) is not :group(_))
+  bridges = cuts.unavoidable(layout, [], any_path, cause => layout.kind_of(cause) is not :group(_))
   lone_edges = bridges.filter(cause => layout.kind_of(cause) is :edge(_))
   edges = layout.edges_on(any_path)
   if lone_edges.size == edges.size {

@@ -9,6 +9,7 @@ part proofs/pair_search
 
 import bitset { BitSet }
 import ./branches { Branch, Branches }
+import ./cuts
 import ./disjoint
 import ./guesses
 import ./layouts { Cost, Layout }
@@ -152,7 +153,7 @@ fn Terms.needed_by(self, layout: Layout, side: Side, path: [Size]) -> BitSet {
   proof walks.meets_every_cut(layout, @avoided[side])
   barred = BitSet.of(@avoided[1 - side])
   BitSet.of(
-    reach.unavoidable(
+    cuts.unavoidable(
       layout,
       @avoided[side],
       path,

@@ -3,6 +3,7 @@
 
 pub module
 
+import ./cuts
 import ./layouts { Layout }
 import ./networks
 import ./pair_search
@@ -253,9 +254,9 @@ pub fn single_causes(network: Network, from: Str, to: Str) -> List<Cause>? fails
 
   // Such a cause is on every route, so any one route has them all.
   path = try reach.shortest_path(layout, [])
-  cuts = reach.unavoidable(layout, [], path, _ => true)
+  numbers = cuts.unavoidable(layout, [], path, _ => true)
   proof numbering.only_causes_cut(layout, path)
-  causes = causes_numbered(network, layout, cuts)
+  causes = causes_numbered(network, layout, numbers)
   prove every cause: Cause {
     causes.has(cause) == rules.is_single_cause(network, cause, from, to)
   } by {

@@ -1,6 +1,6 @@
-// Finds which of some suspects are cuts, a little at a time. It halves the suspects as reach.stet
+// Finds which of some suspects are cuts, a little at a time. It halves the suspects as a probe
 // does, but shrinks the network to a gap for each half. That's slower on most networks, but a large
-// area is dealt with once, where a flood may go through it again for each suspect.
+// area is dealt with once, where a probe may go through it again for each suspect.
 
 import ./gaps { Gap, arcs_closed_by }
 import ./layouts { Layout }
@@ -19,7 +19,7 @@ pub type Sieve {
   tasks: List<Task> = [],
   // For each arc, whether it fails with a suspect of the task in hand.
   is_closed: List<Bool> = [],
-  // So far, in about the time that a flood takes for an arc.
+  // So far, in about the time that a probe takes for an arc.
   work: Int = 0,
 }
 

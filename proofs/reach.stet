@@ -7,16 +7,16 @@ spec fn hits(layout: Layout, cause: Int, arc: Int) -> Int {
   layout.arcs_of_cause.at(cause).count_of(arc)
 }
 
-spec fn all_hits(layout: Layout, failed: [Int], arc: Int) -> Int {
+pub spec fn all_hits(layout: Layout, failed: [Int], arc: Int) -> Int {
   failed.sum(cause => hits(layout, cause, arc))
 }
 
-spec fn Flood.has_failed(self, layout: Layout, failed: [Int]) -> Bool {
+pub spec fn Flood.has_failed(self, layout: Layout, failed: [Int]) -> Bool {
   @failures.size == layout.heads.size
     and every arc, count in @failures { count == all_hits(layout, failed, arc) }
 }
 
-spec fn Flood.is_sound(self, layout: Layout) -> Bool {
+pub spec fn Flood.is_sound(self, layout: Layout) -> Bool {
   @failures.size == layout.heads.size
     and @is_reached.size == layout.node_count
     and @reached_by.size == layout.node_count
@@ -72,7 +72,7 @@ proof fn has_no_hits(layout: Layout, failed: [Int], arc: Int) {
   claim (all_hits(layout, failed, arc) == 0) == walks.is_open(layout, arc, failed)
 }
 
-proof fn opens_what_has_not_failed(flood: Flood, layout: Layout, failed: [Int]) {
+pub proof fn opens_what_has_not_failed(flood: Flood, layout: Layout, failed: [Int]) {
   require flood.has_failed(layout, failed)
   claim every arc, count in flood.failures {
     if layout.is_arc(arc) { (count == 0) == walks.is_open(layout, arc, failed) }
@@ -81,7 +81,7 @@ proof fn opens_what_has_not_failed(flood: Flood, layout: Layout, failed: [Int]) 
   }
 }
 
-proof fn is_stopped(flood: Flood, layout: Layout, failed: [Int]) {
+pub proof fn is_stopped(flood: Flood, layout: Layout, failed: [Int]) {
   require flood.is_sound(layout) and flood.has_failed(layout, failed)
   require flood.is_done_to(layout, flood.order.size) and not flood.order.has(layout.goal)
   claim not is_joined(layout, failed)
@@ -101,52 +101,7 @@ spec fn Flood.keeps_tried(self, layout: Layout, earlier: Flood) -> Bool {
   }
 }
 
-spec fn Flood.is_back_at(self, earlier: Flood) -> Bool {
-  @extends(earlier)
-    and @order == earlier.order
-    and @is_reached == earlier.is_reached
-    and @failures == earlier.failures
-}
-
-spec fn cuts_among(layout: Layout, failed: [Int], suspects: [Int]) -> [Int] {
-  suspects.filter(cause => is_cut(layout, failed, cause))
-}
-
-// The goal can be reached from each marked node, and is marked itself.
-spec fn all_lead_to_goal(layout: Layout, marks: [Bool], failed: [Int]) -> Bool {
-  marks.size == layout.node_count and marks[layout.goal] and every node, is_marked in marks {
-    if is_marked { can_go(layout, node, layout.goal, failed) }
-  }
-}
-
-// Just these nodes have gained a mark.
-spec fn has_marked(before: [Bool], after: [Bool], nodes: [Int]) -> Bool {
-  before.size == after.size and every node, is_marked in after {
-    if nodes.has(node) { is_marked and not before[node] } else { is_marked == before[node] }
-  }
-}
-
-proof fn steps_back(layout: Layout, arc: Int, failed: [Int]) {
-  require layout.is_arc(arc) and walks.is_open(layout, arc, failed)
-  require can_go(layout, layout.head_of(arc), layout.goal, failed)
-  claim can_go(layout, layout.tail_of(arc), layout.goal, failed)
-
-  walks.can_follow(layout, [arc], layout.tail_of(arc), layout.head_of(arc), failed)
-  walks.can_go_on(layout, layout.tail_of(arc), layout.head_of(arc), layout.goal, failed)
-}
-
-proof fn still_lead_to_goal(layout: Layout, marks: [Bool], failed: [Int], fewer: [Int]) {
-  require all_lead_to_goal(layout, marks, failed) and every cause in fewer { failed.has(cause) }
-  claim all_lead_to_goal(layout, marks, fewer)
-
-  prove every node, is_marked in marks {
-    if is_marked { can_go(layout, node, layout.goal, fewer) }
-  } by {
-    walks.can_still_go(layout, node, layout.goal, failed, fewer)
-  }
-}
-
-proof fn can_go_to_reached(flood: Flood, layout: Layout, failed: [Int], at: Int) {
+pub proof fn can_go_to_reached(flood: Flood, layout: Layout, failed: [Int], at: Int) {
   require flood.is_sound(layout) and flood.has_failed(layout, failed) and 0 <= at < flood.order.size
   decreases at
   claim can_go(layout, layout.start, flood.order[at], failed)
@@ -163,41 +118,60 @@ proof fn can_go_to_reached(flood: Flood, layout: Layout, failed: [Int], at: Int)
   }
 }
 
-proof fn clears_all(flood: Flood, layout: Layout, marks: [Bool], failed: [Int], suspects: [Int]) {
-  broken = failed + suspects
+// It's done with its first nodes, and the goal isn't among them.
+pub spec fn Flood.is_ready_at(self, layout: Layout, count: Int) -> Bool {
+  @is_done_to(layout, count) and every i in 0..count { @order[i] != layout.goal }
+}
 
-  require flood.is_sound(layout) and flood.has_failed(layout, broken)
-  require all_lead_to_goal(layout, marks, broken)
-  require any node in flood.order { walks.is_in(marks, node) }
+// With these causes failed, it would reach just its first nodes, and the goal isn't among them.
+pub spec fn Flood.stops_at(self, layout: Layout, count: Int, failed: [Int]) -> Bool {
+  opaque
 
-  claim cuts_among(layout, failed, suspects) == []
+  claim if result { 0 < count <= @order.size }
 
-  if flood.order.find_where(node => walks.is_in(marks, node)) is some(at) {
-    can_go_to_reached(flood, layout, broken, at)
-    walks.can_go_on(layout, layout.start, flood.order[at], layout.goal, broken)
-    prove every cause in suspects { not is_cut(layout, failed, cause) } by {
-      walks.can_still_go(layout, layout.start, layout.goal, broken, failed + [cause])
+  0 < count <= @order.size and every i in 0..count {
+    node = @order[i]
+    node != layout.goal
+      and node < @reached_by.size
+      and (i == 0 or walks.is_open(layout, @reached_by[node], failed))
+      and every arc in layout.arcs_from.at(node) {
+        if walks.is_open(layout, arc, failed) { @order[..count].has(layout.head_of(arc)) }
+      }
+  }
+}
+
+// They reached the same first nodes in the same way.
+pub spec fn Flood.begins_like(self, other: Flood, count: Int) -> Bool {
+  0 <= count <= @order.size
+    and count <= other.order.size
+    and @reached_by.size == other.reached_by.size
+    and every i in 0..count {
+      @order[i] == other.order[i] and @reached_by.get(@order[i]) == other.reached_by.get(@order[i])
     }
-  }
 }
 
-proof fn halves_add_up(layout: Layout, failed: [Int], suspects: [Int], middle: Int) {
-  require 0 <= middle <= suspects.size
+pub proof fn stops_here(flood: Flood, layout: Layout, failed: [Int]) {
+  require flood.is_sound(layout) and flood.has_failed(layout, failed)
+  require flood.is_ready_at(layout, flood.order.size)
+  claim flood.stops_at(layout, flood.order.size, failed)
 
-  (early, late) = (suspects[..middle], suspects[middle..])
-  claim cuts_among(layout, failed, suspects)
-    == cuts_among(layout, failed, early) + cuts_among(layout, failed, late)
-  claim every arc in 0..layout.heads.size {
-    all = all_hits(layout, failed + suspects, arc)
-    all == all_hits(layout, failed + early, arc) + all_hits(layout, late, arc)
-      and all == all_hits(layout, failed + late, arc) + all_hits(layout, early, arc)
-  }
-
-  prove suspects == early + late
+  opens_what_has_not_failed(flood, layout, failed)
 }
 
-proof fn is_restored(flood: Flood, earlier: Flood, layout: Layout) {
-  require earlier.is_sound(layout) and flood.lists_the_reached() and flood.order == earlier.order
-  require flood.is_reached.size == earlier.is_reached.size
-  claim flood.is_reached == earlier.is_reached
+pub proof fn still_stops(flood: Flood, earlier: Flood, layout: Layout, count: Int, failed: [Int]) {
+  require earlier.stops_at(layout, count, failed) and flood.begins_like(earlier, count)
+  claim flood.stops_at(layout, count, failed)
+
+  prove flood.order[..count] == earlier.order[..count]
+}
+
+// A flood that has gone back to where it once stopped, with the same causes failed, is as it was.
+pub proof fn is_restored(flood: Flood, earlier: Flood, layout: Layout, count: Int, failed: [Int]) {
+  require earlier.is_sound(layout) and earlier.stops_at(layout, count, failed)
+  require flood.order == earlier.order[..count] and flood.reached_by == earlier.reached_by
+  require flood.lists_the_reached() and flood.is_reached.size == earlier.is_reached.size
+  require flood.has_failed(layout, failed)
+  claim flood.is_sound(layout) and flood.is_ready_at(layout, count)
+
+  opens_what_has_not_failed(flood, layout, failed)
 }
