@@ -14,8 +14,8 @@
 part proofs/layouts
 
 import ./networks { Network, Problem }
-import ./routes
 import ./rows { Rows }
+import ./rules
 import ./walks
 
 // This is wider than a weight, so that a search can put a tie-breaker below one.
@@ -206,7 +206,7 @@ fn list_causes(
     }
 
     prove every group in network.edges[link].groups {
-      routes.is_at_an_end(network, group, from, to)
+      rules.is_at_an_end(network, group, from, to)
         or causes.has(network.weights.position(group) else 0)
     }
 
@@ -522,15 +522,15 @@ spec fn is_cause_in(
   site = link - network.edges.size
   if cause >= network.weights.size {
     return cause == network.weights.size + link
-      and (site < 0 or routes.can_fail_between(network, sites.key_at(site), from, to))
+      and (site < 0 or rules.can_fail_between(network, sites.key_at(site), from, to))
   }
 
   group = network.weights.entry_list()[cause].key
-  is_at_an_end = routes.is_at_an_end(network, group, from, to)
+  is_at_an_end = rules.is_at_an_end(network, group, from, to)
   if site < 0 {
     return network.edges[link].groups.has(group) and not is_at_an_end
   }
 
   node = sites.key_at(site)
-  routes.is_in(network, node, group) and (node == from or node == to or not is_at_an_end)
+  rules.is_in(network, node, group) and (node == from or node == to or not is_at_an_end)
 }

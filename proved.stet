@@ -4,7 +4,6 @@
 
 import ./proofs/listing
 import ./riskpaths { Answer, Network, Pair, Problem, Route, RouteProblem, check_pair, check_route }
-import ./routes
 import ./rules
 
 pub port Caller {
@@ -14,7 +13,7 @@ pub port Caller {
 pub fn route_for_any_caller(network: Network, from: Str, to: Str) -> Answer<Route> fails Problem {
   claim succeeds == (network.nodes.has(from) and network.nodes.has(to))
   claim if succeeds and result is :proven(route) | :unproven(route) {
-    routes.is_true_route(network, route, from, to)
+    rules.is_true_route(network, route, from, to)
   }
 
   claim if succeeds {
@@ -37,7 +36,7 @@ pub fn route_for_any_caller(network: Network, from: Str, to: Str) -> Answer<Rout
 pub fn pair_for_any_caller(network: Network, from: Str, to: Str) -> Answer<Pair> fails Problem {
   claim succeeds == (network.nodes.has(from) and network.nodes.has(to))
   claim if succeeds and result is :proven(pair) | :unproven(pair) {
-    routes.is_true_pair(network, pair, from, to)
+    rules.is_true_pair(network, pair, from, to)
       and rules.is_true_about_ends(network, pair, from, to)
   }
 
@@ -70,7 +69,7 @@ pub fn route_comes_back(network: Network, from: Str, to: Str) -> Bool {
   claim if network.nodes.has(from) and network.nodes.has(to) { succeeds and result }
 
   :proven(route) | :unproven(route) = route_for_any_caller(network, from, to) else return true
-  prove rules.is_route(network, routes.way_of(route), from, to)
+  prove rules.is_route(network, rules.way_of(route), from, to)
   checked = check_route(network, from, to, route.edges)
   proof listing.is_the_same_route(network, checked, route, from, to)
   checked == route
@@ -80,8 +79,8 @@ pub fn pair_comes_back(network: Network, from: Str, to: Str) -> Bool {
   claim if network.nodes.has(from) and network.nodes.has(to) { succeeds and result }
 
   :proven(pair) | :unproven(pair) = pair_for_any_caller(network, from, to) else return true
-  prove rules.is_route(network, routes.way_of(pair.main), from, to)
-  prove rules.is_route(network, routes.way_of(pair.backup), from, to)
+  prove rules.is_route(network, rules.way_of(pair.main), from, to)
+  prove rules.is_route(network, rules.way_of(pair.backup), from, to)
   proof if pair.main.edges == pair.backup.edges.reversed() {
     listing.is_the_same_route(network, pair.main, pair.backup, from, to)
   }

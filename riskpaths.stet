@@ -34,7 +34,7 @@ pub fn least_exposed_route(network: Network, from: Str, to: Str, budget: Size) -
     fails Problem uses nothing {
   claim succeeds == (network.nodes.has(from) and network.nodes.has(to))
   claim if succeeds and result is :proven(route) | :unproven(route) {
-    routes.is_true_route(network, route, from, to)
+    rules.is_true_route(network, route, from, to)
   }
 
   claim if succeeds {
@@ -61,7 +61,7 @@ pub fn least_exposed_route_until(
 ) -> Answer<Route> fails Problem {
   claim succeeds == (network.nodes.has(from) and network.nodes.has(to))
   claim if succeeds and result is :proven(route) | :unproven(route) {
-    routes.is_true_route(network, route, from, to)
+    rules.is_true_route(network, route, from, to)
   }
 
   claim if succeeds {
@@ -90,7 +90,7 @@ pub fn least_shared_pair(network: Network, from: Str, to: Str, budget: Size) -> 
     fails Problem uses nothing {
   claim succeeds == (network.nodes.has(from) and network.nodes.has(to))
   claim if succeeds and result is :proven(pair) | :unproven(pair) {
-    routes.is_true_pair(network, pair, from, to)
+    rules.is_true_pair(network, pair, from, to)
       and rules.is_true_about_ends(network, pair, from, to)
   }
 
@@ -125,7 +125,7 @@ pub fn least_shared_pair_until(
 ) -> Answer<Pair> fails Problem {
   claim succeeds == (network.nodes.has(from) and network.nodes.has(to))
   claim if succeeds and result is :proven(pair) | :unproven(pair) {
-    routes.is_true_pair(network, pair, from, to)
+    rules.is_true_pair(network, pair, from, to)
       and rules.is_true_about_ends(network, pair, from, to)
   }
 
@@ -164,7 +164,7 @@ pub fn least_shared_pair_until(
 }
 
 fn route_along(network: Network, from: Str, to: Str, edges: [Size]) -> Route {
-  claim routes.is_true_route(network, result, from, to)
+  claim rules.is_true_route(network, result, from, to)
   claim result.edges == edges
 
   routes.measure_route(network, from, to, edges) else panic("a search returns routes")
@@ -179,7 +179,7 @@ pub fn check_route(network: Network, from: Str, to: Str, edges: [Int]) -> Route
       and network.nodes.has(to)
       and rules.lists_a_route(network, edges, from, to))
   claim if succeeds {
-    routes.is_true_route(network, result, from, to) and rules.is_listed(result.edges, edges)
+    rules.is_true_route(network, result, from, to) and rules.is_listed(result.edges, edges)
   }
 
   claim if rules.is_flawed(network, edges, from, to) {
@@ -206,7 +206,7 @@ pub fn check_pair(network: Network, from: Str, to: Str, main: [Int], backup: [In
   }
 
   claim if succeeds {
-    routes.is_true_pair_in_any_order(network, result, from, to)
+    rules.is_true_pair_in_any_order(network, result, from, to)
       and rules.is_true_about_ends(network, result, from, to)
   }
 

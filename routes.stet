@@ -2,8 +2,8 @@
 // sees. Everything here is worked out from the user's own network, so a slip in a search can't
 // misstate a route's risks.
 
-import ./networks { Edge, Network, Problem }
-import ./rules
+import ./networks { Network, Problem }
+import ./rules { Way, can_fail_between, touches, way_of }
 
 pub data Route {
   // From the start to the destination. Edge i joins node i to node i + 1.
@@ -85,7 +85,7 @@ pub fn measure_listed(network: Network, from: Str, to: Str, listed: [Int]) -> Ro
   }
 
   claim if succeeds and result is some(route) {
-    is_true_route(network, route, from, to) and rules.is_listed(route.edges, listed)
+    rules.is_true_route(network, route, from, to) and rules.is_listed(route.edges, listed)
   }
 
   for node in [from, to] {
@@ -112,6 +112,23 @@ pub fn flaw_in(network: Network, from: Str, to: Str, listed: [Int]) -> Flaw {
   if forward is none and backward is none { return :does_not_join_up }
   if has_a_repeat(forward else []) or has_a_repeat(backward else []) { return :comes_back }
   :goes_wrong_way
+}
+
+// Returns none unless the edges lead from one node to the other without coming back to a node.
+pub fn measure_route(network: Network, from: Str, to: Str, edges: [Size]) -> Route? {
+  claim if result is some(route) {
+    route.edges == edges and rules.is_route(network, way_of(route), from, to)
+  }
+
+  claim if result is some(route) { rules.has_true_exposure(network, route) }
+  claim every way: Way {
+    if way.edges == edges and rules.is_route(network, way, from, to) { result is not none }
+  }
+
+  nodes = try follow(network, from, to, edges)
+  if goes_wrong_way(network, nodes, edges) or has_a_repeat(nodes) { return none }
+  (groups, exposure) = weigh(network, groups_touched(network, nodes, edges))
+  Route { nodes, edges: copy edges, groups, exposure }
 }
 
 // Returns the nodes along the edges, taking one-way edges both ways, if they join up from the start
@@ -151,7 +168,7 @@ fn follow(network: Network, from: Str, to: Str, listed: [Int]) -> List<Text>? {
 fn has_a_repeat(nodes: [Text]) -> Bool {
   claim result == not nodes.all_distinct(node => node)
 
-  var seen = Set<Text>()
+  var seen = Set<Str>()
   for at, node in nodes {
     invariant every each: Text { seen.has(each) == nodes[..at].has(each) }
 
@@ -161,18 +178,14 @@ fn has_a_repeat(nodes: [Text]) -> Bool {
   false
 }
 
-// Returns none unless the edges lead from one node to the other without coming back to a node.
-pub fn measure_route(network: Network, from: Str, to: Str, edges: [Size]) -> Route? {
-  claim if result is some(route) { route.edges == edges and is_real(network, route, from, to) }
-  claim if result is some(route) { has_true_exposure(network, route) }
-  claim every way: Way {
-    if way.edges == edges and rules.is_route(network, way, from, to) { result is not none }
+// The nodes are those along the edges.
+fn goes_wrong_way(network: Network, nodes: [Text], edges: [Size]) -> Bool {
+  for at, number in edges {
+    edge = network.edges[number]
+    if edge.is_one_way and edge.from != nodes[at] { return true }
   }
 
-  nodes = try nodes_along(network, from, edges)
-  if nodes[edges.size] != to { return none }
-  (groups, exposure) = weigh(network, groups_touched(network, nodes, edges))
-  Route { nodes, edges: copy edges, groups, exposure }
+  false
 }
 
 pub fn measure_pair(
@@ -185,9 +198,9 @@ pub fn measure_pair(
   require every number in main.edges { number < network.edges.size }
   require every number in backup.edges { number < network.edges.size }
   claim (result.main, result.backup) == (old main, old backup)
-  claim has_true_overlap(network, result, from, to)
+  claim rules.has_true_overlap(network, result, from, to)
   claim result.is_independent()
-    == not can_fail_together(network, way_of(result.main), way_of(result.backup), from, to)
+    == not rules.can_fail_together(network, way_of(result.main), way_of(result.backup), from, to)
 
   backup_edges = Set.of(backup.edges)
   shared_edges = main.edges.filter(number => backup_edges.has(number))
@@ -238,42 +251,11 @@ fn groups_in_both(network: Network, main: Route, backup: Route) -> (List<Text>, 
 }
 
 fn list_end_groups(network: Network, from: Str, to: Str) -> List<Text> {
-  claim result == groups_at_ends(network, from, to)
+  claim result == rules.groups_at_ends(network, from, to)
 
   network.weights.entry_list()
     .filter(group => network.is_end_group(group.key, from, to))
     .map(group => group.key)
-}
-
-fn nodes_along(network: Network, from: Str, edges: [Size]) -> List<Text>? {
-  claim if result is some(nodes) { is_path(network, nodes, edges) and nodes[0] == from }
-  claim every way: Way {
-    if is_path(network, way.nodes, edges) and way.nodes[0] == from {
-      result is some(nodes) and nodes == way.nodes
-    }
-  }
-
-  var nodes: List<Text> = [from], seen = Set<Text>()
-  seen.add(from)
-  for at, number in edges {
-    invariant every node: Text { seen.has(node) == nodes.has(node) }
-    invariant every way: Way {
-      if is_path(network, way.nodes, edges) and way.nodes[0] == from {
-        nodes == way.nodes[..at + 1]
-      }
-    }
-
-    next: Text = try far_end(try network.edges.get(number), nodes[at])
-    if not seen.add(next) { return none }
-    nodes.push(next)
-  }
-
-  nodes
-}
-
-fn far_end(edge: Edge, from: Str) -> Text? {
-  if edge.from == from { return edge.to }
-  if edge.to == from and not edge.is_one_way { edge.from } else { none }
 }
 
 fn groups_touched(network: Network, nodes: [Text], edges: [Size]) -> Set<Text> {
@@ -295,109 +277,4 @@ fn groups_touched(network: Network, nodes: [Text], edges: [Size]) -> Set<Text> {
 fn weigh(network: Network, chosen: Set<Text>) -> (List<Text>, Int) {
   groups = network.weights.entry_list().filter(group => chosen.has(group.key))
   (groups.map(group => group.key), groups.sum(group => group.value))
-}
-
-// The claims are written in terms of these definitions.
-
-// Any way through a network, even one that comes back to a node. Every route is one.
-pub spec data Way { nodes: List<Text>, edges: List<Size> }
-
-pub spec fn way_of(route: Route) -> Way { Way { nodes: route.nodes, edges: route.edges } }
-
-pub spec fn is_true_route(network: Network, route: Route, from: Str, to: Str) -> Bool {
-  is_real(network, route, from, to) and has_true_exposure(network, route)
-}
-
-// A search's pair, whose main route is the less exposed.
-pub spec fn is_true_pair(network: Network, pair: Pair, from: Str, to: Str) -> Bool {
-  is_true_pair_in_any_order(network, pair, from, to) and pair.main.exposure <= pair.backup.exposure
-}
-
-pub spec fn is_true_pair_in_any_order(network: Network, pair: Pair, from: Str, to: Str) -> Bool {
-  is_true_route(network, pair.main, from, to)
-    and is_true_route(network, pair.backup, from, to)
-    and pair.main.edges != pair.backup.edges
-    and has_true_overlap(network, pair, from, to)
-    and pair.is_independent()
-      == not can_fail_together(network, way_of(pair.main), way_of(pair.backup), from, to)
-}
-
-spec fn is_real(network: Network, route: Route, from: Str, to: Str) -> Bool {
-  is_path(network, route.nodes, route.edges)
-    and route.nodes[0] == from
-    and route.nodes[route.edges.size] == to
-}
-
-spec fn is_path(network: Network, nodes: [Text], edges: [Size]) -> Bool {
-  nodes.size == edges.size + 1
-    and (every i, number in edges {
-      number < network.edges.size and leads(network.edges[number], nodes[i], nodes[i + 1])
-    })
-    and every i in 0..nodes.size {
-      every j in 0..i { nodes[i] != nodes[j] }
-    }
-}
-
-pub spec fn leads(edge: Edge, from: Text, to: Text) -> Bool {
-  (edge.from == from and edge.to == to)
-    or (not edge.is_one_way and edge.from == to and edge.to == from)
-}
-
-pub spec fn is_in(network: Network, node: Str, group: Str) -> Bool {
-  network.node_groups.get(node) is some(groups) and groups.has(group)
-}
-
-pub spec fn is_at_an_end(network: Network, group: Str, from: Str, to: Str) -> Bool {
-  is_in(network, from, group) or is_in(network, to, group)
-}
-
-// It's marked, and isn't one of the two ends.
-pub spec fn can_fail_between(network: Network, node: Str, from: Str, to: Str) -> Bool {
-  network.marked_nodes.has(node) and node != from and node != to
-}
-
-pub spec fn touches(network: Network, way: Way, group: Text) -> Bool {
-  (any number in way.edges {
-    number < network.edges.size and network.edges[number].groups.has(group)
-  }) or any node in way.nodes { is_in(network, node, group) }
-}
-
-// This goes through the network's groups and not along the route, so none can count twice.
-spec fn has_true_exposure(network: Network, route: Route) -> Bool {
-  touched = network.weights.entry_list().filter(group => touches(network, way_of(route), group.key))
-  route.groups == touched.map(group => group.key)
-    and route.exposure == touched.sum(group => group.value)
-}
-
-spec fn has_true_overlap(network: Network, pair: Pair, from: Str, to: Str) -> Bool {
-  shared = network.weights.entry_list().filter(group => {
-    touches(network, way_of(pair.main), group.key)
-      and touches(network, way_of(pair.backup), group.key)
-  })
-
-  pair.shared_edges == pair.main.edges.filter(number => pair.backup.edges.has(number))
-    and pair.shared_nodes == pair.main.nodes.filter(
-      node => can_fail_between(network, node, from, to) and pair.backup.nodes.has(node)
-    )
-    and pair.shared_groups == shared.map(group => group.key)
-    and pair.shared_risk == shared.sum(group => group.value)
-    and pair.end_groups == groups_at_ends(network, from, to)
-}
-
-spec fn groups_at_ends(network: Network, from: Str, to: Str) -> [Text] {
-  network.weights.entry_list()
-    .filter(group => is_at_an_end(network, group.key, from, to))
-    .map(group => group.key)
-}
-
-// The harm that a backup is for: one failure, other than of an end by itself, takes down both ways.
-// This doesn't look at any weight, or at what a Route says about its groups.
-pub spec fn can_fail_together(network: Network, one: Way, other: Way, from: Str, to: Str) -> Bool {
-  (any number in one.edges { other.edges.has(number) })
-    or (any node in one.nodes {
-      can_fail_between(network, node, from, to) and other.nodes.has(node)
-    })
-    or any group: Text {
-      touches(network, one, group) and touches(network, other, group)
-    }
 }

@@ -3,8 +3,8 @@
 
 import ../networks { Network }
 import ../riskpaths { Cause }
-import ../routes { Pair, Way, is_at_an_end, touches, way_of }
-import ../rules { is_broken_by, is_safe_but_for_ends, is_way }
+import ../routes { Pair }
+import ../rules { Way, is_at_an_end, is_broken_by, is_safe_but_for_ends, is_way, touches, way_of }
 
 spec fn both_touch(network: Network, one: Way, other: Way, group: Text) -> Bool {
   touches(network, one, group) and touches(network, other, group)
@@ -40,7 +40,7 @@ proof fn goes_by_kinds(network: Network, one: Way, other: Way, from: Str, to: St
     == (shares_only_end_groups(network, one, other, from, to)
       and (every edge in one.edges { not other.edges.has(edge) })
       and every node in one.nodes {
-        not (routes.can_fail_between(network, node, from, to) and other.nodes.has(node))
+        not (rules.can_fail_between(network, node, from, to) and other.nodes.has(node))
       })
 
   prove one.nodes.has(from) and one.nodes.has(to) and other.nodes.has(from) and other.nodes.has(to)
@@ -63,7 +63,7 @@ proof fn goes_by_kinds(network: Network, one: Way, other: Way, from: Str, to: St
 }
 
 pub proof fn tells_the_truth(network: Network, pair: Pair, from: Str, to: Str) {
-  require routes.is_true_pair_in_any_order(network, pair, from, to)
+  require rules.is_true_pair_in_any_order(network, pair, from, to)
   claim rules.is_true_about_ends(network, pair, from, to)
 
   (main, backup) = (way_of(pair.main), way_of(pair.backup))
@@ -74,14 +74,14 @@ pub proof fn tells_the_truth(network: Network, pair: Pair, from: Str, to: Str) {
 }
 
 proof fn goes_by_count(network: Network, pair: Pair, from: Str, to: Str) {
-  require routes.is_true_pair_in_any_order(network, pair, from, to)
+  require rules.is_true_pair_in_any_order(network, pair, from, to)
   claim if pair.shared_groups.size == pair.end_groups.size { pair.shared_groups == pair.end_groups }
 
   shares_the_end_groups(network, way_of(pair.main), way_of(pair.backup), from, to)
 }
 
 pub proof fn is_safe_if_any_is(network: Network, pair: Pair, from: Str, to: Str) {
-  require routes.is_true_pair(network, pair, from, to)
+  require rules.is_true_pair(network, pair, from, to)
     and rules.is_least_shared(network, pair, from, to)
   claim if rules.has_safe_pair_but_for_ends(network, from, to) {
     pair.is_independent_but_for_ends()

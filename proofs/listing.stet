@@ -1,7 +1,8 @@
 // Why a list of edges stands for only one route, whichever end it's from. Nothing here is built.
 
 import ../networks { Network }
-import ../routes { Pair, Route, is_true_pair_in_any_order, is_true_route }
+import ../routes { Pair, Route }
+import ../rules { is_true_pair_in_any_order, is_true_route }
 
 pub proof fn is_the_same_route(network: Network, one: Route, other: Route, from: Str, to: Str) {
   require is_true_route(network, one, from, to) and is_true_route(network, other, from, to)

@@ -5,8 +5,8 @@ import ../layouts { Layout, entry_in, exit_in }
 import ../networks { Network }
 import ../riskpaths { Cause }
 import ../route_search
-import ../routes { Pair, Route, Way, touches, way_of }
-import ../rules { is_way }
+import ../routes { Pair, Route }
+import ../rules { Way, is_way, touches, way_of }
 import ../walks { Walk, is_walk, meets, node_after, takes }
 
 // They take the same edges.
@@ -129,7 +129,7 @@ proof fn names_its_ends(layout: Layout, network: Network, from: Str, to: Str, ar
   (tail, head) =
     (name_of(layout, network, layout.tail_of(arc)), name_of(layout, network, layout.head_of(arc)))
   claim if arc / 2 < layout.edge_count {
-    routes.leads(network.edges[arc / 2], tail, head)
+    rules.leads(network.edges[arc / 2], tail, head)
       and layout.tail_of(arc) == exit_in(network, layout.sites, tail)
       and layout.head_of(arc) == entry_in(network, head)
   } else {
@@ -285,9 +285,9 @@ proof fn touches_the_same(
   }
 
   // An end's group is only on that end's link, but every walk takes it.
-  is_at_an_end = routes.is_at_an_end(network, name, from, to)
+  is_at_an_end = rules.is_at_an_end(network, name, from, to)
   prove every node in way.nodes {
-    if routes.is_in(network, node, name) and (node == from or node == to or not is_at_an_end) {
+    if rules.is_in(network, node, name) and (node == from or node == to or not is_at_an_end) {
       meets(layout, arcs, group)
     }
   } by {
@@ -313,7 +313,7 @@ proof fn touches_the_same(
       prove way.edges.has(arc / 2) and network.edges[arc / 2].groups.has(name)
     } else {
       node = layout.sites.key_at(arc / 2 - layout.edge_count)
-      prove way.nodes.has(node) and routes.is_in(network, node, name)
+      prove way.nodes.has(node) and rules.is_in(network, node, name)
     }
   }
 }
@@ -341,12 +341,12 @@ pub proof fn meets_the_same(
 
   claim every site, node in layout.sites.keys() {
     meets(layout, arcs, layout.group_count + layout.edge_count + site)
-      == (routes.can_fail_between(network, node, from, to) and way.nodes.has(node))
+      == (rules.can_fail_between(network, node, from, to) and way.nodes.has(node))
   } by {
     visits_the_same(layout, network, from, to, arcs, way, site)
     link = layout.edge_count + site
     prove layout.causes_of_link.at(link).has(layout.group_count + link)
-      == routes.can_fail_between(network, node, from, to)
+      == rules.can_fail_between(network, node, from, to)
   }
 }
 
@@ -470,8 +470,8 @@ pub proof fn has_no_two_routes(layout: Layout, network: Network, from: Str, to: 
 }
 
 pub proof fn shows_two_routes(network: Network, from: Str, to: Str, one: Route, other: Route) {
-  require routes.is_true_route(network, one, from, to)
-    and routes.is_true_route(network, other, from, to)
+  require rules.is_true_route(network, one, from, to)
+    and rules.is_true_route(network, other, from, to)
   require one.edges != other.edges
   claim rules.has_two_routes(network, from, to)
 
@@ -508,7 +508,7 @@ pub proof fn is_least_exposed_alike(
   require layout.stands_for(network, from, to)
     and is_walk(layout, path, [])
     and runs_along(layout, path, route.edges)
-  require routes.is_true_route(network, route, from, to)
+  require rules.is_true_route(network, route, from, to)
     and route_search.is_least_exposed(layout, path)
   claim rules.is_least_exposed(network, route, from, to)
 
@@ -522,7 +522,7 @@ pub proof fn is_least_exposed_alike(
 }
 
 spec fn is_shared(network: Network, one: Way, other: Way, from: Str, to: Str, node: Text) -> Bool {
-  routes.can_fail_between(network, node, from, to) and one.nodes.has(node) and other.nodes.has(node)
+  rules.can_fail_between(network, node, from, to) and one.nodes.has(node) and other.nodes.has(node)
 }
 
 // However the shared nodes are listed, there are as many as a rank counts.
@@ -607,7 +607,7 @@ proof fn ranks_alike(
 
 // A route takes no edge or node twice, so a pair's own figures are its rank.
 proof fn has_its_rank(network: Network, pair: Pair, from: Str, to: Str) {
-  require routes.is_true_pair(network, pair, from, to)
+  require rules.is_true_pair(network, pair, from, to)
   claim (
     pair.shared_risk,
     pair.shared_groups.size + pair.shared_edges.size + pair.shared_nodes.size,
@@ -641,7 +641,7 @@ pub proof fn is_least_shared_alike(
   second: [Int],
   pair: Pair,
 ) {
-  require layout.stands_for(network, from, to) and routes.is_true_pair(network, pair, from, to)
+  require layout.stands_for(network, from, to) and rules.is_true_pair(network, pair, from, to)
   require runs_along_both(layout, first, second, pair)
     or runs_along_both(layout, second, first, pair)
   require is_walk(layout, first, []) and is_walk(layout, second, [])
@@ -681,7 +681,7 @@ pub proof fn is_least_shared_alike(
 }
 
 proof fn shares_nothing(network: Network, one: Way, other: Way, from: Str, to: Str) {
-  require not routes.can_fail_together(network, one, other, from, to)
+  require not rules.can_fail_together(network, one, other, from, to)
   claim rules.rank_of(network, one, other, from, to) == (0, 0)
 
   filter_none(
@@ -696,7 +696,7 @@ proof fn shares_nothing(network: Network, one: Way, other: Way, from: Str, to: S
 
 pub proof fn is_safe_if_any_is(network: Network, pair: Pair, from: Str, to: Str) {
   require rules.is_least_shared(network, pair, from, to)
-    and routes.is_true_pair(network, pair, from, to)
+    and rules.is_true_pair(network, pair, from, to)
   claim if rules.has_safe_pair(network, from, to) { pair.is_independent() }
 
   prove pair.shared_risk >= 0
@@ -704,7 +704,7 @@ pub proof fn is_safe_if_any_is(network: Network, pair: Pair, from: Str, to: Str)
     every other: Way {
       if is_way(network, one, from, to)
           and is_way(network, other, from, to)
-          and not routes.can_fail_together(network, one, other, from, to) {
+          and not rules.can_fail_together(network, one, other, from, to) {
         pair.is_independent()
       }
     }
