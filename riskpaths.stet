@@ -3,8 +3,10 @@
 
 pub module
 
+import ./checks
 import ./cuts
 import ./layouts { Layout }
+import ./measures
 import ./networks
 import ./pair_search
 import ./proofs/ends
@@ -22,6 +24,8 @@ pub type Pair = routes.Pair
 pub type RouteProblem = routes.RouteProblem
 pub type Flaw = routes.Flaw
 
+// This and Answer are declared here and not aliased, so that a program can give them its own
+// traits.
 pub type Cause = group(Text) | edge(Size) | node(Text)
 
 // A search's answer is proven if there's no better one. It's unproven if the budget ended first,
@@ -152,7 +156,7 @@ pub fn least_shared_pair_until(
   if one.edges == other.edges { panic("a route isn't its own backup") }
   proof numbering.shows_two_routes(network, from, to, one, other)
   (main, backup) = if other.exposure < one.exposure { (other, one) } else { (one, other) }
-  pair = routes.measure_pair(network, from, to, main, backup)
+  pair = measures.measure_pair(network, from, to, main, backup)
   proof ends.tells_the_truth(network, pair, from, to)
   proof if found.is_proven {
     numbering.is_least_shared_alike(layout, network, from, to, found.paths[0], found.paths[1], pair)
@@ -167,7 +171,7 @@ fn route_along(network: Network, from: Str, to: Str, edges: [Size]) -> Route {
   claim rules.is_true_route(network, result, from, to)
   claim result.edges == edges
 
-  routes.measure_route(network, from, to, edges) else panic("a search returns routes")
+  measures.measure_route(network, from, to, edges) else panic("a search returns routes")
 }
 
 // Measures a route that you already have. Its edges are listed in order from either end, and the
@@ -186,8 +190,8 @@ pub fn check_route(network: Network, from: Str, to: Str, edges: [Int]) -> Route
     fails :broken_route(flaw) and flaw == rules.flaw_of(network, edges, from, to)
   }
 
-  routes.measure_listed(network, from, to, edges)
-    else fail RouteProblem.broken_route(routes.flaw_in(network, from, to, edges))
+  checks.measure_listed(network, from, to, edges)
+    else fail RouteProblem.broken_route(checks.flaw_in(network, from, to, edges))
 }
 
 // Measures a main route and a backup that you already have, each listed as for check_route. The
@@ -219,14 +223,14 @@ pub fn check_pair(network: Network, from: Str, to: Str, main: [Int], backup: [In
     fails :broken_backup(flaw) and flaw == rules.flaw_of(network, backup, from, to)
   }
 
-  main_route = routes.measure_listed(network, from, to, main)
-    else fail RouteProblem.broken_main(routes.flaw_in(network, from, to, main))
-  backup_route = routes.measure_listed(network, from, to, backup)
-    else fail RouteProblem.broken_backup(routes.flaw_in(network, from, to, backup))
+  main_route = checks.measure_listed(network, from, to, main)
+    else fail RouteProblem.broken_main(checks.flaw_in(network, from, to, main))
+  backup_route = checks.measure_listed(network, from, to, backup)
+    else fail RouteProblem.broken_backup(checks.flaw_in(network, from, to, backup))
 
   // Otherwise two empty lists could be called independent, with only one route between them.
   if main_route.edges == backup_route.edges { fail RouteProblem.backup_is_main }
-  pair = routes.measure_pair(network, from, to, main_route, backup_route)
+  pair = measures.measure_pair(network, from, to, main_route, backup_route)
   proof ends.tells_the_truth(network, pair, from, to)
   pair
 }

@@ -32,6 +32,17 @@ SINGLE_CAUSES = [
     ),
 ]
 
+# A program can only do this for a type that riskpaths.stet declares, and not for an alias.
+OWN_TRAIT = """import local/riskpaths { Answer, Cause }
+
+trait Labeled { label(self) -> Text }
+
+Cause is Labeled { fn label(self) -> Text { "edge" } }
+Answer<T: Owned> is Labeled { fn label(self) -> Text { "answer" } }
+
+fn main() { Console.print("{Cause.edge(0).label()} {Answer.proven(0).label()}") }
+"""
+
 
 def main():
     with tempfile.TemporaryDirectory() as folder:
@@ -40,6 +51,7 @@ def main():
             check(program, f"the example at README.md:{line}", source, shown)
         check_single_causes(program)
         check_demo(program)
+        check(program, "a trait of the program's own", OWN_TRAIT, "edge answer\n")
 
 
 # Returns each example's line, its code and the output that's shown under it. Every fenced block has
