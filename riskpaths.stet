@@ -9,8 +9,12 @@ import ./layouts { Layout }
 import ./measures
 import ./networks
 import ./pair_search
+import ./proofs/cause_numbers
 import ./proofs/ends
 import ./proofs/numbering
+import ./proofs/ranks
+import ./proofs/route_edges
+import ./proofs/searches
 import ./reach
 import ./route_search
 import ./routes
@@ -81,7 +85,7 @@ pub fn least_exposed_route_until(
   found = route_search.search(layout, should_stop) else return :impossible
   route = route_along(network, from, to, layout.edges_on(found.path))
   proof if found.is_proven {
-    numbering.is_least_exposed_alike(layout, network, from, to, found.path, route)
+    searches.is_least_exposed_alike(layout, network, from, to, found.path, route)
   }
 
   if found.is_proven { :proven(route) } else { :unproven(route) }
@@ -149,19 +153,19 @@ pub fn least_shared_pair_until(
   }
 
   layout = Layout(network, from, to)
-  proof numbering.has_no_two_routes(layout, network, from, to)
+  proof searches.has_no_two_routes(layout, network, from, to)
   found = pair_search.search(layout, should_stop) else return :impossible
   one = route_along(network, from, to, layout.edges_on(found.paths[0]))
   other = route_along(network, from, to, layout.edges_on(found.paths[1]))
   if one.edges == other.edges { panic("a route isn't its own backup") }
-  proof numbering.shows_two_routes(network, from, to, one, other)
+  proof route_edges.shows_two_routes(network, from, to, one, other)
   (main, backup) = if other.exposure < one.exposure { (other, one) } else { (one, other) }
   pair = measures.measure_pair(network, from, to, main, backup)
   proof ends.tells_the_truth(network, pair, from, to)
   proof if found.is_proven {
-    numbering.is_least_shared_alike(layout, network, from, to, found.paths[0], found.paths[1], pair)
-    numbering.is_safe_if_any_is(network, pair, from, to)
-    ends.is_safe_if_any_is(network, pair, from, to)
+    searches.is_least_shared_alike(layout, network, from, to, found.paths[0], found.paths[1], pair)
+    ranks.is_independent_if_any_is(network, pair, from, to)
+    ends.is_independent_but_for_ends_if_any_is(network, pair, from, to)
   }
 
   if found.is_proven { :proven(pair) } else { :unproven(pair) }
@@ -259,24 +263,24 @@ pub fn single_causes(network: Network, from: Str, to: Str) -> List<Cause>? fails
   // Such a cause is on every route, so any one route has them all.
   path = try reach.shortest_path(layout, [])
   numbers = cuts.unavoidable(layout, [], path, _ => true)
-  proof numbering.only_causes_cut(layout, path)
+  proof cause_numbers.only_causes_cut(layout, path)
   causes = causes_numbered(network, layout, numbers)
   prove every cause: Cause {
     causes.has(cause) == rules.is_single_cause(network, cause, from, to)
   } by {
-    numbering.disconnects_alike(layout, network, from, to, cause)
+    cause_numbers.disconnects_alike(layout, network, from, to, cause)
   }
 
   causes
 }
 
 fn causes_numbered(network: Network, layout: Layout, numbers: [Size]) -> List<Cause> {
-  proved require numbering.has_its_sizes(layout, network)
+  proved require cause_numbers.has_its_sizes(layout, network)
   proved require every number in numbers { number < layout.weights.size }
   proved require numbers.all_distinct(number => number)
   claim every cause: Cause {
     result.has(cause)
-      == any number in numbers { number == numbering.number_of(network, layout, cause) }
+      == any number in numbers { number == cause_numbers.number_of(network, layout, cause) }
   }
 
   claim result.all_distinct(cause => cause)
@@ -285,9 +289,9 @@ fn causes_numbered(network: Network, layout: Layout, numbers: [Size]) -> List<Ca
 }
 
 fn cause_numbered(network: Network, layout: Layout, number: Size) -> Cause {
-  claim if numbering.has_its_sizes(layout, network) and number < layout.weights.size {
+  claim if cause_numbers.has_its_sizes(layout, network) and number < layout.weights.size {
     every cause: Cause {
-      (cause == result) == (numbering.number_of(network, layout, cause) == number)
+      (cause == result) == (cause_numbers.number_of(network, layout, cause) == number)
     }
   }
 

@@ -80,7 +80,12 @@ proof fn goes_by_count(network: Network, pair: Pair, from: Str, to: Str) {
   shares_the_end_groups(network, way_of(pair.main), way_of(pair.backup), from, to)
 }
 
-pub proof fn is_safe_if_any_is(network: Network, pair: Pair, from: Str, to: Str) {
+pub proof fn is_independent_but_for_ends_if_any_is(
+  network: Network,
+  pair: Pair,
+  from: Str,
+  to: Str,
+) {
   require rules.is_true_pair(network, pair, from, to)
     and rules.is_least_shared(network, pair, from, to)
   claim if rules.has_safe_pair_but_for_ends(network, from, to) {

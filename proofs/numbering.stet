@@ -1,12 +1,9 @@
-// Why what's proved of a layout's walks is true of the ways through the user's network. Nothing
-// here is built.
+// Why each walk through a layout is a way through the user's network that has the same risks, and
+// each way is such a walk. Nothing here is built.
 
 import ../layouts { Layout, entry_in, exit_in }
 import ../networks { Network }
-import ../riskpaths { Cause }
-import ../route_search
-import ../routes { Pair, Route }
-import ../rules { Way, is_way, touches, way_of }
+import ../rules { Way, is_way, touches }
 import ../walks { Walk, is_walk, meets, node_after, takes }
 
 // They take the same edges.
@@ -364,424 +361,5 @@ pub proof fn is_connected_alike(layout: Layout, network: Network, from: Str, to:
     if is_walk(layout, walk.arcs, []) { rules.is_connected(network, from, to) }
   } by {
     walk_is_a_way(layout, network, from, to, walk.arcs)
-  }
-}
-
-// Without one of the route's edges, the way would never get past it.
-proof fn takes_no_more(network: Network, from: Str, to: Str, route: Way, way: Way, at: Int) {
-  require rules.is_route(network, route, from, to) and is_way(network, way, from, to)
-  require (every edge in way.edges { route.edges.has(edge) }) and 0 <= at < route.edges.size
-  claim way.edges.has(route.edges[at])
-
-  if not way.edges.has(route.edges[at]) {
-    stays_behind(network, from, to, route, way, at, way.edges.size)
-  }
-}
-
-proof fn stays_behind(
-  network: Network,
-  from: Str,
-  to: Str,
-  route: Way,
-  way: Way,
-  at: Int,
-  count: Int,
-) {
-  require rules.is_route(network, route, from, to) and is_way(network, way, from, to)
-  require (every edge in way.edges { route.edges.has(edge) }) and 0 <= at < route.edges.size
-  require not way.edges.has(route.edges[at]) and 0 <= count <= way.edges.size
-  decreases count
-  claim any i in 0..at + 1 { route.nodes[i] == way.nodes[count] }
-
-  if count > 0 {
-    stays_behind(network, from, to, route, way, at, count - 1)
-    if route.edges.find(way.edges[count - 1]) is some(i) {
-      prove (route.nodes[i] == way.nodes[count - 1] and route.nodes[i + 1] == way.nodes[count])
-        or (route.nodes[i + 1] == way.nodes[count - 1] and route.nodes[i] == way.nodes[count])
-      prove i < at
-    }
-  }
-}
-
-// A route that has all the edges of another takes them in the same order.
-proof fn begins_alike(network: Network, from: Str, to: Str, one: Way, other: Way, count: Int) {
-  require rules.is_route(network, one, from, to) and rules.is_route(network, other, from, to)
-  require (every edge in one.edges { other.edges.has(edge) }) and 0 <= count <= one.edges.size
-  decreases count
-  claim count <= other.edges.size
-  claim every i in 0..count { other.edges[i] == one.edges[i] }
-  claim every i in 0..count + 1 { other.nodes[i] == one.nodes[i] }
-
-  if count > 0 {
-    at = count - 1
-    begins_alike(network, from, to, one, other, at)
-    if other.edges.find(one.edges[at]) is some(found) {
-      prove (other.nodes[found] == one.nodes[at] and other.nodes[found + 1] == one.nodes[count])
-        or (other.nodes[found + 1] == one.nodes[at] and other.nodes[found] == one.nodes[count])
-    }
-  }
-}
-
-proof fn has_the_forced_edges(
-  layout: Layout,
-  network: Network,
-  from: Str,
-  to: Str,
-  arcs: [Int],
-  route: Way,
-) {
-  require layout.stands_for(network, from, to) and walks.is_forced(layout, arcs)
-  require rules.is_route(network, route, from, to)
-  claim runs_along(layout, arcs, route.edges)
-
-  way = way_for(layout, network, arcs, arcs.size)
-  walk_is_a_way(layout, network, from, to, arcs)
-  way_is_a_walk(layout, network, from, to, route)
-  prove every edge in way.edges { route.edges.has(edge) } by {
-    walks.meets_cut(layout, walk_for(layout, network, route).arcs, [], layout.group_count + edge)
-  }
-
-  prove every at, edge in route.edges { way.edges.has(edge) } by {
-    takes_no_more(network, from, to, route, way, at)
-  }
-}
-
-pub proof fn has_no_two_routes(layout: Layout, network: Network, from: Str, to: Str) {
-  require layout.stands_for(network, from, to)
-  claim if walks.leaves_no_choice(layout) { not rules.has_two_routes(network, from, to) }
-
-  is_connected_alike(layout, network, from, to)
-  prove every walk: Walk {
-    every one: Way {
-      every other: Way {
-        if walks.is_forced(layout, walk.arcs)
-            and rules.is_route(network, one, from, to)
-            and rules.is_route(network, other, from, to) {
-          one.edges == other.edges
-        }
-      }
-    }
-  } by {
-    // Both routes have just the walk's edges, so they're the same one.
-    has_the_forced_edges(layout, network, from, to, walk.arcs, one)
-    has_the_forced_edges(layout, network, from, to, walk.arcs, other)
-    begins_alike(network, from, to, one, other, one.edges.size)
-  }
-}
-
-pub proof fn shows_two_routes(network: Network, from: Str, to: Str, one: Route, other: Route) {
-  require rules.is_true_route(network, one, from, to)
-    and rules.is_true_route(network, other, from, to)
-  require one.edges != other.edges
-  claim rules.has_two_routes(network, from, to)
-
-  prove rules.is_route(network, way_of(one), from, to)
-  prove rules.is_route(network, way_of(other), from, to)
-}
-
-proof fn is_exposed_alike(
-  layout: Layout,
-  network: Network,
-  from: Str,
-  to: Str,
-  arcs: [Int],
-  way: Way,
-) {
-  require layout.stands_for(network, from, to) and are_alike(layout, network, from, to, arcs, way)
-  claim walks.cost_of(layout, layout.weights, arcs) == rules.exposure_of(network, way)
-
-  meets_the_same(layout, network, from, to, arcs, way)
-  entries = network.weights.entry_list()
-  terms = range_list(0, layout.weights.size)
-    .map(cause => if meets(layout, arcs, cause) { Int(layout.weights[cause]) } else { 0 })
-  prove terms.sum() == terms[..entries.size].sum()
-}
-
-pub proof fn is_least_exposed_alike(
-  layout: Layout,
-  network: Network,
-  from: Str,
-  to: Str,
-  path: [Int],
-  route: Route,
-) {
-  require layout.stands_for(network, from, to)
-    and is_walk(layout, path, [])
-    and runs_along(layout, path, route.edges)
-  require rules.is_true_route(network, route, from, to)
-    and route_search.is_least_exposed(layout, path)
-  claim rules.is_least_exposed(network, route, from, to)
-
-  is_exposed_alike(layout, network, from, to, path, way_of(route))
-  prove every way: Way {
-    if is_way(network, way, from, to) { route.exposure <= rules.exposure_of(network, way) }
-  } by {
-    way_is_a_walk(layout, network, from, to, way)
-    is_exposed_alike(layout, network, from, to, walk_for(layout, network, way).arcs, way)
-  }
-}
-
-spec fn is_shared(network: Network, one: Way, other: Way, from: Str, to: Str, node: Text) -> Bool {
-  rules.can_fail_between(network, node, from, to) and one.nodes.has(node) and other.nodes.has(node)
-}
-
-// However the shared nodes are listed, there are as many as a rank counts.
-proof fn counts_shared_nodes(
-  network: Network,
-  one: Way,
-  other: Way,
-  from: Str,
-  to: Str,
-  shared: [Text],
-) {
-  require shared.all_distinct(node => node)
-  require every node: Text {
-    shared.has(node) == is_shared(network, one, other, from, to, node)
-  }
-
-  counted = network.marked_nodes.keys()
-    .filter(node => node != from and node != to and one.nodes.has(node) and other.nodes.has(node))
-  claim shared.size == counted.size
-
-  pigeonhole(shared, node => node, counted)
-  pigeonhole(counted, node => node, shared)
-}
-
-proof fn ranks_alike(
-  layout: Layout,
-  network: Network,
-  from: Str,
-  to: Str,
-  one: [Int],
-  other: [Int],
-  one_way: Way,
-  other_way: Way,
-) {
-  require layout.stands_for(network, from, to)
-  require are_alike(layout, network, from, to, one, one_way)
-    and are_alike(layout, network, from, to, other, other_way)
-  claim walks.rank_of(layout, one, other) == rules.rank_of(network, one_way, other_way, from, to)
-
-  meets_the_same(layout, network, from, to, one, one_way)
-  meets_the_same(layout, network, from, to, other, other_way)
-  entries = network.weights.entry_list()
-  causes = range_list(0, layout.weights.size)
-  terms = causes.map(cause => if walks.both_meet(layout, one, other, cause) {
-    Int(layout.weights[cause])
-  } else {
-    0
-  })
-
-  prove terms[..entries.size]
-    == entries.map(
-      group => if touches(network, one_way, group.key) and touches(network, other_way, group.key) {
-        group.value
-      } else {
-        0
-      }
-    )
-  prove terms[entries.size..].sum() == 0
-  prove walks.shared_weight(layout, one, other) == terms.sum()
-  prove walks.shared_weight(layout, one, other)
-    == rules.rank_of(network, one_way, other_way, from, to).0
-
-  flags = causes.map(cause => walks.both_meet(layout, one, other, cause))
-  prove flags[..entries.size] == entries.map(
-    group => touches(network, one_way, group.key) and touches(network, other_way, group.key)
-  )
-  first_site = entries.size + network.edges.size
-  prove flags[entries.size..first_site] == range_list(0, network.edges.size)
-    .map(number => one_way.edges.has(number) and other_way.edges.has(number))
-  sites = layout.sites.keys()
-  prove flags[first_site..]
-    == sites.map(node => is_shared(network, one_way, other_way, from, to, node))
-  shared = sites.filter(node => is_shared(network, one_way, other_way, from, to, node))
-  prove flags[first_site..].count(flag => flag) == shared.size
-  counts_shared_nodes(network, one_way, other_way, from, to, shared)
-  prove walks.shared_count(layout, one, other) == flags.count(flag => flag)
-  prove flags.count(flag => flag)
-    == flags[..entries.size].count(flag => flag)
-      + flags[entries.size..first_site].count(flag => flag)
-      + flags[first_site..].count(flag => flag)
-}
-
-// A route takes no edge or node twice, so a pair's own figures are its rank.
-proof fn has_its_rank(network: Network, pair: Pair, from: Str, to: Str) {
-  require rules.is_true_pair(network, pair, from, to)
-  claim (
-    pair.shared_risk,
-    pair.shared_groups.size + pair.shared_edges.size + pair.shared_nodes.size,
-  ) == rules.rank_of(network, way_of(pair.main), way_of(pair.backup), from, to)
-
-  prove pair.main.edges.all_distinct(number => number)
-  prove pair.shared_edges.all_distinct(number => number)
-
-  prove pair.main.nodes.all_distinct(node => node)
-
-  counts_shared_nodes(network, way_of(pair.main), way_of(pair.backup), from, to, pair.shared_nodes)
-
-  numbers = range_list(0, network.edges.size)
-  ones = numbers.map(_ => 1)
-  walks.sums_members(pair.shared_edges, ones)
-  prove pair.shared_edges.sum(number => ones.get(number) else 0) == pair.shared_edges.size
-  prove pair.shared_edges.size
-    == numbers.count(number => pair.main.edges.has(number) and pair.backup.edges.has(number))
-}
-
-pub spec fn runs_along_both(layout: Layout, main: [Int], backup: [Int], pair: Pair) -> Bool {
-  runs_along(layout, main, pair.main.edges) and runs_along(layout, backup, pair.backup.edges)
-}
-
-pub proof fn is_least_shared_alike(
-  layout: Layout,
-  network: Network,
-  from: Str,
-  to: Str,
-  first: [Int],
-  second: [Int],
-  pair: Pair,
-) {
-  require layout.stands_for(network, from, to) and rules.is_true_pair(network, pair, from, to)
-  require runs_along_both(layout, first, second, pair)
-    or runs_along_both(layout, second, first, pair)
-  require is_walk(layout, first, []) and is_walk(layout, second, [])
-  require walks.shares_least(layout, first, second)
-  claim rules.is_least_shared(network, pair, from, to)
-
-  (main, backup) = if runs_along_both(layout, first, second, pair) {
-    (first, second)
-  } else {
-    (second, first)
-  }
-
-  walks.ranks_either_way(layout, first, second)
-  has_its_rank(network, pair, from, to)
-  ranks_alike(layout, network, from, to, main, backup, way_of(pair.main), way_of(pair.backup))
-  prove every one: Way {
-    every other: Way {
-      if is_way(network, one, from, to) and is_way(network, other, from, to) {
-        walks.rank_of(layout, main, backup) <= rules.rank_of(network, one, other, from, to)
-      }
-    }
-  } by {
-    // Both ways are walks, so the search has allowed for them.
-    way_is_a_walk(layout, network, from, to, one)
-    way_is_a_walk(layout, network, from, to, other)
-    ranks_alike(
-      layout,
-      network,
-      from,
-      to,
-      walk_for(layout, network, one).arcs,
-      walk_for(layout, network, other).arcs,
-      one,
-      other,
-    )
-  }
-}
-
-proof fn shares_nothing(network: Network, one: Way, other: Way, from: Str, to: Str) {
-  require not rules.can_fail_together(network, one, other, from, to)
-  claim rules.rank_of(network, one, other, from, to) == (0, 0)
-
-  filter_none(
-    network.weights.entry_list(),
-    group => touches(network, one, group.key) and touches(network, other, group.key),
-  )
-  filter_none(
-    network.marked_nodes.keys(),
-    node => node != from and node != to and one.nodes.has(node) and other.nodes.has(node),
-  )
-}
-
-pub proof fn is_safe_if_any_is(network: Network, pair: Pair, from: Str, to: Str) {
-  require rules.is_least_shared(network, pair, from, to)
-    and rules.is_true_pair(network, pair, from, to)
-  claim if rules.has_safe_pair(network, from, to) { pair.is_independent() }
-
-  prove pair.shared_risk >= 0
-  prove every one: Way {
-    every other: Way {
-      if is_way(network, one, from, to)
-          and is_way(network, other, from, to)
-          and not rules.can_fail_together(network, one, other, from, to) {
-        pair.is_independent()
-      }
-    }
-  } by {
-    shares_nothing(network, one, other, from, to)
-  }
-}
-
-pub spec fn has_its_sizes(layout: Layout, network: Network) -> Bool {
-  layout.group_count == network.weights.size and layout.edge_count == network.edges.size
-}
-
-// A cause's number in the layout, or -1 if it has none.
-pub spec fn number_of(network: Network, layout: Layout, cause: Cause) -> Int {
-  match cause {
-    :group(name) => network.weights.position(name) else -1
-    :edge(number) => if number < network.edges.size { network.weights.size + number } else { -1 }
-    :node(name) => if layout.sites.position(name) is some(site) {
-      network.weights.size + network.edges.size + site
-    } else {
-      -1
-    }
-  }
-}
-
-proof fn is_broken_alike(
-  layout: Layout,
-  network: Network,
-  from: Str,
-  to: Str,
-  arcs: [Int],
-  way: Way,
-  cause: Cause,
-) {
-  require layout.stands_for(network, from, to) and are_alike(layout, network, from, to, arcs, way)
-  claim (rules.is_broken_by(network, way, cause) and not rules.is_an_end(cause, from, to))
-    == meets(layout, arcs, number_of(network, layout, cause))
-
-  meets_the_same(layout, network, from, to, arcs, way)
-}
-
-pub proof fn disconnects_alike(layout: Layout, network: Network, from: Str, to: Str, cause: Cause) {
-  require layout.stands_for(network, from, to) and walks.is_joined(layout, [])
-
-  number = number_of(network, layout, cause)
-  claim walks.is_cut(layout, [], number) == rules.is_single_cause(network, cause, from, to)
-
-  is_connected_alike(layout, network, from, to)
-  prove every way: Way {
-    if is_way(network, way, from, to) and walks.is_cut(layout, [], number) {
-      rules.is_broken_by(network, way, cause) and not rules.is_an_end(cause, from, to)
-    }
-  } by {
-    way_is_a_walk(layout, network, from, to, way)
-    walks.meets_cut(layout, walk_for(layout, network, way).arcs, [], number)
-    is_broken_alike(layout, network, from, to, walk_for(layout, network, way).arcs, way, cause)
-  }
-
-  prove every walk: Walk {
-    if is_walk(layout, walk.arcs, [number]) { not rules.is_single_cause(network, cause, from, to) }
-  } by {
-    walk_is_a_way(layout, network, from, to, walk.arcs)
-    is_broken_alike(
-      layout,
-      network,
-      from,
-      to,
-      walk.arcs,
-      way_for(layout, network, walk.arcs, walk.arcs.size),
-      cause,
-    )
-  }
-}
-
-pub proof fn only_causes_cut(layout: Layout, path: [Int]) {
-  require is_walk(layout, path, [])
-  claim every cause: Int {
-    if walks.is_cut(layout, [], cause) { 0 <= cause < layout.weights.size }
   }
 }
