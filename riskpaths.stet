@@ -9,6 +9,7 @@ import ./layouts { Layout }
 import ./measures
 import ./networks
 import ./pair_search
+import ./promises
 import ./proofs/cause_numbers
 import ./proofs/ends
 import ./proofs/numbering
@@ -41,17 +42,7 @@ pub type Answer<T: Owned> = proven(T) | unproven(T) | impossible
 pub fn least_exposed_route(network: Network, from: Str, to: Str, budget: Size) -> Answer<Route>
     fails Problem uses nothing {
   claim succeeds == (network.nodes.has(from) and network.nodes.has(to))
-  claim if succeeds and result is :proven(route) | :unproven(route) {
-    rules.is_true_route(network, route, from, to)
-  }
-
-  claim if succeeds {
-    (result is :impossible) == not rules.is_connected(network, from, to)
-  }
-
-  claim if succeeds and result is :proven(route) {
-    rules.is_least_exposed(network, route, from, to)
-  }
+  claim if succeeds { promises.holds_for_route(network, result, from, to) }
 
   var explored = 0
   least_exposed_route_until(network, from, to, () => {
@@ -68,17 +59,7 @@ pub fn least_exposed_route_until(
   should_stop: fn() -> Bool,
 ) -> Answer<Route> fails Problem {
   claim succeeds == (network.nodes.has(from) and network.nodes.has(to))
-  claim if succeeds and result is :proven(route) | :unproven(route) {
-    rules.is_true_route(network, route, from, to)
-  }
-
-  claim if succeeds {
-    (result is :impossible) == not rules.is_connected(network, from, to)
-  }
-
-  claim if succeeds and result is :proven(route) {
-    rules.is_least_exposed(network, route, from, to)
-  }
+  claim if succeeds { promises.holds_for_route(network, result, from, to) }
 
   layout = Layout(network, from, to)
   proof numbering.is_connected_alike(layout, network, from, to)
@@ -97,25 +78,7 @@ pub fn least_exposed_route_until(
 pub fn least_shared_pair(network: Network, from: Str, to: Str, budget: Size) -> Answer<Pair>
     fails Problem uses nothing {
   claim succeeds == (network.nodes.has(from) and network.nodes.has(to))
-  claim if succeeds and result is :proven(pair) | :unproven(pair) {
-    rules.is_true_pair(network, pair, from, to)
-      and rules.is_true_about_ends(network, pair, from, to)
-  }
-
-  claim if succeeds {
-    (result is :impossible) == not rules.has_two_routes(network, from, to)
-  }
-
-  claim if succeeds and result is :proven(pair) { rules.is_least_shared(network, pair, from, to) }
-  claim if succeeds and result is :proven(pair) and rules.has_safe_pair(network, from, to) {
-    pair.is_independent()
-  }
-
-  claim if succeeds
-      and result is :proven(pair)
-      and rules.has_safe_pair_but_for_ends(network, from, to) {
-    pair.is_independent_but_for_ends()
-  }
+  claim if succeeds { promises.holds_for_pair(network, result, from, to) }
 
   var explored = 0
   least_shared_pair_until(network, from, to, () => {
@@ -132,25 +95,7 @@ pub fn least_shared_pair_until(
   should_stop: fn() -> Bool,
 ) -> Answer<Pair> fails Problem {
   claim succeeds == (network.nodes.has(from) and network.nodes.has(to))
-  claim if succeeds and result is :proven(pair) | :unproven(pair) {
-    rules.is_true_pair(network, pair, from, to)
-      and rules.is_true_about_ends(network, pair, from, to)
-  }
-
-  claim if succeeds {
-    (result is :impossible) == not rules.has_two_routes(network, from, to)
-  }
-
-  claim if succeeds and result is :proven(pair) { rules.is_least_shared(network, pair, from, to) }
-  claim if succeeds and result is :proven(pair) and rules.has_safe_pair(network, from, to) {
-    pair.is_independent()
-  }
-
-  claim if succeeds
-      and result is :proven(pair)
-      and rules.has_safe_pair_but_for_ends(network, from, to) {
-    pair.is_independent_but_for_ends()
-  }
+  claim if succeeds { promises.holds_for_pair(network, result, from, to) }
 
   layout = Layout(network, from, to)
   proof searches.has_no_two_routes(layout, network, from, to)
