@@ -41,7 +41,6 @@ internal fn Backflood.spread(
 
   while @untried.pop() is some(arc) {
     invariant @is_sound(layout) and @is_right_to(layout, @order.size, failed)
-    invariant (old @order).is_prefix_of(@order)
 
     node = layout.tail(arc)
     if failures[arc] > 0 or not @leads_to_goal[layout.heads[arc]] or @leads_to_goal[node] {

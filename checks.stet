@@ -26,9 +26,7 @@ pub fn measure_listed(network: Network, from: Str, to: Str, listed: [Int]) -> Ro
   }
 
   var edges = List<Size>()
-  for at, number in listed {
-    invariant edges == listed[..at]
-
+  for number in listed {
     if not 0 <= number < network.edges.size { fail :unknown_edge(number) }
     edges.push(number)
   }

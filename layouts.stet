@@ -109,14 +109,6 @@ pub fn Layout.new(network: Network, from: Str, to: Str) -> Layout fails Problem 
     }
   }
 
-  prove every cause: Size {
-    every arc: Size {
-      arcs_of_cause.at(cause).has(arc)
-        == (is_arc_in(network, sites, arc)
-          and is_cause_in(network, from, to, sites, arc / 2, cause))
-    }
-  }
-
   Layout {
     start,
     goal: exit_of(network, sites, destination),

@@ -77,7 +77,6 @@ fn Probe.halve(edit self, layout: Layout) {
 
   proof reach.opens_what_has_not_failed(@flood, layout, @failing(@first, @end))
   @backflood.spread(layout, @flood.failures, proof_only(@failed + @suspects[@first..@end]))
-  proof keeps_forks(self, old self, layout)
   proof reach.stops_here(@flood, layout, @failing(@first, @end))
   @forks.push(Fork {
     first: @first,
@@ -107,8 +106,7 @@ fn Probe.move_on(edit self, layout: Layout) {
   @flood.go_back(fork.flood_size)
   @backflood.go_back(fork.backflood_size, proof_only(layout))
   proof {
-    hits_add_up(layout, @failed, @suspects, fork.first, @first, middle)
-    hits_add_up(layout, @failed, @suspects, fork.first, middle, fork.end)
+    // All of the fork's suspects have failed again, so the flood is as it was there.
     reach.is_restored(@flood, old @flood, layout, fork.flood_size, @failing(fork.first, fork.end))
     keeps_forks(self, old self, layout)
   }

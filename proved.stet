@@ -44,7 +44,6 @@ pub fn route_comes_back(network: Network, from: Str, to: Str) -> Bool {
   :proven(route) | :unproven(route) = route_for_any_caller(network, from, to) else return true
   prove rules.is_route(network, rules.way_of(route), from, to)
   checked = check_route(network, from, to, route.edges)
-  proof listing.is_the_same_route(network, checked, route, from, to)
   checked == route
 }
 
@@ -54,6 +53,8 @@ pub fn pair_comes_back(network: Network, from: Str, to: Str) -> Bool {
   :proven(pair) | :unproven(pair) = pair_for_any_caller(network, from, to) else return true
   prove rules.is_route(network, rules.way_of(pair.main), from, to)
   prove rules.is_route(network, rules.way_of(pair.backup), from, to)
+
+  // The backup isn't the main route turned round, which a check would refuse.
   proof if pair.main.edges == pair.backup.edges.reversed() {
     listing.is_the_same_route(network, pair.main, pair.backup, from, to)
   }

@@ -95,8 +95,10 @@ internal fn Flood.spread(edit self, layout: Layout, first_new: Size, is_target: 
   while next < @order.size {
     invariant @is_sound(layout) and @extends(old self) and @failures == old @failures
 
-    // The nodes before `next` are done with, and none of the new ones is a target.
+    // The nodes before `next` are done with.
     invariant @is_done_to(layout, next) and next >= first_new
+
+    // None of the new ones is a target.
     invariant every i in first_new..next { not walks.is_in(is_target, @order[i]) }
 
     if is_target[@order[next]] { return true }

@@ -103,6 +103,8 @@ pub fn least_shared_pair_until(
   one = route_along(network, from, to, layout.edges_on(found.paths[0]))
   other = route_along(network, from, to, layout.edges_on(found.paths[1]))
   if one.edges == other.edges { panic("a route isn't its own backup") }
+
+  // So `impossible` would have been the wrong answer.
   proof route_edges.shows_two_routes(network, from, to, one, other)
   (main, backup) = if other.exposure < one.exposure { (other, one) } else { (one, other) }
   pair = measures.measure_pair(network, from, to, main, backup)

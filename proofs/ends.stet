@@ -114,11 +114,6 @@ pub proof fn is_independent_but_for_ends_if_any_is(
     prove range_list(0, network.edges.size)
         .count(number => one.edges.has(number) and other.edges.has(number))
       == 0
-    prove identical(
-      at_ends,
-      network.weights.entry_list()
-        .filter(group => touches(network, one, group.key) and touches(network, other, group.key)),
-    )
     prove rules.rank_of(network, one, other, from, to)
       == (at_ends.sum(group => group.value), at_ends.size)
     prove pair.shared_groups.size == at_ends.size

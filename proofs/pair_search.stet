@@ -332,11 +332,5 @@ proof fn costs_one_more(terms: Terms, layout: Layout, cause: Size) {
       each => if terms.paid.has(each) { price_of(layout, each) } else { 0 },
       each => if terms.paid.has(each) or each == cause { price_of(layout, each) } else { 0 },
     )
-
-    prove causes.sum(each => if terms.paid.has(each) or each == cause {
-      price_of(layout, each)
-    } else {
-      0
-    }) <= overlap(layout, one.arcs, other.arcs)
   }
 }

@@ -59,23 +59,13 @@ proof fn keeps_forks(probe: Probe, earlier: Probe, layout: Layout) {
       }
   }
 
-  claim every fork in probe.forks { probe.can_go_back_to(layout, fork) } by {
-    reach.still_stops(
-      probe.flood,
-      earlier.flood,
-      layout,
-      fork.flood_size,
-      probe.failing(fork.first, fork.end),
-    )
-  }
+  claim every fork in probe.forks { probe.can_go_back_to(layout, fork) }
 }
 
 proof fn still_leads_to_goal(backflood: Backflood, layout: Layout, failed: [Int], fewer: [Int]) {
   require backflood.is_right_to(layout, backflood.order.size, failed)
   require every cause in fewer { failed.has(cause) }
-  claim every node in backflood.order { walks.can_go(layout, node, layout.goal, fewer) } by {
-    walks.can_still_go(layout, node, layout.goal, failed, fewer)
-  }
+  claim every node in backflood.order { walks.can_go(layout, node, layout.goal, fewer) }
 }
 
 // The two floods have met, so there's a way through with all of the suspects in hand failed.
@@ -115,6 +105,4 @@ proof fn hits_add_up(
     all == reach.all_hits(layout, failed + early, arc) + reach.all_hits(layout, late, arc)
       and all == reach.all_hits(layout, failed + late, arc) + reach.all_hits(layout, early, arc)
   }
-
-  prove suspects[first..end] == early + late
 }

@@ -158,13 +158,6 @@ pub proof fn stops_here(flood: Flood, layout: Layout, failed: [Int]) {
   opens_what_has_not_failed(flood, layout, failed)
 }
 
-pub proof fn still_stops(flood: Flood, earlier: Flood, layout: Layout, count: Int, failed: [Int]) {
-  require earlier.stops_at(layout, count, failed) and flood.begins_like(earlier, count)
-  claim flood.stops_at(layout, count, failed)
-
-  prove flood.order[..count] == earlier.order[..count]
-}
-
 // A flood that has gone back to where it once stopped, with the same causes failed, is as it was.
 pub proof fn is_restored(flood: Flood, earlier: Flood, layout: Layout, count: Int, failed: [Int]) {
   require earlier.is_sound(layout) and earlier.stops_at(layout, count, failed)

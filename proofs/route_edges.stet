@@ -2,7 +2,7 @@
 
 import ../networks { Network }
 import ../routes { Route }
-import ../rules { Way, is_way, way_of }
+import ../rules { Way, is_way }
 
 // Without one of the route's edges, the way would never get past it.
 pub proof fn takes_no_more(network: Network, from: Str, to: Str, route: Way, way: Way, at: Int) {
@@ -64,7 +64,4 @@ pub proof fn shows_two_routes(network: Network, from: Str, to: Str, one: Route, 
     and rules.is_true_route(network, other, from, to)
   require one.edges != other.edges
   claim rules.has_two_routes(network, from, to)
-
-  prove rules.is_route(network, way_of(one), from, to)
-  prove rules.is_route(network, way_of(other), from, to)
 }

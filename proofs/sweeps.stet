@@ -206,7 +206,6 @@ proof fn waits_on_each_walk(state: Sweep, layout: Layout, avoided: [Int], arcs: 
   walks.takes_an_exit(layout, state.is_reached, arcs)
   if arcs.first_where(arc => walks.is_exit(layout, state.is_reached, arc)) is some(arc) {
     prove state.is_covered(layout, arc)
-    if state.waits[arc].cause is some(cause) { prove waiting_on(state.waits, cause) > 0 }
   }
 }
 
