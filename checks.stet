@@ -1,25 +1,24 @@
 // Reads a list of edges that the user gives, from either end. It's measured if it's a route, and
 // otherwise gets a reason.
 
-import ./measures { follow, has_a_repeat, measure_route }
+import ./measures { measure_route }
 import ./networks { Network, Problem }
+import ./proofs/listing
 import ./routes { Flaw, Route }
 import ./rules
 
-// Measures the route that has these edges, in order from either end. Returns none if there isn't
-// one.
-pub fn measure_listed(network: Network, from: Str, to: Str, listed: [Int]) -> Route? fails Problem {
+// Measures the route that has these edges, in order from either end.
+pub fn measure_listed(network: Network, from: Str, to: Str, listed: [Int]) -> Route
+    fails Problem | Flaw {
+  claim (fails Problem) == not rules.is_known(network, listed, from, to)
   claim succeeds
-    == (network.nodes.has(from)
-      and network.nodes.has(to)
-      and every number in listed { 0 <= number < network.edges.size })
+    == (rules.is_known(network, listed, from, to)
+      and rules.lists_a_route(network, listed, from, to))
   claim if succeeds {
-    (result is not none) == rules.lists_a_route(network, listed, from, to)
+    rules.is_true_route(network, result, from, to) and rules.is_listed(result.edges, listed)
   }
 
-  claim if succeeds and result is some(route) {
-    rules.is_true_route(network, route, from, to) and rules.is_listed(route.edges, listed)
-  }
+  claim if fails Flaw(flaw) { flaw == rules.flaw_of(network, listed, from, to) }
 
   for node in [from, to] {
     if not network.nodes.has(node) { fail :unknown_node(node) }
@@ -31,16 +30,9 @@ pub fn measure_listed(network: Network, from: Str, to: Str, listed: [Int]) -> Ro
     edges.push(number)
   }
 
-  measure_route(network, from, to, edges) else measure_route(network, from, to, edges.reversed())
-}
-
-// Says why a list of the network's edges isn't a route, given that it isn't.
-pub fn flaw_in(network: Network, from: Str, to: Str, listed: [Int]) -> Flaw {
-  claim result == rules.flaw_of(network, listed, from, to)
-
-  forward = follow(network, from, to, listed)
-  backward = follow(network, from, to, listed.reversed())
-  if forward is none and backward is none { return :does_not_join_up }
-  if has_a_repeat(forward else []) or has_a_repeat(backward else []) { return :comes_back }
-  :goes_wrong_way
+  // A list that joins up from both ends has the same flaw from both, so the first reading decides.
+  proof listing.reads_alike_from_both_ends(network, from, to)
+  measure_route(network, from, to, edges) catch :does_not_join_up {
+    measure_route(network, from, to, edges.reversed())
+  }
 }

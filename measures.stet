@@ -3,47 +3,48 @@
 // misstate a route's risks.
 
 import ./networks { Network }
-import ./routes { Pair, Route }
+import ./routes { Flaw, Pair, Route }
 import ./rules { Way, can_fail_between, touches, way_of }
 
-// Returns none unless the edges lead from one node to the other without coming back to a node.
-pub fn measure_route(network: Network, from: Str, to: Str, edges: [Size]) -> Route? {
-  claim if result is some(route) {
-    route.edges == edges and rules.is_route(network, way_of(route), from, to)
+// Fails unless the edges are a route, in order from the start to the destination.
+pub fn measure_route(network: Network, from: Str, to: Str, edges: [Size]) -> Route fails Flaw {
+  claim if succeeds {
+    result.edges == edges and rules.is_true_route(network, result, from, to)
   }
 
-  claim if result is some(route) { rules.has_true_exposure(network, route) }
+  claim (fails :does_not_join_up) == not any way: Way {
+    way.edges == edges and rules.joins_up(network, way, from, to)
+  }
+
   claim every way: Way {
-    if way.edges == edges and rules.is_route(network, way, from, to) { result is not none }
+    if way.edges == edges and rules.joins_up(network, way, from, to) {
+      succeeds == rules.is_route(network, way, from, to)
+        and (fails :comes_back) == not way.nodes.all_distinct(node => node)
+    }
   }
 
-  nodes = try follow(network, from, to, edges)
-  if goes_wrong_way(network, nodes, edges) or has_a_repeat(nodes) { return none }
+  nodes = follow(network, from, to, edges) else fail :does_not_join_up
+  if has_a_repeat(nodes) { fail :comes_back }
+  if goes_wrong_way(network, nodes, edges) { fail :goes_wrong_way }
   (groups, exposure) = weigh(network, groups_touched(network, nodes, edges))
   Route { nodes, edges: copy edges, groups, exposure }
 }
 
 // Returns the nodes along the edges, taking one-way edges both ways, if they join up from the start
 // to the destination.
-pub fn follow(network: Network, from: Str, to: Str, listed: [Int]) -> List<Text>? {
-  claim if result is some(nodes) {
-    any way: Way {
-      way.nodes == nodes and way.edges == listed and rules.joins_up(network, way, from, to)
-    }
-  }
-
+fn follow(network: Network, from: Str, to: Str, edges: [Size]) -> List<Text>? {
+  claim if result is some(nodes) { rules.joins_up(network, Way { nodes, edges }, from, to) }
   claim every way: Way {
-    if way.edges == listed and rules.joins_up(network, way, from, to) {
+    if way.edges == edges and rules.joins_up(network, way, from, to) {
       result is some(nodes) and nodes == way.nodes
     }
   }
 
   var nodes: List<Text> = [from]
-  spec var edges: [Size] = []
-  for at, number in listed {
-    invariant rules.joins_up(network, Way { nodes, edges }, from, nodes[at])
+  for at, number in edges {
+    invariant rules.joins_up(network, Way { nodes, edges: edges[..at] }, from, nodes[at])
     invariant every way: Way {
-      if way.edges == listed and rules.joins_up(network, way, from, to) {
+      if way.edges == edges and rules.joins_up(network, way, from, to) {
         nodes == way.nodes[..at + 1]
       }
     }
@@ -51,13 +52,12 @@ pub fn follow(network: Network, from: Str, to: Str, listed: [Int]) -> List<Text>
     edge = try network.edges.get(number)
     if edge.from != nodes[at] and edge.to != nodes[at] { return none }
     nodes.push(if edge.from == nodes[at] { edge.to } else { edge.from })
-    spec edges = edges + [Size(number)]
   }
 
-  if nodes[listed.size] == to { nodes } else { none }
+  if nodes[edges.size] == to { nodes } else { none }
 }
 
-pub fn has_a_repeat(nodes: [Text]) -> Bool {
+fn has_a_repeat(nodes: [Text]) -> Bool {
   claim result == not nodes.all_distinct(node => node)
 
   var seen = Set<Str>()

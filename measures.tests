@@ -21,17 +21,17 @@ test "a group counts once, however often a route touches it" {
 }
 
 test "a route that touches no group has no exposure" {
-  expect measure_route(triangle(), "a", "c", [2])?.exposure == 0
-  expect measure_route(triangle(), "a", "a", [])?.exposure == 0
+  expect measure_route(triangle(), "a", "c", [2]).exposure == 0
+  expect measure_route(triangle(), "a", "a", []).exposure == 0
 }
 
 test "edges that aren't a route are refused" {
   network = triangle()
-  expect measure_route(network, "a", "d", [0, 3]) is none        // There's a gap.
-  expect measure_route(network, "a", "d", [0, 1]) is none        // It stops short.
-  expect measure_route(network, "d", "c", [3]) is none           // It goes the wrong way.
-  expect measure_route(network, "a", "b", [0, 1, 2, 0]) is none  // It goes in a circle.
-  expect measure_route(network, "a", "b", [4]) is none
+  expect measure_route(network, "a", "d", [0, 3]) fails :does_not_join_up  // There's a gap.
+  expect measure_route(network, "a", "d", [0, 1]) fails :does_not_join_up  // It stops short.
+  expect measure_route(network, "d", "c", [3]) fails :goes_wrong_way
+  expect measure_route(network, "a", "b", [0, 1, 2, 0]) fails :comes_back
+  expect measure_route(network, "a", "b", [4]) fails :does_not_join_up
 }
 
 fn pair_of(network: Network, to: Str, main: [Size], backup: [Size]) -> Pair {
@@ -39,8 +39,8 @@ fn pair_of(network: Network, to: Str, main: [Size], backup: [Size]) -> Pair {
     network,
     "a",
     to,
-    measure_route(network, "a", to, main) else panic("it's a route"),
-    measure_route(network, "a", to, backup) else panic("it's a route"),
+    measure_route(network, "a", to, main),
+    measure_route(network, "a", to, backup),
   )
 }
 

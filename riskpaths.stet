@@ -122,7 +122,7 @@ fn route_along(network: Network, from: Str, to: Str, edges: [Size]) -> Route {
   claim rules.is_true_route(network, result, from, to)
   claim result.edges == edges
 
-  measures.measure_route(network, from, to, edges) else panic("a search returns routes")
+  measures.measure_route(network, from, to, edges) catch _ { panic("a search returns routes") }
 }
 
 // Measures a route that you already have. Its edges are listed in order from either end, and the
@@ -141,8 +141,9 @@ pub fn check_route(network: Network, from: Str, to: Str, edges: [Int]) -> Route
     fails :broken_route(flaw) and flaw == rules.flaw_of(network, edges, from, to)
   }
 
-  checks.measure_listed(network, from, to, edges)
-    else fail RouteProblem.broken_route(checks.flaw_in(network, from, to, edges))
+  checks.measure_listed(network, from, to, edges) catch Flaw(flaw) {
+    fail RouteProblem.broken_route(flaw)
+  }
 }
 
 // Measures a main route and a backup that you already have, each listed as for check_route. The
@@ -174,10 +175,13 @@ pub fn check_pair(network: Network, from: Str, to: Str, main: [Int], backup: [In
     fails :broken_backup(flaw) and flaw == rules.flaw_of(network, backup, from, to)
   }
 
-  main_route = checks.measure_listed(network, from, to, main)
-    else fail RouteProblem.broken_main(checks.flaw_in(network, from, to, main))
-  backup_route = checks.measure_listed(network, from, to, backup)
-    else fail RouteProblem.broken_backup(checks.flaw_in(network, from, to, backup))
+  main_route = checks.measure_listed(network, from, to, main) catch Flaw(flaw) {
+    fail RouteProblem.broken_main(flaw)
+  }
+
+  backup_route = checks.measure_listed(network, from, to, backup) catch Flaw(flaw) {
+    fail RouteProblem.broken_backup(flaw)
+  }
 
   // Otherwise two empty lists could be called independent, with only one route between them.
   if main_route.edges == backup_route.edges { fail RouteProblem.backup_is_main }

@@ -2,7 +2,7 @@
 
 import ../networks { Network }
 import ../routes { Pair, Route }
-import ../rules { is_true_pair_in_any_order, is_true_route }
+import ../rules { Way, is_true_pair_in_any_order, is_true_route, joins_up }
 
 pub proof fn is_the_same_route(network: Network, one: Route, other: Route, from: Str, to: Str) {
   require is_true_route(network, one, from, to) and is_true_route(network, other, from, to)
@@ -24,4 +24,18 @@ pub proof fn is_the_same_pair(network: Network, one: Pair, other: Pair, from: St
 
   is_the_same_route(network, one.main, other.main, from, to)
   is_the_same_route(network, one.backup, other.backup, from, to)
+}
+
+// If a list joins up from both ends, it comes back to its start, unless it has one edge at most.
+pub proof fn reads_alike_from_both_ends(network: Network, from: Str, to: Str) {
+  claim every one: Way {
+    every other: Way {
+      if joins_up(network, one, from, to)
+          and joins_up(network, other, from, to)
+          and other.edges == one.edges.reversed() {
+        one == other
+          or not (one.nodes.all_distinct(node => node) or other.nodes.all_distinct(node => node))
+      }
+    }
+  }
 }
