@@ -37,8 +37,6 @@
   - A question: an unknown start, and an unknown destination. A check goes on to an unknown edge in the
     main list, a main list that isn't a route, the same two for the backup, and a backup that's the
     main route.
-- A pair that shares an untagged edge or a marked node beats one that shares a group of weight 1. To
-  put a price on an edge or a node, give it a group of its own.
 - Which of several equally good answers is returned isn't specified.
 - A cable that shares my route's ducts and then leads somewhere else doesn't make the single causes or
   a pair's first answer slow, other than on the README's slow networks.

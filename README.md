@@ -1,14 +1,24 @@
 # riskpaths
 
-A Stet package that finds routes that touch the least total risk when many edges and nodes can fail
-from one cause, and pairs of routes with no cause in common.
+This Stet package finds routes that touch the least total risk when many edges and nodes can fail from
+one cause, and pairs of routes with no cause in common.
 
-Two cables that look independent may run through the same trench, or the same building. You tag edges
-and nodes with any number of risk groups, and a route pays each group's weight once, however often it
-touches it.
+Two cables that look independent may run through the same trench, or the same building. You describe a
+network of nodes and edges, and put them in any number of *risk groups*, such as that trench. Each group
+has a weight. A route's *exposure* is the total weight of the groups that it touches, and it pays for
+each group once, however often it touches it.
 
-## Using it
-Add it to your project with `stet add PATH/TO/THIS/FOLDER local/riskpaths`.
+The package can then find the least exposed route, or a main route and a backup that share the least
+risk. It can also list the single causes that would disconnect two nodes, and check the routes that you
+already have.
+
+## Your first program
+You need `stet` on your PATH, and a copy of this package's folder.
+
+1. In an empty folder outside this one, run `stet new . tool empty` to create a program.
+2. Run `stet add PATH/TO/THIS/FOLDER local/riskpaths` to add the package to it.
+3. Replace all of src/main.stet with the code below.
+4. Run `stet build`, and then `tmp/main`. It prints the two lines that are shown under the code.
 
 ```stet
 import local/riskpaths { Network }
@@ -38,8 +48,86 @@ fn main() {
 A-B-C risks 5
 independent: true
 ```
-demo/main.stet is a longer example. Build it with `stet build demo/main.stet -o tmp/demo`.
+The route through B is in the trench twice, but pays its weight of 5 only once, so it beats the bridge.
+The two routes have no edge or group in common, so they're an independent pair.
 
+The budget limits how long a search goes on. An answer is `:proven` if there's no better one, and
+`:unproven` if the budget ended first.
+
+For a longer example, read demo/main.stet, and run `stet run demo/main.stet` in this package's folder.
+
+## What's proved
+Stet's prover checks the statements below. In them, *route* means a path that never comes back to a node
+or goes the wrong way on a one-way edge. *Failure* means that of one group, one edge or one marked node,
+which is a node that you've said can fail by itself. So two independent routes may still meet at a node
+that's unmarked and in no group. The calls and their answers are described further down.
+
+These hold for every network, and for any budget or deadline:
+- A route's groups are exactly those on its edges and nodes, and its exposure counts each of them once.
+- A pair's shared edges, nodes, groups and risk are exactly those of its two routes, and its
+  `end_groups` are those of its ends. A search's main route is no more exposed than its backup.
+- A pair is called independent exactly when its routes share no edge, no group, and no marked node
+  other than the two ends.
+- A pair is called independent but for its ends exactly when any one failure that takes down both
+  routes is of an end itself, or of a group that an end is in. Every independent pair is.
+- No route is less exposed than a `:proven` one.
+- No pair shares less weight than a `:proven` one. None that shares the same weight shares fewer
+  groups, edges and nodes, all counted together. So if any pair is independent, or independent but for
+  its ends, a proven pair is too.
+- The answer is `:impossible` only if there's no route, or for a pair if there aren't two.
+- `single_causes` lists every group, edge and marked node whose failure alone disconnects the two
+  ends, other than the ends themselves. It lists each once, and nothing else. It's none exactly when
+  there's no route.
+- A search or `single_causes` is refused exactly when one of its two nodes is unknown.
+- `check_route` succeeds exactly when both nodes are known and the list is a route between them, read
+  from either end. `check_pair` does when both lists are, and they're different routes. The answer has
+  the listed edges, from the start to the destination, and the first list is its main route.
+- Checking the edges of a search's route or pair gives the same route or pair.
+- If the two nodes and a list's edges are known but it isn't a route, it's refused with the first `Flaw`
+  that applies. A pair's refusal names the main list if that's so of it, and the backup if that's so of
+  the backup and the main list is a route.
+- Turning a list round doesn't change a check's route or pair, or whether it's refused. Nor does it
+  change `check_route`'s `RouteProblem`.
+- Nodes, weights, edges, tags and marks are stored under exactly the names given, and a refused one
+  changes nothing.
+- An `_until` search's answer is `:unproven` exactly when your function told it to stop, and the
+  function isn't called again after that. The other queries can't read a clock or a random number.
+
+The claims are at the top of each call in riskpaths.stet and networks.stet, and promises.stet spells out
+those of the two searches. The claims about your own stopping function, and those that compare two
+calls, are in proved.stet. rules.stet defines their words, and proofs/ has the lemmas. To check them,
+run `stet prove --thorough` in this folder.
+
+**The proofs are about calls that return.** It isn't proved that a call ends, that it never panics, or
+how long it takes. The proofs take the claims of Stet's own libraries as given.
+
+**Two rules are checked on every call,** and a search that broke one would panic. A search's route leads
+from the start to the destination, never goes the wrong way on an edge, and never comes back to a node.
+A backup differs from its main route.
+
+## What's only tested
+To run the tests, use `stet test --thorough --scripts` in this folder.
+- **The calls return.** The tests in tests/ compare their answers with a list of every route on thousands
+  of small networks, with and without nodes that fail, and with other plain models on hundreds of larger
+  ones.
+- **A budget is kept.** A budget of n allows n branches, and an ample one gives a proven answer. A budget
+  of 1,000 proves a route that only unavoidable groups make hard.
+- **An unproven answer is the best that was found,** and a larger budget never gives a worse one. Such
+  answers, and a pair's own exposures, stay close to the best on a set of sample networks.
+- **A question gets the same answer every time,** and the single causes come in the order that they were
+  added.
+- **A refusal names the right fault, in the right words.** The proofs cover a list's `Flaw`, but not
+  which `Problem` you get, the reason for a route that's its own backup, or that a pair's reason is the
+  same from either end.
+- **Large networks are answered promptly.** The scripts in test/ ask about networks with hundreds of
+  thousands of edges, including long and lopsided ones, cables that share ducts, and groups that are
+  declared in any order. They allow one second for a route's first answer or deadline on the hardest
+  cables, two for a check, and from five to twenty for the other questions that they time.
+- **The examples work.** test/examples.py follows the steps above for each example on this page, and
+  compares what it prints with what's shown. It also checks that the demo prints the same in such a
+  program as it does here.
+
+## The calls
 | To build a network | |
 |-|-|
 | `add_group(name, weight)` | Declares a risk group. A weight is a whole number, 0 or more, and all of them together have to fit in an Int. |
@@ -57,7 +145,8 @@ demo/main.stet is a longer example. Build it with `stet build demo/main.stet -o 
 | `check_route(network, from, to, edges)` | The `Route` that has those edge numbers, listed in order from either end. |
 | `check_pair(network, from, to, main, backup)` | The `Pair` of two such lists. |
 
-To print a `Cause`, `match` on it, as the next example does. Your program can't interpolate one whole.
+To print a `Cause`, `match` on it, as the example in the next section does. Your program can't
+interpolate one whole.
 
 An unknown node, group or edge, a group that's declared twice, or a bad weight fails with a `Problem`.
 
@@ -65,6 +154,9 @@ A search's pair has the least shared weight, and then the fewest shared groups, 
 counted together. So if a proven pair isn't independent, no pair is. The main route is the less exposed
 of the two. The search tries to keep both exposures low, but only what they share is minimized. So even
 for a proven pair, another that shares just as little may be less exposed.
+
+Weight comes first, so a pair that shares an untagged edge or a marked node beats one that shares a
+group of weight 1. To put a price on an edge or a node, give it a group of its own.
 
 ## Nodes that fail
 A node starts unmarked and in no group, and then it never fails.
@@ -203,6 +295,7 @@ For a time limit, call `least_exposed_route_until` or `least_shared_pair_until` 
 as `() => Clock.monotonic() >= deadline` in place of the budget. It's asked between branches, so
 it can be overrun (see below). A search's memory grows with the branches explored.
 
+## How long it takes
 These times are from bench/main.stet, on one core with a budget of 1,000. Groups that are scattered
 at random are much harder than those that cover one area.
 
@@ -254,67 +347,3 @@ it's in, so it can be late by as long as either takes.
 - **A pair** is usually late by a few dozen passes at most, which is several seconds for 1,000,000 edges.
   On the last kind of network there's no useful limit. With 60,000 ducts in unrelated orders, a deadline
   of 100 ms was overrun by 40 s, or by half a second where the edges go both ways.
-
-## What's proved
-Below, *route* means a path that never comes back to a node or goes the wrong way on a one-way edge.
-*Failure* means that of one group, one edge or one marked node. So two independent routes may still meet
-at a node that's unmarked and in no group.
-
-These hold for every network, and for any budget or deadline:
-- A route's groups are exactly those on its edges and nodes, and its exposure counts each of them once.
-- A pair's shared edges, nodes, groups and risk are exactly those of its two routes, and its
-  `end_groups` are those of its ends. A search's main route is no more exposed than its backup.
-- A pair is called independent exactly when its routes share no edge, no group, and no marked node
-  other than the two ends.
-- A pair is called independent but for its ends exactly when any one failure that takes down both
-  routes is of an end itself, or of a group that an end is in. Every independent pair is.
-- No route is less exposed than a `:proven` one.
-- No pair shares less weight than a `:proven` one. None that shares the same weight shares fewer
-  groups, edges and nodes, all counted together. So if any pair is independent, or independent but for
-  its ends, a proven pair is too.
-- The answer is `:impossible` only if there's no route, or for a pair if there aren't two.
-- `single_causes` lists every group, edge and marked node whose failure alone disconnects the two
-  ends, other than the ends themselves. It lists each once, and nothing else. It's none exactly when
-  there's no route.
-- A search or `single_causes` is refused exactly when one of its two nodes is unknown.
-- `check_route` succeeds exactly when both nodes are known and the list is a route between them, read
-  from either end. `check_pair` does when both lists are, and they're different routes. The answer has
-  the listed edges, from the start to the destination, and the first list is its main route.
-- Checking the edges of a search's route or pair gives the same route or pair.
-- If the two nodes and a list's edges are known but it isn't a route, it's refused with the first `Flaw`
-  that applies. A pair's refusal names the main list if that's so of it, and the backup if that's so of
-  the backup and the main list is a route.
-- Turning a list round doesn't change a check's route or pair, or whether it's refused. Nor does it
-  change `check_route`'s `RouteProblem`.
-- Nodes, weights, edges, tags and marks are stored under exactly the names given, and a refused one
-  changes nothing.
-- An `_until` search's answer is `:unproven` exactly when your function told it to stop, and the
-  function isn't called again after that. The other queries can't read a clock or a random number.
-
-The claims are at the top of each call in riskpaths.stet and networks.stet. Those about your own stopping
-function, and those that compare two calls, are in proved.stet. rules.stet and the end of routes.stet
-define their words, and proofs/ has the lemmas.
-
-**Where the proofs stop:** they're about calls that return. It isn't proved that a call ends, that
-it never panics, or how long it takes. They take the claims of Stet's own libraries as given.
-
-**Checked on every call:** a search's route leads from the start to the destination, never goes the
-wrong way on an edge, and never comes back to a node, and a backup differs from its main route. A
-search that broke one of these would panic.
-
-**Only tested:**
-- A budget of n allows n branches, and an ample one gives a proven answer. A budget of 1,000 proves a
-  route that only unavoidable groups make hard.
-- An unproven answer is the best that was found, and a larger budget never gives a worse one.
-- Unproven answers, and a pair's own exposures, stay close to the best on a set of sample networks.
-- A question gets the same answer every time, and the single causes come in the order they were added.
-- A check gives the right reason for an unknown node or edge, and for a route as its own backup. A
-  pair's reason is the same from either end. Each reason is shown in the right words.
-- The calls return. The tests compare the answers with a list of every route on thousands of small
-  networks, with and without nodes that fail, and with other plain models on hundreds of larger ones.
-  test/large.stet runs networks of up to 200,000 edges, and test/growth.stet holds long and lopsided
-  ones to a time limit. test/long_checks.stet holds checks of 200,000 edges to two seconds.
-  Three more scripts there hold side cables, groups declared in any order and unavoidable groups to five
-  seconds, or ten for a pair, and a route's first answer and deadline to one.
-- Each example here builds in a program that has added the package, and prints what's shown under it.
-  The demo prints the same there as it does here (test/examples.py).

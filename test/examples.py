@@ -79,9 +79,11 @@ def check_demo(program):
     check(program, "the demo", source, run(PROJECT, "stet", "run", "demo/main.stet"))
 
 
+# Takes the README's first two steps.
 def new_program(folder):
-    run(folder, "stet", "new", "program", "tool", "empty")
     program = folder / "program"
+    program.mkdir()
+    run(program, "stet", "new", ".", "tool", "empty")
     run(program, "stet", "add", PROJECT, "local/riskpaths")
     return program
 
